@@ -1,0 +1,22 @@
+# Notes
+
+## Open questions about the spec
+- **What happens after a restore?** The systems' counts go back, and the backups that were stepped
+  over describe messages that will now be numbered again. The vault can't see a restore, so staff
+  mark those backups damaged before the systems start again. Should one call do that?
+- **What does pruning keep, beyond the current set?** Here it keeps every sound backup that is newer
+  than the set, since a later upload may let it in, and as many older ones as the caller asks for.
+  Those older ones needn't agree with one another. Should it keep whole earlier sets instead?
+- **What if no set exists?** Here the vault says so, and names the system that ran out of backups.
+  It doesn't leave a system out, or offer to start one from nothing. So there's no set from when a
+  system is registered until its first upload.
+- **Who may do what?** Here a system can only upload its own backups, and staff do everything else.
+
+## Rules that must always hold
+1. In a recovery set, no system remembers a message that another never sent.
+2. Every system gets its newest backup that allows such a set, and if there is a set, we are given it.
+3. A backup that was marked damaged is never in a recovery set again.
+4. Pruning never removes a member of the current set.
+5. We are told to resend exactly the messages that were sent and not received: none lost, none twice.
+6. A backup that the vault accepted comes back byte for byte, even after a crash, until it's pruned.
+7. Only a system can add its own backups, and only recovery staff can read, mark or prune them.
