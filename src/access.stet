@@ -1,0 +1,18 @@
+// Who is calling. Staff have tokens from a setting, and each system has a key that staff issued.
+import codec
+import server/auth
+import server/config
+import server/http
+import ./state { caller_id_of, database, staff_role, system_role }
+
+pub fn sign_in(staff: config.Tokens, request: http.SignInRequest) -> auth.SignIn<Text> {
+  if auth.verify_token(request.bearer(), staff) is some(proof) {
+    return auth.by_proof(proof, staff_role)
+  }
+
+  auth.by_hash(request.bearer(), hash => {
+    (name, _) =
+      database.state().systems.find(it => it.key_hash, codec.hex(hash)) else return :unknown
+    :found(caller_id_of(name), system_role)
+  })
+}

@@ -1,0 +1,41 @@
+// A backup vault that finds the newest backups that agree about the messages that their systems
+// have exchanged. NOTES.md lists what must always hold, and README.md says what checks it.
+
+import cores
+import settings
+import system
+import server/config
+import server/http
+import server/saved_state
+import ./access
+import ./state { database, staff_role }
+import ./systems
+
+fn add_routes(edit router: http.Router<Text>) {
+  systems.add_routes(edit router)
+  router.health("/healthz", () => true)
+}
+
+fn main() {
+  system.private_file_modes()  // so that this machine's other users can't read the backups
+  host = settings.host("HOST") else "127.0.0.1"
+  port = settings.port("PORT") else 8080
+  staff = config.tokens_from_env("STAFF_TOKENS")
+  http_config = http.Config { max_body: 65_536, staff_role, logged_params: ["name", "number"] }
+
+  // Check the settings first, since opening the data may upgrade it, and that can't be undone.
+  http_config.validate(host)
+  with saved_state.Store = database.open() {
+    cores.each(config.core_count(port), _ => {
+      http.serve(
+        host,
+        port,
+        http_config,
+        request => access.sign_in(staff, request),
+        http.coded_errors,
+        add_routes,
+        store: database.upkeep(),
+      )
+    })
+  }
+}
