@@ -1,0 +1,138 @@
+// Finds the newest backups that agree with one another.
+//
+// Systems and backups go by position here. A choice is a list with an entry for each history, which
+// is the position of the backup that's chosen from it.
+import ./counts { Counts }
+
+// A backup that may go into a recovery set. Every search copies these out of the store, so the
+// counts are shared with their row.
+pub data Candidate { number: Int, counts: Frozen<Counts> }
+
+// One system's candidates, from oldest to newest.
+pub data History { system: Text, backups: List<Candidate> }
+
+pub type Outcome =
+  | found(List<Size>)
+  | no_backup(system: Size)
+  // Even the receiver's oldest backup has more from the sender than the sender can account for.
+  | ran_out(receiver: Size, sender: Size)
+
+// Starts from each system's newest backup, and steps back any that has received a message that the
+// sender's hasn't sent. No older backup of the sender has sent it either, so each step is forced.
+pub fn newest_consistent(histories: [History]) -> Outcome {
+  claim terminates
+  claim if result is :found(choice) { is_consistent(histories, choice) }
+  claim every other: List<Size> {
+    if sends_never_shrink(histories) and is_consistent(histories, other) {
+      result is :found(choice) and is_no_newer(other, choice)
+    }
+  }
+
+  if histories.find_where(history => history.backups.is_empty()) is some(system) {
+    return :no_backup(system)
+  }
+
+  var choice: List<Size> = histories.map(history => history.backups.size - 1)
+
+  // A step back can only upset the pairs that include its system, so only those are checked again.
+  var unchecked = List.filled(histories.size, true)
+  while unchecked.find(true) is some(system) {
+    decreases choice.sum() * 2 + unchecked.count(it => it)
+    invariant is_choice(histories, choice) and unchecked.size == histories.size
+    invariant every receiver in 0..histories.size {
+      every sender in 0..histories.size {
+        unchecked[receiver] or unchecked[sender] or agrees(histories, choice, receiver, sender)
+      }
+    }
+
+    invariant every other: List<Size> {
+      if sends_never_shrink(histories) and is_consistent(histories, other) {
+        is_no_newer(other, choice)
+      }
+    }
+
+    if find_disagreement(histories, choice, system) is some((receiver, sender)) {
+      if choice[receiver] == 0 { return :ran_out(receiver, sender) }
+      choice[receiver] -= 1
+      unchecked[receiver] = true
+    } else {
+      unchecked[system] = false
+    }
+  }
+
+  :found(choice)
+}
+
+// Returns a receiver and a sender that disagree, one of which is `system`.
+fn find_disagreement(histories: [History], choice: [Size], system: Size) -> (Size, Size)? {
+  proved require is_choice(histories, choice) and system < histories.size
+  claim match result {
+    some((receiver, sender)) => receiver < histories.size
+      and sender < histories.size
+      and not agrees(histories, choice, receiver, sender)
+    none => every peer in 0..histories.size {
+      agrees(histories, choice, system, peer) and agrees(histories, choice, peer, system)
+    }
+  }
+
+  name = histories[system].system
+  own = histories[system].backups[choice[system]].counts
+  for peer, history in histories {
+    if peer == system { continue }
+    theirs = history.backups[choice[peer]].counts
+    if own.received_from(history.system) > theirs.sent_to(name) { return (system, peer) }
+    if theirs.received_from(name) > own.sent_to(history.system) { return (peer, system) }
+  }
+
+  none
+}
+
+// The terms of the claims, from SPEC.md's words. They call nothing that the search does.
+
+pub spec fn is_choice(histories: [History], choice: [Size]) -> Bool {
+  choice.size == histories.size
+    and every system in 0..histories.size { choice[system] < histories[system].backups.size }
+}
+
+// "No system has received more from another than that other has sent."
+pub spec fn is_consistent(histories: [History], choice: [Size]) -> Bool {
+  is_choice(histories, choice) and every receiver in 0..histories.size {
+    every sender in 0..histories.size { agrees(histories, choice, receiver, sender) }
+  }
+}
+
+spec fn agrees(histories: [History], choice: [Size], receiver: Int, sender: Int) -> Bool {
+  receiver == sender
+    or received(histories, receiver, choice.get(receiver) else 0, sender)
+      <= sent(histories, sender, choice.get(sender) else 0, receiver)
+}
+
+spec fn is_no_newer(choice: [Size], than: [Size]) -> Bool {
+  choice.size == than.size and every system in 0..choice.size { choice[system] <= than[system] }
+}
+
+// Without this, two sets could each be the newer one for a different system. The vault refuses an
+// upload that would break it.
+pub spec fn sends_never_shrink(histories: [History]) -> Bool {
+  every sender in 0..histories.size {
+    every receiver in 0..histories.size {
+      every later in 0..histories[sender].backups.size {
+        every earlier in 0..later {
+          sent(histories, sender, earlier, receiver) <= sent(histories, sender, later, receiver)
+        }
+      }
+    }
+  }
+}
+
+spec fn sent(histories: [History], sender: Int, at: Int, receiver: Int) -> Int {
+  backup = histories.get(sender)?.backups.get(at) else return 0
+  peer = histories.get(receiver) else return 0
+  backup.counts.sent.get(peer.system) else 0
+}
+
+spec fn received(histories: [History], receiver: Int, at: Int, sender: Int) -> Int {
+  backup = histories.get(receiver)?.backups.get(at) else return 0
+  peer = histories.get(sender) else return 0
+  backup.counts.received.get(peer.system) else 0
+}
