@@ -1,5 +1,6 @@
 // Who is calling. Staff have tokens from a setting, and each system has a key that staff issued.
 import codec
+import error
 import server/auth
 import server/config
 import server/http
@@ -15,4 +16,11 @@ pub fn sign_in(staff: config.Tokens, request: http.SignInRequest) -> auth.SignIn
       database.state().systems.find(it => it.key_hash, codec.hex(hash)) else return :unknown
     :found(caller_id_of(name), system_role)
   })
+}
+
+// Refuses everyone but the system itself, even staff.
+pub fn check_is_system(caller: http.SignedIn<Text>, system: Str) {
+  if caller.role != system_role or caller.id != caller_id_of(system) {
+    fail error.forbidden("only a system can upload its own backups", code: "not_this_system")
+  }
 }

@@ -8,3 +8,33 @@ pub data Counts { sent: Map<Text, Count> = Map(), received: Map<Text, Count> = M
 pub fn Counts.sent_to(self, peer: Str) -> Count { @sent.get(peer) else 0 }
 
 pub fn Counts.received_from(self, peer: Str) -> Count { @received.get(peer) else 0 }
+
+pub fn Counts.peers(self) -> List<Text> { @sent.keys() + @received.keys() }
+
+// Whether one system could have had `earlier`, and then these counts.
+pub fn Counts.can_follow(self, earlier: Counts) -> Bool {
+  claim if result {
+    every peer: Text {
+      (@sent.get(peer) else 0) >= (earlier.sent.get(peer) else 0)
+        and (@received.get(peer) else 0) >= (earlier.received.get(peer) else 0)
+    }
+  }
+
+  earlier.sent.all((peer, count) => @sent_to(peer) >= count)
+    and earlier.received.all((peer, count) => @received_from(peer) >= count)
+}
+
+// Reads a list such as "stockroom:12,payroll:3". Returns none if it's malformed, or has a name
+// twice.
+pub fn parse_list(text: Str) -> Map<Text, Count>? {
+  var by_peer = Map<Text, Count>()
+  if text.is_empty() { return by_peer }
+  for entry in text.split(',') {
+    (peer, digits) = entry.cut(':')
+    count = try Int.of(try (try digits).to_u64())
+    if peer.is_empty() or by_peer.has(peer) { return none }
+    by_peer[peer] = count
+  }
+
+  by_peer
+}

@@ -4,15 +4,20 @@
 import cores
 import settings
 import system
+import server/attachments
 import server/config
 import server/http
 import server/saved_state
 import ./access
+import ./backups
 import ./state { database, staff_role }
 import ./systems
 
+const default_quota = 1 << 40  // bytes for each system
+
 fn add_routes(edit router: http.Router<Text>) {
   systems.add_routes(edit router)
+  backups.add_routes(edit router)
   router.health("/healthz", () => true)
 }
 
@@ -21,11 +26,13 @@ fn main() {
   host = settings.host("HOST") else "127.0.0.1"
   port = settings.port("PORT") else 8080
   staff = config.tokens_from_env("STAFF_TOKENS")
+  quota = settings.size("SYSTEM_QUOTA", :decimal, min: 1, max: 1 << 50, unit: 1) else default_quota
+  files = attachments.Options { max_bytes_per_owner: quota }
   http_config = http.Config { max_body: 65_536, staff_role, logged_params: ["name", "number"] }
 
   // Check the settings first, since opening the data may upgrade it, and that can't be undone.
   http_config.validate(host)
-  with saved_state.Store = database.open() {
+  with saved_state.Store = database.open(saved_state.Options { files }) {
     cores.each(config.core_count(port), _ => {
       http.serve(
         host,

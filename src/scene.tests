@@ -20,3 +20,9 @@ pub fn try_register(name: Str) -> Reply {
 pub fn register(name: Str) -> TestClient { with_key(name, try_register(name).text_at("key")) }
 
 pub fn refusal(reply: Reply) -> Text { "{reply.status()} {reply.text_at("error")}" }
+
+// Uploads a backup of the system that `client` is named after.
+pub fn upload(client: TestClient, sent: Str, received: Str, contents: [u8] = "contents") -> Reply {
+  path = "/systems/{client.name}/backups?sent={sent}&received={received}"
+  client.call_with_bytes("POST", path, contents)
+}

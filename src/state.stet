@@ -1,9 +1,12 @@
 // The stored data, and the rules that every change to it has to pass.
 import error
+import server/attachments
 import server/saved_state { Tx }
 import server/store
+import ./counts { Counts }
 
 pub const max_systems = 50
+pub const max_backups_per_system = 2_000
 
 // Names go into paths and into lists of counts, so they have no punctuation that those use.
 pub type SystemName = Text
@@ -13,7 +16,8 @@ fn is_system_name(text: Str) -> Bool {
   1 <= text.size <= 64 and text.bytes.all(byte => byte is 'a'..='z' | '0'..='9' | '-' | '_')
 }
 
-pub data System { key_hash: Text }
+// `last_number` is that of its latest upload, which may have been pruned since.
+pub data System { key_hash: Text, last_number: Int = 0 }
 
 pub data SystemIndexes { key_hash: store.Index<Text> }
 
@@ -21,13 +25,25 @@ SystemIndexes is store.Indexes<Text, System> {
   fn add_keys(edit self, _name: Text, system: System) { @key_hash.add_unique(system.key_hash) }
 }
 
+pub data Backup { counts: Frozen<Counts>, file: attachments.File, uploaded_at: Moment }
+
 pub type State {
   pub systems: store.Table<Text, System, store.InMemory, SystemIndexes> = store.Table(),  // by name
+  pub backups: store.Table<(Text, Int), Backup> = store.Table(),  // by system and number
 }
 
 pub State is store.Tables
 
 pub const database = saved_state.Database<State>.new()
+
+// Whether none of these counts is lower than in the system's latest backup.
+pub fn State.counts_carry_on(self, system: Str, counts: Counts) -> Bool {
+  for row in @backups.all().under(system).reversed() {
+    return counts.can_follow(row.value().counts)
+  }
+
+  true
+}
 
 pub const system_role = 0
 pub const staff_role = 1
@@ -36,15 +52,36 @@ pub const staff_role = 1
 pub fn caller_id_of(system: Str) -> Text { "system:{system}" }
 
 pub State is saved_state.Stored {
+  keeps_files = true
+
   fn check_caller(self, user: saved_state.AppUser, _now: Moment) {
     hash = user.key_hash else return
     if @systems.find(it => it.key_hash, hash) is none { fail error.new(401, code: "key_revoked") }
   }
 
   fn rules(before: State, after: State, edit tx: Tx) {
-    State { systems } = after  // A new table won't compile until it's listed here.
+    State { systems, backups } = after  // A new table won't compile until it's listed here.
 
     same_keys = systems.all_changes(before.systems, (_, was, now) => was?.key_hash == now?.key_hash)
     tx.guard_rule("only staff give out or revoke keys", same_keys or tx.role == staff_role)
+
+    added_by_owner = backups.all_changes(before.backups, ((system, _), was, _) => {
+      was is not none or (tx.role == system_role and tx.user_id == caller_id_of(system))
+    })
+
+    tx.guard_rule("only a system adds its own backups", added_by_owner)
+
+    in_order = backups.all_changes(before.backups, ((system, number), was, now) => {
+      added = now else return true
+      was is not none
+        or (before.systems.get(system)?.last_number == number - 1
+          and systems.get(system)?.last_number == number
+          and before.counts_carry_on(system, added.counts))
+    })
+
+    tx.guard_rule("a new backup has the next number, and no lower count", in_order)
+
+    unaltered = backups.all_changes(before.backups, (_, was, now) => was is none or was == now)
+    tx.guard_rule("a backup is never altered", unaltered)
   }
 }

@@ -1,10 +1,25 @@
 // These tests break each rule in `State.rules` on purpose. The routes never do, so nothing else
 // would notice if a rule were weakened or removed.
+import ./counts { Count }
 
 fn example() -> State {
   var state = State {}
   for name in ["a", "b"] { state.systems.insert(name, System { key_hash: name }) }
+  add(edit state, "a", 1, sending(5))
   state
+}
+
+fn sending(count: Count) -> Backup {
+  Backup {
+    counts: Frozen.of(Counts { sent: Map.of_pairs([("b", count)]) }),
+    file: attachments.fake_file("contents"),
+    uploaded_at: Moment.epoch(),
+  }
+}
+
+fn add(edit state: State, system: Str, number: Int, take backup: Backup) {
+  state.backups.insert((system, number), backup)
+  _ = state.systems.update(system, row => { row.last_number = number })
 }
 
 // Returns the rule that this edit of the example breaks, or "" if it's allowed. `who` is "staff" or
@@ -28,4 +43,24 @@ test "only staff give out or revoke keys" {
   name = each("a", "new")
   expect broken_rule("staff", state => state.systems.put(name, System { key_hash: "k" })) == ""
   expect broken_rule("a", state => state.systems.put(name, System { key_hash: "k" })) == rule
+}
+
+test "only a system adds its own backups" {
+  rule = "only a system adds its own backups"
+  expect broken_rule("a", state => add(edit state, "a", 2, sending(5))) == ""
+  expect broken_rule(each("b", "staff"), state => add(edit state, "a", 2, sending(5))) == rule
+}
+
+test "a new backup has the next number, and no lower count" {
+  rule = "a new backup has the next number, and no lower count"
+  expect broken_rule("a", state => add(edit state, "a", each(0, 3), sending(5))) == rule
+  expect broken_rule("a", state => add(edit state, "a", 2, sending(4))) == rule
+  expect broken_rule("a", state => state.backups.insert(("a", 2), sending(5))) == rule
+}
+
+test "a backup is never altered" {
+  rule = "a backup is never altered"
+  other_file = Backup { ..sending(5), file: attachments.fake_file("other") }
+  expect broken_rule("staff", state => state.backups.put(("a", 1), sending(6))) == rule
+  expect broken_rule("staff", state => state.backups.put(("a", 1), other_file)) == rule
 }

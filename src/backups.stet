@@ -1,0 +1,110 @@
+// The routes for one system's backups.
+import error
+import json { Json }
+import server/attachments
+import server/http { Request, SignedIn }
+import server/rules
+import server/verbs { Verbs }
+import ./access
+import ./counts { Count, Counts, parse_list }
+import ./state { Backup, database, max_backups_per_system, State }
+
+const max_backup_bytes = 1 << 40
+
+pub fn add_routes(edit router: http.Router<Text>) {
+  router.with(http.Options { max_body: max_backup_bytes, stream_body: true }, group => {
+    group.write_stream("POST /systems/:name/backups", upload)
+  })
+}
+
+pub data BackupView is Json {
+  system: Text,
+  number: Int,
+  uploaded_at: Moment,
+  size: Int,
+  sha256: Text,
+  sent: Map<Text, Count>,
+  received: Map<Text, Count>,
+}
+
+pub fn view(system: Str, number: Int, backup: Backup) -> BackupView {
+  BackupView {
+    system,
+    number,
+    uploaded_at: backup.uploaded_at,
+    size: backup.file.blob.size,
+    sha256: backup.file.sha256,
+    sent: backup.counts.sent,
+    received: backup.counts.received,
+  }
+}
+
+// Both are required, even when empty. Otherwise a misspelled `received` would be ignored, and the
+// backup would seem to agree with anything.
+data CountLists is http.Query { sent: Text, received: Text }
+
+fn CountLists.parse(self) -> Counts {
+  shape: Literal = "must be a list like stockroom:12,payroll:3, with each name once"
+  Counts {
+    sent: error.check_field("sent", parse_list(@sent), shape),
+    received: error.check_field("received", parse_list(@received), shape),
+  }
+}
+
+fn upload(
+  caller: SignedIn<Text>,
+  edit out: http.Stream,
+  request: Request,
+  name: Str,
+  lists: CountLists,
+) {
+  access.check_is_system(caller, name)
+  counts = lists.parse()
+  attachments.receive(
+    request,
+    rules.caller(caller),
+    database.upload_folder(),
+    max_backup_bytes,
+    edit out,
+    database,
+    // This runs before the body is read, and again as the backup is saved.
+    (state, _) => {
+      check_upload(state, name, counts)
+      name
+    },
+    (state, tx, file) => {
+      // A dump that failed often leaves an empty file, which mustn't take a real backup's place.
+      if file.blob.size == 0 {
+        fail error.bad_request("the backup is empty", code: "empty_backup")
+      }
+
+      backup = Backup { counts: Frozen.of(counts), file, uploaded_at: tx.now }
+      number = add(edit state, name, backup)
+      http.json_of(201, view(name, number, backup))
+    },
+  )
+}
+
+fn check_upload(state: State, name: Str, counts: Counts) {
+  if counts.peers().any(peer => peer == name or not state.systems.has(peer)) {
+    fail error.bad_request("counts must be for other registered systems", code: "unknown_peer")
+  }
+
+  if not state.counts_carry_on(name, counts) {
+    fail error.conflict("a count is lower than in an earlier backup", code: "counts_went_back")
+  }
+
+  if state.backups.count_under(name) >= max_backups_per_system {
+    fail error.conflict("this system's backups need pruning", code: "too_many_backups")
+  }
+}
+
+// Returns the backup's number.
+fn add(edit state: State, name: Str, take backup: Backup) -> Int {
+  var system = error.found(state.systems.get(name))
+  system.last_number += 1
+  number = system.last_number
+  state.systems.put(name, system)
+  state.backups.insert((name, number), backup)
+  number
+}
