@@ -2,7 +2,7 @@
 import error
 import json { Json }
 import server/attachments
-import server/http { Request, SignedIn }
+import server/http { Request, SignedIn, Staff }
 import server/rules
 import server/verbs { Verbs }
 import ./access
@@ -15,6 +15,9 @@ pub fn add_routes(edit router: http.Router<Text>) {
   router.with(http.Options { max_body: max_backup_bytes, stream_body: true }, group => {
     group.write_stream("POST /systems/:name/backups", upload)
   })
+
+  router.read("GET /systems/:name/backups", list)
+  router.stream("GET /systems/:name/backups/:number", download)
 }
 
 pub data BackupView is Json {
@@ -25,6 +28,7 @@ pub data BackupView is Json {
   sha256: Text,
   sent: Map<Text, Count>,
   received: Map<Text, Count>,
+  download: Text,
 }
 
 pub fn view(system: Str, number: Int, backup: Backup) -> BackupView {
@@ -36,6 +40,7 @@ pub fn view(system: Str, number: Int, backup: Backup) -> BackupView {
     sha256: backup.file.sha256,
     sent: backup.counts.sent,
     received: backup.counts.received,
+    download: "/systems/{system}/backups/{number}",
   }
 }
 
@@ -107,4 +112,36 @@ fn add(edit state: State, name: Str, take backup: Backup) -> Int {
   state.systems.put(name, system)
   state.backups.insert((name, number), backup)
   number
+}
+
+type PageSize = Int where 1 <= it <= 200
+data Wanted is http.Query { from: Text = "", limit: PageSize = 50 }
+
+data BackupPage { backups: List<BackupView>, next: Text? }
+BackupPage is Json { writes_null = true }
+
+// The newest come first.
+fn list(_: Staff<Text>, request: Request, name: Str, wanted: Wanted) -> BackupPage {
+  database.read(request, state => {
+    if not state.systems.has(name) { fail error.not_found() }
+    rows = state.backups.all().under(name).reversed()
+    page = rows.page(
+      wanted.from,
+      wanted.limit,
+      ((_, number), backup) => some(view(name, number, backup)),
+    )
+    BackupPage { backups: page.items, next: page.next }
+  })
+}
+
+fn download(_: Staff<Text>, edit out: http.Stream, request: Request, name: Str, number: Int) {
+  file = database.read(request, state => error.found(state.backups.get((name, number))).file)
+  attachments.send(
+    request,
+    database.upload_folder(),
+    file,
+    "application/octet-stream",
+    "{name}-{number}.backup",
+    edit out,
+  )
 }

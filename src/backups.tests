@@ -1,5 +1,5 @@
 import tasks
-import server/scenarios { anonymous, kill, start }
+import server/scenarios { Reply, TestClient, anonymous, kill, power_loss, start }
 import ./main
 import ./scene { refusal, register, staff, staff_setting }
 
@@ -80,5 +80,73 @@ test "one system can't use more than its quota" {
     expect scene.upload(a, "", "", "0123456789").status() == 201
     expect refusal(scene.upload(a, "", "", "x")) == "403 over_quota"
     expect scene.upload(b, "", "", "x").status() == 201
+  })
+}
+
+test "staff download a backup byte for byte, even after a power loss" {
+  with_server(() => {
+    contents = List.filled_by(70_000, i => u8(i % 256))
+    path = scene.upload(register("a"), "", "", contents).text_at("download")
+
+    power_loss()
+    start([])
+    expect staff().get(path).bytes() == contents
+    for missing in ["a/backups/2", "a/backups/-1", "a/backups/x", "b/backups/1", "b/backups"] {
+      expect staff().get("/systems/{missing}").status() == 404
+    }
+  })
+}
+
+test "a system's key can't read any backup, even its own" {
+  with_server(() => {
+    a = register("a")
+    for path in [scene.upload(a, "", "").text_at("download"), "/systems/a/backups"] {
+      expect a.get(path).status() == 403 and anonymous().get(path).status() == 401
+    }
+  })
+}
+
+test "a system's backups are listed in pages, newest first" {
+  with_server(() => {
+    (a, ab) = (register("a"), register("ab"))
+    for client in [a, ab, a, a] { expect scene.upload(client, "", "").status() == 201 }
+
+    first = staff().get("/systems/a/backups?limit=2")
+    expect first.int_at("backups.0.number") == 3 and first.int_at("backups.1.number") == 2
+    last = staff().get("/systems/a/backups?limit=2&from={first.text_at("next")}")
+    expect last.int_at("backups.size") == 1 and last.int_at("backups.0.number") == 1
+    expect last.json_at("next") == "null"
+  })
+}
+
+fn upload_under_key(client: TestClient, i: Int) -> Reply {
+  scene.upload(client.with_header("idempotency-key", "key-{i}"), "", "", "contents {i}")
+}
+
+test "whatever fails, an accepted backup is kept, and a retry doesn't store it twice" {
+  set_time_limit(5m)
+  with_server(() => {
+    a = register("a")
+    replies = simulate(() => tasks.map_index(2, i => upload_under_key(a, i)))
+    for i, reply in replies {
+      if reply.end is :status(201) {
+        expect staff().get(reply.text_at("download")).body == "contents {i}"
+      }
+    }
+
+    for i in 0..2 {
+      expect staff().get(upload_under_key(a, i).text_at("download")).body == "contents {i}"
+    }
+
+    expect staff().get("/systems/a/backups").int_at("backups.size") == 2
+  })
+}
+
+test "an idempotency key can't pass one backup off as another" {
+  with_server(() => {
+    (a, _) = (register("a").with_header("idempotency-key", "k"), register("b"))
+    expect scene.upload(a, "b:1", "", "first").status() == 201
+    expect refusal(scene.upload(a, "b:2", "", "first")) == "409 key_reused"
+    expect refusal(scene.upload(a, "b:1", "", "other")) == "409 key_reused"
   })
 }
