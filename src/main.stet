@@ -10,6 +10,7 @@ import server/http
 import server/saved_state
 import ./access
 import ./backups
+import ./report
 import ./state { database, staff_role }
 import ./systems
 
@@ -18,6 +19,7 @@ const default_quota = 1 << 40  // bytes for each system
 fn add_routes(edit router: http.Router<Text>) {
   systems.add_routes(edit router)
   backups.add_routes(edit router)
+  report.add_routes(edit router)
   router.health("/healthz", () => true)
 }
 

@@ -11,6 +11,8 @@ pub data Candidate { number: Int, counts: Frozen<Counts> }
 // One system's candidates, from oldest to newest.
 pub data History { system: Text, backups: List<Candidate> }
 
+pub data Member { system: Text, backup: Candidate }
+
 pub type Outcome =
   | found(List<Size>)
   | no_backup(system: Size)

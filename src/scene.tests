@@ -26,3 +26,34 @@ pub fn upload(client: TestClient, sent: Str, received: Str, contents: [u8] = "co
   path = "/systems/{client.name}/backups?sent={sent}&received={received}"
   client.call_with_bytes("POST", path, contents)
 }
+
+// Gives three systems two backups each, and returns purchasing's client. The stockroom's newest has
+// orders that purchasing's never sent, and payroll's newest has what the stockroom sent after
+// those.
+pub fn set_up_hospital() -> TestClient {
+  purchasing = register("purchasing")
+  (stockroom, payroll) = (register("stockroom"), register("payroll"))
+  replies = [
+    upload(purchasing, "stockroom:4", "", "purchasing on Monday"),
+    upload(stockroom, "payroll:2", "purchasing:4", "stockroom on Monday"),
+    upload(payroll, "", "stockroom:1", "payroll on Monday"),
+    upload(purchasing, "stockroom:10", "", "purchasing on Tuesday"),
+    upload(stockroom, "payroll:5", "purchasing:12", "stockroom on Tuesday"),
+    upload(payroll, "", "stockroom:5", "payroll on Tuesday"),
+  ]
+
+  expect replies.all(reply => reply.status() == 201)
+  purchasing
+}
+
+// Names the backups in one of a reply's lists, as in "payroll 1, purchasing 2".
+pub fn named_in(reply: Reply, list: Str) -> Text {
+  names = List.filled_by(reply.int_at("{list}.size"), at => {
+    "{reply.text_at("{list}.{at}.system")} {reply.int_at("{list}.{at}.number")}"
+  })
+
+  names.join(", ")
+}
+
+// Names the members of the current set.
+pub fn chosen() -> Text { named_in(staff().get("/recovery-set"), "members") }

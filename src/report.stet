@@ -1,0 +1,40 @@
+// The route that tells recovery staff what to restore, and what to resend.
+import json { Json }
+import server/http { Request, Response, Staff }
+import server/verbs { Verbs }
+import ./backups { BackupView }
+import ./current_set
+import ./recovery { Member }
+import ./resend { Resend }
+import ./state { database, State }
+
+pub fn add_routes(edit router: http.Router<Text>) { router.read("GET /recovery-set", show) }
+
+data Report is Json { members: List<BackupView>, resend: List<Resend> }
+
+fn show(_: Staff<Text>, request: Request) -> Response {
+  database.read(request, state => match current_set.of(state) {
+    :found(members) => http.json_of(200, report_on(state, members))
+    :no_backup(system) => no_set("{system} has no usable backup", system, none)
+    :ran_out(system, sender) => {
+      message = "every usable backup of {system} has received more than {sender} can account for"
+      no_set(message, system, sender)
+    }
+  })
+}
+
+// It has the fields of any other error, and says where to look.
+data NoSet is Json { error: Text, message: Text, system: Text, sender: Text? }
+
+fn no_set(message: Str, system: Str, take sender: Text?) -> Response {
+  http.json(409, json.encode(NoSet { error: "no_recovery_set", message, system, sender }))
+}
+
+fn report_on(state: State, members: [Member]) -> Report {
+  views = members.map(member => {
+    row = state.backups.get((member.system, member.backup.number)) else panic("a member is stored")
+    backups.view(member.system, member.backup.number, row)
+  })
+
+  Report { members: views, resend: resend.ranges(members) }
+}

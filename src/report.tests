@@ -1,0 +1,50 @@
+import server/scenarios { anonymous }
+import ./main
+import ./scene { chosen, refusal, register, set_up_hospital, staff, staff_setting, upload }
+
+with scenarios
+
+fn with_server(steps: fn()) { scenarios.run(main.main, settings: [staff_setting], steps) }
+
+test "the set steps back from an order that was never sent, and says what to resend" {
+  with_server(() => {
+    _ = set_up_hospital()
+    expect chosen() == "payroll 1, purchasing 2, stockroom 1"
+
+    report = staff().get("/recovery-set")
+    expect staff().get(report.text_at("members.2.download")).body == "stockroom on Monday"
+    expect report.int_at("resend.size") == 2
+    expect report.json_at("resend.0")
+      == `{"from":"purchasing","to":"stockroom","first":5,"last":10}`
+    expect report.json_at("resend.1") == `{"from":"stockroom","to":"payroll","first":2,"last":2}`
+  })
+}
+
+test "a sender's new backup lets the others move forward" {
+  with_server(() => {
+    expect upload(set_up_hospital(), "stockroom:12", "").status() == 201
+    expect chosen() == "payroll 2, purchasing 3, stockroom 2"
+    expect staff().get("/recovery-set").json_at("resend") == "[]"
+  })
+}
+
+test "when there's no set, the reply says which system is in the way" {
+  with_server(() => {
+    (a, b) = (register("a"), register("b"))
+    expect upload(a, "b:1", "").status() == 201
+    missing = staff().get("/recovery-set")
+    expect refusal(missing) == "409 no_recovery_set" and missing.text_at("system") == "b"
+
+    expect upload(b, "", "a:2").status() == 201
+    ahead = staff().get("/recovery-set")
+    expect refusal(ahead) == "409 no_recovery_set"
+    expect ahead.text_at("system") == "b" and ahead.text_at("sender") == "a"
+  })
+}
+
+test "only staff see the set" {
+  with_server(() => {
+    expect set_up_hospital().get("/recovery-set").status() == 403
+    expect anonymous().get("/recovery-set").status() == 401
+  })
+}
