@@ -2,7 +2,7 @@
 import error
 import json { Json }
 import server/attachments
-import server/http { Request, SignedIn, Staff }
+import server/http { Request, Response, SignedIn, Staff }
 import server/rules
 import server/verbs { Verbs }
 import ./access
@@ -18,7 +18,10 @@ pub fn add_routes(edit router: http.Router<Text>) {
 
   router.read("GET /systems/:name/backups", list)
   router.stream("GET /systems/:name/backups/:number", download)
+  router.write("POST /systems/:name/backups/:number/damaged", mark_damaged)
 }
+
+pub data BackupId is Json { system: Text, number: Int }
 
 pub data BackupView is Json {
   system: Text,
@@ -28,6 +31,7 @@ pub data BackupView is Json {
   sha256: Text,
   sent: Map<Text, Count>,
   received: Map<Text, Count>,
+  damaged: Bool,
   download: Text,
 }
 
@@ -40,6 +44,7 @@ pub fn view(system: Str, number: Int, backup: Backup) -> BackupView {
     sha256: backup.file.sha256,
     sent: backup.counts.sent,
     received: backup.counts.received,
+    damaged: backup.is_damaged,
     download: "/systems/{system}/backups/{number}",
   }
 }
@@ -134,6 +139,7 @@ fn list(_: Staff<Text>, request: Request, name: Str, wanted: Wanted) -> BackupPa
   })
 }
 
+// A damaged backup can be downloaded too, since it may be all that there is to salvage.
 fn download(_: Staff<Text>, edit out: http.Stream, request: Request, name: Str, number: Int) {
   file = database.read(request, state => error.found(state.backups.get((name, number))).file)
   attachments.send(
@@ -144,4 +150,14 @@ fn download(_: Staff<Text>, edit out: http.Stream, request: Request, name: Str, 
     "{name}-{number}.backup",
     edit out,
   )
+}
+
+// There's no way back, since later uploads may have lower counts than this backup has.
+fn mark_damaged(caller: Staff<Text>, request: Request, name: Str, number: Int) -> Response {
+  database.write(request, caller, (state, _) => {
+    var backup = error.found(state.backups.get((name, number)))
+    backup.is_damaged = true
+    state.backups.put((name, number), backup)
+    http.json_of(200, view(name, number, backup))
+  })
 }

@@ -22,6 +22,7 @@ pub fn of(state: State) -> Verdict {
 fn history_of(state: State, system: Str) -> History {
   var backups = List<Candidate>()
   for row in state.backups.all().under(system) {
+    if row.value().is_damaged { continue }
     backups.push(Candidate { number: row.key().1, counts: row.value().counts })
   }
 

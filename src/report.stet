@@ -2,7 +2,7 @@
 import json { Json }
 import server/http { Request, Response, Staff }
 import server/verbs { Verbs }
-import ./backups { BackupView }
+import ./backups { BackupId, BackupView }
 import ./current_set
 import ./recovery { Member }
 import ./resend { Resend }
@@ -10,7 +10,13 @@ import ./state { database, State }
 
 pub fn add_routes(edit router: http.Router<Text>) { router.read("GET /recovery-set", show) }
 
-data Report is Json { members: List<BackupView>, resend: List<Resend> }
+// `stepped_over` is the sound backups that are newer than their system's member. After a restore
+// they describe a history that was undone, so staff mark them damaged.
+data Report is Json {
+  members: List<BackupView>,
+  resend: List<Resend>,
+  stepped_over: List<BackupId>,
+}
 
 fn show(_: Staff<Text>, request: Request) -> Response {
   database.read(request, state => match current_set.of(state) {
@@ -36,5 +42,15 @@ fn report_on(state: State, members: [Member]) -> Report {
     backups.view(member.system, member.backup.number, row)
   })
 
-  Report { members: views, resend: resend.ranges(members) }
+  var stepped_over = List<BackupId>()
+  for member in members {
+    for row in state.backups.all()
+        .under(member.system)
+        .after((member.system, member.backup.number)) {
+      if row.value().is_damaged { continue }
+      stepped_over.push(BackupId { system: member.system, number: row.key().1 })
+    }
+  }
+
+  Report { members: views, resend: resend.ranges(members), stepped_over }
 }

@@ -1,6 +1,8 @@
-import server/scenarios { anonymous }
+import server/scenarios { anonymous, power_loss, start }
 import ./main
-import ./scene { chosen, refusal, register, set_up_hospital, staff, staff_setting, upload }
+import ./scene {
+  chosen, mark_damaged, named_in, refusal, register, set_up_hospital, staff, staff_setting, upload,
+}
 
 with scenarios
 
@@ -46,5 +48,52 @@ test "only staff see the set" {
   with_server(() => {
     expect set_up_hospital().get("/recovery-set").status() == 403
     expect anonymous().get("/recovery-set").status() == 401
+  })
+}
+
+test "marking a backup damaged steps back the systems that depended on it, for good" {
+  with_server(() => {
+    expect upload(set_up_hospital(), "stockroom:12", "").status() == 201
+    for _ in 0..2 {
+      expect mark_damaged("purchasing", 3).json_at("damaged") == "true"
+    }
+
+    expect chosen() == "payroll 1, purchasing 2, stockroom 1"
+
+    power_loss()
+    start([])
+    expect chosen() == "payroll 1, purchasing 2, stockroom 1"
+    expect staff().get("/systems/purchasing/backups/3").body == "contents"
+
+    expect mark_damaged("payroll", 1).status() == 200
+    expect refusal(staff().get("/recovery-set")) == "409 no_recovery_set"
+  })
+}
+
+test "only staff mark a backup damaged, and it has to exist" {
+  with_server(() => {
+    purchasing = set_up_hospital()
+    expect purchasing.post("/systems/purchasing/backups/2/damaged", "").status() == 403
+    expect mark_damaged("purchasing", 3).status() == 404
+    expect mark_damaged("laundry", 1).status() == 404
+  })
+}
+
+test "after a restore, the systems carry on once the backups that were stepped over are marked" {
+  with_server(() => {
+    (a, b) = (register("a"), register("b"))
+    expect upload(a, "b:5", "").status() == 201
+    for count in [3, 7, 8] { expect upload(b, "", "a:{count}").status() == 201 }
+    expect named_in(staff().get("/recovery-set"), "stepped_over") == "b 2, b 3"
+    expect refusal(upload(b, "", "a:5")) == "409 counts_went_back"
+
+    for number in [2, 3] { expect mark_damaged("b", number).status() == 200 }
+    expect named_in(staff().get("/recovery-set"), "stepped_over") == ""
+
+    // These aren't the messages 6 to 8 that b had before the restore.
+    expect upload(a, "b:8", "").status() == 201
+    expect chosen() == "a 2, b 1"
+    expect upload(b, "", "a:5").status() == 201
+    expect chosen() == "a 2, b 4"
   })
 }

@@ -57,3 +57,7 @@ pub fn named_in(reply: Reply, list: Str) -> Text {
 
 // Names the members of the current set.
 pub fn chosen() -> Text { named_in(staff().get("/recovery-set"), "members") }
+
+pub fn mark_damaged(system: Str, number: Int) -> Reply {
+  staff().post("/systems/{system}/backups/{number}/damaged", "")
+}

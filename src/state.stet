@@ -25,7 +25,12 @@ SystemIndexes is store.Indexes<Text, System> {
   fn add_keys(edit self, _name: Text, system: System) { @key_hash.add_unique(system.key_hash) }
 }
 
-pub data Backup { counts: Frozen<Counts>, file: attachments.File, uploaded_at: Moment }
+pub data Backup {
+  counts: Frozen<Counts>,
+  file: attachments.File,
+  uploaded_at: Moment,
+  is_damaged: Bool = false,
+}
 
 pub type State {
   pub systems: store.Table<Text, System, store.InMemory, SystemIndexes> = store.Table(),  // by name
@@ -36,10 +41,11 @@ pub State is store.Tables
 
 pub const database = saved_state.Database<State>.new()
 
-// Whether none of these counts is lower than in the system's latest backup.
+// Whether none of these counts is lower than in the system's latest sound backup. A damaged one
+// doesn't bind it, since its counts may be wrong, or from before a restore.
 pub fn State.counts_carry_on(self, system: Str, counts: Counts) -> Bool {
   for row in @backups.all().under(system).reversed() {
-    return counts.can_follow(row.value().counts)
+    if not row.value().is_damaged { return counts.can_follow(row.value().counts) }
   }
 
   true
@@ -81,7 +87,12 @@ pub State is saved_state.Stored {
 
     tx.guard_rule("a new backup has the next number, and no lower count", in_order)
 
-    unaltered = backups.all_changes(before.backups, (_, was, now) => was is none or was == now)
-    tx.guard_rule("a backup is never altered", unaltered)
+    only_marked = backups.all_changes(before.backups, (_, was, now) => {
+      old_backup = was else return true
+      now == old_backup
+        or (tx.role == staff_role and now == Backup { ..old_backup, is_damaged: true })
+    })
+
+    tx.guard_rule("a backup only changes when staff mark it damaged", only_marked)
   }
 }

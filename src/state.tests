@@ -6,8 +6,12 @@ fn example() -> State {
   var state = State {}
   for name in ["a", "b"] { state.systems.insert(name, System { key_hash: name }) }
   add(edit state, "a", 1, sending(5))
+  add(edit state, "b", 1, Backup { ..unsent(), is_damaged: true })
+  add(edit state, "b", 2, unsent())
   state
 }
+
+fn unsent() -> Backup { Backup { ..sending(0), counts: Frozen.of(Counts {}) } }
 
 fn sending(count: Count) -> Backup {
   Backup {
@@ -58,8 +62,13 @@ test "a new backup has the next number, and no lower count" {
   expect broken_rule("a", state => state.backups.insert(("a", 2), sending(5))) == rule
 }
 
-test "a backup is never altered" {
-  rule = "a backup is never altered"
+test "a backup only changes when staff mark it damaged" {
+  rule = "a backup only changes when staff mark it damaged"
+  damaged = Backup { ..sending(5), is_damaged: true }
+  expect broken_rule("staff", state => state.backups.put(("a", 1), damaged)) == ""
+  expect broken_rule("a", state => state.backups.put(("a", 1), damaged)) == rule
+  expect broken_rule("staff", state => state.backups.put(("b", 1), unsent())) == rule
+
   other_file = Backup { ..sending(5), file: attachments.fake_file("other") }
   expect broken_rule("staff", state => state.backups.put(("a", 1), sending(6))) == rule
   expect broken_rule("staff", state => state.backups.put(("a", 1), other_file)) == rule
