@@ -8,6 +8,11 @@ pub type Verdict =
   | no_backup(system: Text)
   | ran_out(receiver: Text, sender: Text)
 
+// It's empty if there's no set.
+pub fn Verdict.members(self) -> List<Member> {
+  if self is :found(members) { members } else { [] }
+}
+
 pub fn of(state: State) -> Verdict {
   histories = state.systems.all().keys().map(system => history_of(state, system))
   match recovery.newest_consistent(histories) {

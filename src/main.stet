@@ -10,6 +10,7 @@ import server/http
 import server/saved_state
 import ./access
 import ./backups
+import ./pruning
 import ./report
 import ./state { database, staff_role }
 import ./systems
@@ -20,6 +21,7 @@ fn add_routes(edit router: http.Router<Text>) {
   systems.add_routes(edit router)
   backups.add_routes(edit router)
   report.add_routes(edit router)
+  pruning.add_routes(edit router)
   router.health("/healthz", () => true)
 }
 

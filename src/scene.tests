@@ -61,3 +61,7 @@ pub fn chosen() -> Text { named_in(staff().get("/recovery-set"), "members") }
 pub fn mark_damaged(system: Str, number: Int) -> Reply {
   staff().post("/systems/{system}/backups/{number}/damaged", "")
 }
+
+pub fn prune(keep: Int) -> Reply {
+  staff().post("/prune", json.object().put("keep_older", keep).finish())
+}

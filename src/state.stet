@@ -4,6 +4,7 @@ import server/attachments
 import server/saved_state { Tx }
 import server/store
 import ./counts { Counts }
+import ./current_set
 
 pub const max_systems = 50
 pub const max_backups_per_system = 2_000
@@ -89,10 +90,19 @@ pub State is saved_state.Stored {
 
     only_marked = backups.all_changes(before.backups, (_, was, now) => {
       old_backup = was else return true
-      now == old_backup
+      now is none
+        or now == old_backup
         or (tx.role == staff_role and now == Backup { ..old_backup, is_damaged: true })
     })
 
     tx.guard_rule("a backup only changes when staff mark it damaged", only_marked)
+
+    if not backups.all_changes(before.backups, (_, _, now) => now is not none) {
+      tx.guard_rule("only staff remove backups", tx.role == staff_role)
+
+      members = current_set.of(before).members()
+      set_remains = members.all(member => backups.has((member.system, member.backup.number)))
+      tx.guard_rule("no member of the current set is removed", set_remains)
+    }
   }
 }

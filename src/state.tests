@@ -73,3 +73,14 @@ test "a backup only changes when staff mark it damaged" {
   expect broken_rule("staff", state => state.backups.put(("a", 1), sending(6))) == rule
   expect broken_rule("staff", state => state.backups.put(("a", 1), other_file)) == rule
 }
+
+test "only staff remove backups" {
+  expect broken_rule("staff", state => state.backups.remove(("b", 1))) == ""
+  expect broken_rule("b", state => state.backups.remove(("b", 1))) == "only staff remove backups"
+}
+
+test "no member of the current set is removed" {
+  rule = "no member of the current set is removed"
+  expect broken_rule("staff", state => state.backups.remove(("a", 1))) == rule
+  expect broken_rule("staff", state => state.backups.remove(("b", 2))) == rule
+}

@@ -1,0 +1,95 @@
+import tasks
+import server/attachments
+import server/scenarios { anonymous, becomes_true, count_files_containing }
+import ./counts { Counts }
+import ./main
+import ./scene {
+  chosen, mark_damaged, named_in, register, set_up_hospital, staff, staff_setting, upload,
+}
+import ./state { Backup, System }
+
+fn with_server(steps: fn()) { scenarios.run(main.main, settings: [staff_setting], steps) }
+
+fn removed_by_pruning(keep: Int) -> Text { named_in(scene.prune(keep), "removed") }
+
+test "pruning leaves the set and what's newer, and frees the disk" with scenarios {
+  with_server(() => {
+    _ = set_up_hospital()
+    expect count_files_containing("purchasing on Monday") == 1
+    expect removed_by_pruning(0) == "purchasing 1"
+    expect chosen() == "payroll 1, purchasing 2, stockroom 1"
+    expect staff().get("/systems/purchasing/backups/1").status() == 404
+    expect staff().get("/systems/stockroom/backups/2").body == "stockroom on Tuesday"
+    expect becomes_true(1m, () => count_files_containing("purchasing on Monday") == 0)
+  })
+}
+
+test "damaged backups go, don't count as kept, and their numbers aren't used again" with scenarios {
+  with_server(() => {
+    a = register("a")
+    for _ in 1..=6 { expect upload(a, "", "").status() == 201 }
+    for number in [4, 6] { expect mark_damaged("a", number).status() == 200 }
+
+    expect removed_by_pruning(Int.max_value()) == "a 4, a 6"
+    expect removed_by_pruning(2) == "a 1"
+    expect removed_by_pruning(2) == ""
+    expect upload(a, "", "").int_at("number") == 7
+  })
+}
+
+test "while there's no set, only damaged backups go" with scenarios {
+  with_server(() => {
+    _ = set_up_hospital()
+    expect mark_damaged("payroll", 1).status() == 200
+    expect removed_by_pruning(0) == "payroll 1"
+  })
+}
+
+test "only staff prune, and they have to say how much to keep" with scenarios {
+  with_server(() => {
+    expect set_up_hospital().post("/prune", `{"keep_older":0}`).status() == 403
+    expect anonymous().post("/prune", `{"keep_older":0}`).status() == 401
+    for body in [`{}`, `{"keep_older":-1}`] { expect staff().post("/prune", body).status() == 400 }
+  })
+}
+
+test "pruning goes by the set as it is when a mark arrives at the same time" with scenarios {
+  with_server(() => {
+    a = register("a")
+    for _ in 1..=2 { expect upload(a, "", "").status() == 201 }
+    (removed, marked) = simulate(only: [], () => {
+      tasks.all(() => removed_by_pruning(0), () => mark_damaged("a", 2).status())
+    })
+
+    // If the mark came first, backup 1 is the member and has to stay.
+    expect marked == 200
+    expect removed == "a 1" or (removed == "a 2" and chosen() == "a 1")
+  })
+}
+
+test "whatever fails while pruning, the set can still be downloaded" with scenarios {
+  set_time_limit(5m)
+  with_server(() => {
+    _ = set_up_hospital()
+    _ = simulate(() => scene.prune(0))
+    report = staff().get("/recovery-set")
+    for at, contents in ["payroll on Monday", "purchasing on Tuesday", "stockroom on Monday"] {
+      expect staff().get(report.text_at("members.{at}.download")).body == contents
+    }
+  })
+}
+
+test "pruning in batches ends where pruning at once does" {
+  var state = State {}
+  state.systems.insert("a", System { key_hash: "a" })
+  backup = Backup {
+    counts: Frozen.of(Counts {}),
+    file: attachments.fake_file(),
+    uploaded_at: Moment.epoch(),
+  }
+
+  for number in 1..=6 { state.backups.insert(("a", number), backup) }
+  expect prune(edit state, 1, limit: 2).more and state.backups.size() == 4
+  expect not prune(edit state, 1, limit: 2).more
+  expect state.backups.all().keys().map(key => key.1) == [5, 6]
+}
