@@ -1,6 +1,7 @@
 // Scenes about who may call, and about the list of systems.
-import server/scenarios { anonymous, count_writes_containing, kill, start }
-import ./scene { refusal, register, staff_setting, try_register, with_key }
+import tasks
+import server/scenarios { anonymous, count_writes_containing, kill, start, wait }
+import ./scene { refusal, register, staff, staff_setting, try_register, upload, with_key }
 
 with scenarios
 
@@ -41,5 +42,49 @@ test "the vault holds 50 systems" {
   with_server(() => {
     for number in 0..50 { expect try_register("s{number}").status() == 201 }
     expect refusal(try_register("one-more")) == "409 too_many_systems"
+  })
+}
+
+test "a new key replaces the old one, even during an upload" {
+  with_server(() => {
+    a = register("a")
+    expect upload(a, "", "").status() == 201
+    (slow, key) = tasks.all(
+      () => upload(a.with_slow_body(10s), "", ""),
+      () => {
+        wait(2s)
+        staff().post("/systems/a/key", "").text_at("key")
+      },
+    )
+
+    expect refusal(slow) == "401 key_revoked"
+    expect upload(a, "", "").status() == 401
+    expect upload(with_key("a", key), "", "").int_at("number") == 2
+    expect staff().post("/systems/b/key", "").status() == 404
+  })
+}
+
+test "a system that was registered by mistake can be removed, and no other can" {
+  with_server(() => {
+    (a, _, _, typo) = (register("a"), register("b"), register("c"), register("typo"))
+    expect upload(a, "b:1", "c:1").status() == 201
+    for name in ["a", "b", "c"] {
+      expect refusal(staff().delete("/systems/{name}")) == "409 in_use"
+    }
+
+    expect staff().delete("/systems/typo").status() == 204
+    expect staff().delete("/systems/typo").status() == 404
+    expect upload(typo, "", "").status() == 401
+    expect staff().get("/systems").json_at("systems")
+      == `[{"name":"a","backups":1},{"name":"b","backups":0},{"name":"c","backups":0}]`
+  })
+}
+
+test "a system can't list or manage the systems" {
+  with_server(() => {
+    a = register("a")
+    for reply in [a.get("/systems"), a.post("/systems/a/key", ""), a.delete("/systems/a")] {
+      expect reply.status() == 403
+    }
   })
 }

@@ -52,6 +52,16 @@ pub fn State.counts_carry_on(self, system: Str, counts: Counts) -> Bool {
   true
 }
 
+// Whether the system has ever uploaded, or a stored backup has a count for it.
+pub fn State.is_in_use(self, name: Str) -> Bool {
+  if @systems.get(name) is some(system) and system.last_number > 0 { return true }
+  for row in @backups.all() {
+    if row.value().counts.sent.has(name) or row.value().counts.received.has(name) { return true }
+  }
+
+  false
+}
+
 pub const system_role = 0
 pub const staff_role = 1
 
@@ -71,6 +81,12 @@ pub State is saved_state.Stored {
 
     same_keys = systems.all_changes(before.systems, (_, was, now) => was?.key_hash == now?.key_hash)
     tx.guard_rule("only staff give out or revoke keys", same_keys or tx.role == staff_role)
+
+    only_unused = systems.all_changes(before.systems, (name, _, now) => {
+      now is not none or not before.is_in_use(name)
+    })
+
+    tx.guard_rule("a system that's in use is never removed", only_unused)
 
     added_by_owner = backups.all_changes(before.backups, ((system, _), was, _) => {
       was is not none or (tx.role == system_role and tx.user_id == caller_id_of(system))

@@ -84,3 +84,8 @@ test "no member of the current set is removed" {
   expect broken_rule("staff", state => state.backups.remove(("a", 1))) == rule
   expect broken_rule("staff", state => state.backups.remove(("b", 2))) == rule
 }
+
+test "a system that's in use is never removed" {
+  rule = "a system that's in use is never removed"
+  expect broken_rule("staff", state => state.systems.remove(each("a", "b"))) == rule
+}

@@ -7,7 +7,24 @@ import server/http { Request, Response, Staff }
 import server/verbs { Verbs }
 import ./state { database, max_systems, System, SystemName }
 
-pub fn add_routes(edit router: http.Router<Text>) { router.write("POST /systems", register) }
+pub fn add_routes(edit router: http.Router<Text>) {
+  router.read("GET /systems", list)
+  router.write("POST /systems", register)
+  router.write("POST /systems/:name/key", replace_key)
+  router.write("DELETE /systems/:name", remove)
+}
+
+data SystemView is Json { name: Text, backups: Int }
+data SystemList is Json { systems: List<SystemView> }
+
+fn list(_: Staff<Text>, request: Request) -> SystemList {
+  database.read(request, state => {
+    names = state.systems.all().keys()
+    SystemList {
+      systems: names.map(name => SystemView { name, backups: state.backups.count_under(name) }),
+    }
+  })
+}
 
 data Named is Json { name: SystemName }
 
@@ -24,5 +41,30 @@ fn register(caller: Staff<Text>, request: Request, new: Named) -> Response {
 
     state.systems.insert(new.name, System { key_hash: codec.hex(key.hash) })
     http.json_of(201, new).with_token("key", key)
+  })
+}
+
+// The old key stops working at once, even for an upload that's under way.
+fn replace_key(caller: Staff<Text>, request: Request, name: SystemName) -> Response {
+  key = auth.new_token()
+  database.write(request, caller, (state, _) => {
+    if not state.systems.update(name, system => { system.key_hash = codec.hex(key.hash) }) {
+      fail error.not_found()
+    }
+
+    http.json_of(200, Named { name }).with_token("key", key)
+  })
+}
+
+// A system that was registered by mistake never uploads, so there'd be no set until it's removed.
+fn remove(caller: Staff<Text>, request: Request, name: Str) -> Response {
+  database.write(request, caller, (state, _) => {
+    if not state.systems.has(name) { fail error.not_found() }
+    if state.is_in_use(name) {
+      fail error.conflict("it has uploaded, or another system's backup names it", code: "in_use")
+    }
+
+    state.systems.remove(name)
+    http.empty(204)
   })
 }
