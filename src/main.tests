@@ -1,5 +1,7 @@
 // Scenes about who may call, and about the list of systems.
 import tasks
+import server/access_test { Customer }
+import server/request_search
 import server/scenarios { anonymous, count_writes_containing, kill, start, wait }
 import ./scene { refusal, register, staff, staff_setting, try_register, upload, with_key }
 
@@ -87,4 +89,24 @@ test "a system can't list or manage the systems" {
       expect reply.status() == 403
     }
   })
+}
+
+// Takes a pair of systems through each route, for the search to replay with changes.
+fn set_up_pair(name: Str) -> Customer {
+  (sender, receiver) = (register("{name}-a"), register("{name}-b"))
+  for count in 1..=3 {
+    _ = upload(sender, "{receiver.name}:{count}", "")
+    _ = upload(receiver, "", "{sender.name}:{count}")
+  }
+
+  _ = scene.mark_damaged(sender.name, 3)
+  _ = scene.prune(1)
+  _ = register("{name}-c")
+  _ = staff().post("/systems/{name}-c/key", "")
+  _ = staff().delete("/systems/{name}-c")
+  Customer { people: [staff(), sender, receiver] }
+}
+
+test "no sequence of requests breaks a rule, panics or gets a 500" (seed: request_search.Seed) {
+  request_search.run(with_server, seed, set_up_pair)
 }
