@@ -8,10 +8,14 @@ import ./current_set
 import ./recovery { Member }
 import ./state { database, State }
 
-// Uploads wait while a change runs, so a larger job takes several requests.
-const batch_size = 10_000
+// Uploads wait while a change runs, so a larger job takes several requests. With its file's
+// bookkeeping, each backup is five rows.
+const batch_size = 1_000
 
-pub fn add_routes(edit router: http.Router<Text>) { router.write("POST /prune", handle) }
+pub fn add_routes(edit router: http.Router<Text>) {
+  // On a full vault, the search and its rule together come close to a change's usual second.
+  router.with(http.Options { cpu: 10s }, group => group.write("POST /prune", handle))
+}
 
 // How many sound backups to keep behind each member, in case that turns out to be damaged.
 type Keep = Int where it >= 0

@@ -1,0 +1,14 @@
+#!/usr/bin/env python3
+"""The largest vault: 50 systems with 2,000 backups each.
+
+Run it in an empty folder, with the built server's path in PROGRAM and a free port in PORT.
+"""
+import pathlib
+import sys
+
+sys.path.insert(0, str(pathlib.Path(__file__).resolve().parent.parent / "test"))
+
+import domino
+from harness import LONGEST_NAMES
+
+domino.run(LONGEST_NAMES, depth=2000)
