@@ -14,7 +14,25 @@ pub fn Verdict.members(self) -> List<Member> {
 }
 
 pub fn of(state: State) -> Verdict {
+  claim if result is :found(members) { is_recovery_set(state, members) }
+  claim every other: List<Member> {
+    if sends_never_shrink(state) and is_recovery_set(state, other) {
+      result is :found(members)
+        and members.size == other.size
+        and every at in 0..other.size { other[at].backup.number <= members[at].backup.number }
+    }
+  }
+
   histories = state.systems.all().keys().map(system => history_of(state, system))
+  prove if sends_never_shrink(state) { recovery.sends_never_shrink(histories) }
+  prove every other: List<Member> {
+    if is_recovery_set(state, other) {
+      recovery.is_consistent(histories, positions(histories, other)) and every at in 0..other.size {
+        histories[at].backups[positions(histories, other)[at]].number == other[at].backup.number
+      }
+    }
+  }
+
   match recovery.newest_consistent(histories) {
     :found(choice) => :found(List.filled_by(histories.size, at => {
       Member { system: histories[at].system, backup: histories[at].backups[choice[at]] }
@@ -24,12 +42,84 @@ pub fn of(state: State) -> Verdict {
   }
 }
 
-fn history_of(state: State, system: Str) -> History {
+// The system's sound backups.
+pub fn history_of(state: State, system: Str) -> History {
+  claim result.system == system
+  claim every backup in result.backups { is_sound(state, system, backup) }
+  claim every number: Int {
+    if state.backups.row((system, number)) is some(row) and not row.is_damaged {
+      any backup in result.backups { backup.number == number }
+    }
+  }
+
+  claim every later in 0..result.backups.size {
+    every earlier in 0..later {
+      result.backups[earlier].number < result.backups[later].number
+    }
+  }
+
+  rows = state.backups.all().under(system).to_list()
+  prove every later in 0..rows.size {
+    every earlier in 0..later { rows[earlier].0.1 < rows[later].0.1 }
+  }
+
   var backups = List<Candidate>()
-  for row in state.backups.all().under(system) {
-    if row.value().is_damaged { continue }
-    backups.push(Candidate { number: row.key().1, counts: row.value().counts })
+  for at, ((_, number), row) in rows {
+    invariant every backup in backups { is_sound(state, system, backup) }
+    invariant every backup in backups {
+      every left in at..rows.size { backup.number < rows[left].0.1 }
+    }
+
+    invariant every done in 0..at {
+      rows[done].1.is_damaged or any backup in backups { backup.number == rows[done].0.1 }
+    }
+
+    invariant every later in 0..backups.size {
+      every earlier in 0..later { backups[earlier].number < backups[later].number }
+    }
+
+    if not row.is_damaged { backups.push(Candidate { number, counts: row.counts }) }
   }
 
   History { system, backups }
+}
+
+// One sound backup for each system, and none has received more from another than that has sent.
+pub spec fn is_recovery_set(state: State, members: [Member]) -> Bool {
+  members.map(member => member.system) == state.systems.entries().map(entry => entry.0)
+    and (every member in members { is_sound(state, member.system, member.backup) })
+    and every receiver in members {
+      every sender in members {
+        receiver.system == sender.system
+          or (receiver.backup.counts.received.get(sender.system) else 0)
+            <= (sender.backup.counts.sent.get(receiver.system) else 0)
+      }
+    }
+}
+
+// It's stored with these counts, and isn't marked damaged.
+pub spec fn is_sound(state: State, system: Str, backup: Candidate) -> Bool {
+  state.backups.row((system, backup.number)) is some(row)
+    and not row.is_damaged
+    and identical(row.counts, backup.counts)
+}
+
+// `State.rules` refuses an upload that would break this.
+spec fn sends_never_shrink(state: State) -> Bool {
+  every system: Text, earlier: Int, later: Int, peer: Text {
+    if earlier < later
+        and state.backups.row((system, earlier)) is some(first)
+        and not first.is_damaged
+        and state.backups.row((system, later)) is some(second)
+        and not second.is_damaged {
+      (first.counts.sent.get(peer) else 0) <= (second.counts.sent.get(peer) else 0)
+    }
+  }
+}
+
+// Where each member is in its system's history.
+spec fn positions(histories: [History], members: [Member]) -> [Size] {
+  range_list(0, min(histories.size, members.size)).map(at => {
+    histories[at].backups.find_where(backup => backup.number == members[at].backup.number) else 0
+  })
 }

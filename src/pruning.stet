@@ -30,16 +30,34 @@ fn handle(caller: Staff<Text>, request: Request, policy: Policy) -> Response {
 }
 
 fn prune(edit state: State, keep: Keep, limit: Size) -> Pruned {
+  claim every member in current_set.of(old state).members() {
+    current_set.is_sound(state, member.system, member.backup)
+  }
+
+  members = current_set.of(state).members()
   var unneeded = damaged(state)
-  for member in current_set.of(state).members() { unneeded.append(outdated(state, member, keep)) }
+  for member in members {
+    invariant every id in unneeded { not is_member(members, id) }
+
+    unneeded.append(outdated(state, member, keep))
+  }
 
   more = unneeded.size > limit
   unneeded.truncate(limit)
-  for id in unneeded { state.backups.remove((id.system, id.number)) }
+  for id in unneeded {
+    invariant every member in members { current_set.is_sound(state, member.system, member.backup) }
+
+    state.backups.remove((id.system, id.number))
+  }
+
   Pruned { removed: unneeded, more }
 }
 
 fn damaged(state: State) -> List<BackupId> {
+  claim every id in result {
+    state.backups.row((id.system, id.number))?.is_damaged == true
+  }
+
   var found = List<BackupId>()
   for row in state.backups.all() {
     if row.value().is_damaged {
@@ -52,14 +70,18 @@ fn damaged(state: State) -> List<BackupId> {
 
 // The sound backups that are older than this member, apart from the newest `keep` of those.
 fn outdated(state: State, member: Member, keep: Keep) -> List<BackupId> {
-  var older = List<BackupId>()
-  for row in state.backups.all().under(member.system) {
-    (system, number) = row.key()
-    if number < member.backup.number and not row.value().is_damaged {
-      older.push(BackupId { system, number })
-    }
+  claim every id in result {
+    id.system == member.system and id.number < member.backup.number
   }
 
+  history = current_set.history_of(state, member.system)
+  var older = history.backups.filter(backup => backup.number < member.backup.number)
   older.truncate(max(older.size - keep, 0))
-  older
+  older.map(backup => BackupId { system: member.system, number: backup.number })
+}
+
+spec fn is_member(members: [Member], id: BackupId) -> Bool {
+  any member in members {
+    member.system == id.system and member.backup.number == id.number
+  }
 }
