@@ -77,7 +77,7 @@ fn upload(
     max_backup_bytes,
     edit out,
     database,
-    // This runs before the body is read, and again as the backup is saved.
+    // This saves reading a large body that would be refused anyway.
     (state, _) => {
       check_upload(state, name, counts)
       name
@@ -111,6 +111,7 @@ fn check_upload(state: State, name: Str, counts: Counts) {
 
 // Returns the backup's number.
 fn add(edit state: State, name: Str, take backup: Backup) -> Int {
+  check_upload(state, name, backup.counts)
   var system = error.found(state.systems.get(name))
   system.last_number += 1
   number = system.last_number

@@ -16,7 +16,7 @@ pub fn Verdict.members(self) -> List<Member> {
 pub fn of(state: State) -> Verdict {
   claim if result is :found(members) { is_recovery_set(state, members) }
   claim every other: List<Member> {
-    if sends_never_shrink(state) and is_recovery_set(state, other) {
+    if state.sends_never_shrink() and is_recovery_set(state, other) {
       result is :found(members)
         and members.size == other.size
         and every at in 0..other.size { other[at].backup.number <= members[at].backup.number }
@@ -24,7 +24,7 @@ pub fn of(state: State) -> Verdict {
   }
 
   histories = state.systems.all().keys().map(system => history_of(state, system))
-  prove if sends_never_shrink(state) { recovery.sends_never_shrink(histories) }
+  prove if state.sends_never_shrink() { recovery.sends_never_shrink(histories) }
   prove every other: List<Member> {
     if is_recovery_set(state, other) {
       recovery.is_consistent(histories, positions(histories, other)) and every at in 0..other.size {
@@ -102,19 +102,6 @@ pub spec fn is_sound(state: State, system: Str, backup: Candidate) -> Bool {
   state.backups.row((system, backup.number)) is some(row)
     and not row.is_damaged
     and identical(row.counts, backup.counts)
-}
-
-// `State.rules` refuses an upload that would break this.
-spec fn sends_never_shrink(state: State) -> Bool {
-  every system: Text, earlier: Int, later: Int, peer: Text {
-    if earlier < later
-        and state.backups.row((system, earlier)) is some(first)
-        and not first.is_damaged
-        and state.backups.row((system, later)) is some(second)
-        and not second.is_damaged {
-      (first.counts.sent.get(peer) else 0) <= (second.counts.sent.get(peer) else 0)
-    }
-  }
 }
 
 // Where each member is in its system's history.

@@ -34,6 +34,13 @@ fn prune(edit state: State, keep: Keep, limit: Size) -> Pruned {
     current_set.is_sound(state, member.system, member.backup)
   }
 
+  // It only removes backups, and leaves the rest as they were.
+  claim identical(state.systems, old state.systems)
+  claim every key: (Text, Int) {
+    state.backups.row(key) is none
+      or identical(state.backups.row(key), (old state).backups.row(key))
+  }
+
   members = current_set.of(state).members()
   var unneeded = damaged(state)
   for member in members {

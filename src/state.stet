@@ -3,7 +3,7 @@ import error
 import server/attachments
 import server/saved_state { Tx }
 import server/store
-import ./counts { Counts }
+import ./counts { Count, Counts }
 import ./current_set
 
 pub const max_systems = 50
@@ -18,7 +18,7 @@ fn is_system_name(text: Str) -> Bool {
 }
 
 // `last_number` is that of its latest upload, which may have been pruned since.
-pub data System { key_hash: Text, last_number: Int = 0 }
+pub data System { key_hash: Text, last_number: Count = 0 }
 
 pub data SystemIndexes { key_hash: store.Index<Text> }
 
@@ -45,15 +45,24 @@ pub const database = saved_state.Database<State>.new()
 // Whether none of these counts is lower than in the system's latest sound backup. A damaged one
 // doesn't bind it, since its counts may be wrong, or from before a restore.
 pub fn State.counts_carry_on(self, system: Str, counts: Counts) -> Bool {
-  for row in @backups.all().under(system).reversed() {
-    if not row.value().is_damaged { return counts.can_follow(row.value().counts) }
+  claim every number: Int, peer: Text {
+    if result
+        and @sends_never_shrink()
+        and @backups.row((system, number)) is some(row)
+        and not row.is_damaged {
+      (row.counts.sent.get(peer) else 0) <= (counts.sent.get(peer) else 0)
+    }
   }
 
-  true
+  history = current_set.history_of(self, system)
+  latest = history.backups.last() else return true
+  counts.can_follow(latest.counts)
 }
 
 // Whether the system has ever uploaded, or a stored backup has a count for it.
 pub fn State.is_in_use(self, name: Str) -> Bool {
+  claim if @systems.row(name) is some(system) and system.last_number > 0 { result }
+
   if @systems.get(name) is some(system) and system.last_number > 0 { return true }
   for row in @backups.all() {
     if row.value().counts.sent.has(name) or row.value().counts.received.has(name) { return true }
@@ -61,6 +70,30 @@ pub fn State.is_in_use(self, name: Str) -> Bool {
 
   false
 }
+
+// Without this, two consistent sets could each be the newer one for a different system.
+pub spec fn State.sends_never_shrink(self) -> Bool {
+  every system: Text, earlier: Int, later: Int, peer: Text {
+    if earlier < later
+        and @backups.row((system, earlier)) is some(first)
+        and not first.is_damaged
+        and @backups.row((system, later)) is some(second)
+        and not second.is_damaged {
+      (first.counts.sent.get(peer) else 0) <= (second.counts.sent.get(peer) else 0)
+    }
+  }
+}
+
+// True of a new vault, and after every change.
+spec fn State.is_valid(self) -> Bool {
+  @sends_never_shrink() and every name: Text, number: Int {
+    if @backups.row((name, number)) is not none {
+      @systems.row(name) is some(system) and 1 <= number <= system.last_number
+    }
+  }
+}
+
+pub proof fn new_state_is_valid() { claim State {}.is_valid() }
 
 pub const system_role = 0
 pub const staff_role = 1
@@ -119,6 +152,10 @@ pub State is saved_state.Stored {
       members = current_set.of(before).members()
       set_remains = members.all(member => backups.has((member.system, member.backup.number)))
       tx.guard_rule("no member of the current set is removed", set_remains)
+    }
+
+    if not tx.skips_proof {
+      proved require if before.is_valid() { after.is_valid() }
     }
   }
 }
