@@ -34,6 +34,13 @@ fn prune(edit state: State, keep: Keep, limit: Size) -> Pruned {
     current_set.is_sound(state, member.system, member.backup)
   }
 
+  // A sound backup goes only if its system's member is newer.
+  claim every system: Text, number: Int {
+    if state.backups.row((system, number)) is none {
+      may_go(old state, current_set.of(old state).members(), system, number)
+    }
+  }
+
   // It only removes backups, and leaves the rest as they were.
   claim identical(state.systems, old state.systems)
   claim every key: (Text, Int) {
@@ -45,6 +52,7 @@ fn prune(edit state: State, keep: Keep, limit: Size) -> Pruned {
   var unneeded = damaged(state)
   for member in members {
     invariant every id in unneeded { not is_member(members, id) }
+    invariant every id in unneeded { may_go(state, members, id.system, id.number) }
 
     unneeded.append(outdated(state, member, keep))
   }
@@ -53,6 +61,10 @@ fn prune(edit state: State, keep: Keep, limit: Size) -> Pruned {
   unneeded.truncate(limit)
   for id in unneeded {
     invariant every member in members { current_set.is_sound(state, member.system, member.backup) }
+
+    invariant every system: Text, number: Int {
+      if state.backups.row((system, number)) is none { may_go(old state, members, system, number) }
+    }
 
     state.backups.remove((id.system, id.number))
   }
@@ -91,4 +103,10 @@ spec fn is_member(members: [Member], id: BackupId) -> Bool {
   any member in members {
     member.system == id.system and member.backup.number == id.number
   }
+}
+
+spec fn may_go(state: State, members: [Member], system: Str, number: Int) -> Bool {
+  row = state.backups.row((system, number)) else return true
+  row.is_damaged
+    or any member in members { member.system == system and number < member.backup.number }
 }

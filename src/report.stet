@@ -37,6 +37,8 @@ fn no_set(message: Str, system: Str, take sender: Text?) -> Response {
 }
 
 fn report_on(state: State, members: [Member]) -> Report {
+  proved require current_set.is_recovery_set(state, members)
+
   views = members.map(member => {
     row = state.backups.get((member.system, member.backup.number)) else panic("a member is stored")
     backups.view(member.system, member.backup.number, row)

@@ -7,6 +7,8 @@ import ./recovery { Member }
 pub data Resend is Json { from: Text, to: Text, first: Int, last: Int }
 
 pub fn ranges(members: [Member]) -> List<Resend> {
+  proved require has_distinct_systems(members)
+
   // No message is lost.
   claim every sender in members {
     every receiver in members {
@@ -25,7 +27,50 @@ pub fn ranges(members: [Member]) -> List<Resend> {
     }
   }
 
-  members.flat_map(sender => members.filter_map(receiver => between(sender, receiver)))
+  // No pair has two ranges, so nothing is resent twice.
+  claim has_distinct_pairs(result)
+
+  var found = List<Resend>()
+  for at, sender in members {
+    invariant has_distinct_pairs(found)
+    invariant every range in found {
+      every left in at..members.size { range.from != members[left].system }
+    }
+
+    found.append(ranges_from(sender, members))
+  }
+
+  found
+}
+
+fn ranges_from(sender: Member, members: [Member]) -> List<Resend> {
+  proved require has_distinct_systems(members)
+
+  claim every receiver in members {
+    if is_in_flight(sender, receiver) {
+      any range in result { is_gap(range, sender, receiver) }
+    }
+  }
+
+  claim every range in result {
+    any receiver in members {
+      is_in_flight(sender, receiver) and is_gap(range, sender, receiver)
+    }
+  }
+
+  claim has_distinct_pairs(result)
+
+  var found = List<Resend>()
+  for at, receiver in members {
+    invariant has_distinct_pairs(found)
+    invariant every range in found {
+      every left in at..members.size { range.to != members[left].system }
+    }
+
+    if between(sender, receiver) is some(range) { found.push(range) }
+  }
+
+  found
 }
 
 fn between(sender: Member, receiver: Member) -> Resend? {
@@ -46,4 +91,16 @@ spec fn is_gap(range: Resend, sender: Member, receiver: Member) -> Bool {
     and range.to == receiver.system
     and range.first == (receiver.backup.counts.received.get(sender.system) else 0) + 1
     and range.last == (sender.backup.counts.sent.get(receiver.system) else 0)
+}
+
+pub spec fn has_distinct_systems(members: [Member]) -> Bool {
+  every j in 0..members.size {
+    every i in 0..j { members[i].system != members[j].system }
+  }
+}
+
+spec fn has_distinct_pairs(list: [Resend]) -> Bool {
+  every j in 0..list.size {
+    every i in 0..j { list[i].from != list[j].from or list[i].to != list[j].to }
+  }
 }
