@@ -59,15 +59,7 @@ fn prune(edit state: State, keep: Keep, limit: Size) -> Pruned {
 
   more = unneeded.size > limit
   unneeded.truncate(limit)
-  for id in unneeded {
-    invariant every member in members { current_set.is_sound(state, member.system, member.backup) }
-
-    invariant every system: Text, number: Int {
-      if state.backups.row((system, number)) is none { may_go(old state, members, system, number) }
-    }
-
-    state.backups.remove((id.system, id.number))
-  }
+  for id in unneeded { state.backups.remove((id.system, id.number)) }
 
   Pruned { removed: unneeded, more }
 }

@@ -40,13 +40,15 @@ pub fn newest_consistent(histories: [History]) -> Outcome {
   var unchecked = List.filled(histories.size, true)
   while unchecked.find(true) is some(system) {
     decreases choice.sum() * 2 + unchecked.count(it => it)
-    invariant is_choice(histories, choice) and unchecked.size == histories.size
+
+    // Two systems that have both been checked agree.
     invariant every receiver in 0..histories.size {
       every sender in 0..histories.size {
         unchecked[receiver] or unchecked[sender] or agrees(histories, choice, receiver, sender)
       }
     }
 
+    // No consistent choice has been stepped past.
     invariant every other: List<Size> {
       if sends_never_shrink(histories) and is_consistent(histories, other) {
         is_no_newer(other, choice)
@@ -113,8 +115,7 @@ spec fn is_no_newer(choice: [Size], than: [Size]) -> Bool {
   choice.size == than.size and every system in 0..choice.size { choice[system] <= than[system] }
 }
 
-// Without this, two sets could each be the newer one for a different system. The vault refuses an
-// upload that would break it.
+// It follows from `State.sends_never_shrink`, which every change to the vault keeps true.
 pub spec fn sends_never_shrink(histories: [History]) -> Bool {
   every sender in 0..histories.size {
     every receiver in 0..histories.size {

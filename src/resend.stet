@@ -32,7 +32,6 @@ pub fn ranges(members: [Member]) -> List<Resend> {
 
   var found = List<Resend>()
   for at, sender in members {
-    invariant has_distinct_pairs(found)
     invariant every range in found {
       every left in at..members.size { range.from != members[left].system }
     }
@@ -62,7 +61,6 @@ fn ranges_from(sender: Member, members: [Member]) -> List<Resend> {
 
   var found = List<Resend>()
   for at, receiver in members {
-    invariant has_distinct_pairs(found)
     invariant every range in found {
       every left in at..members.size { range.to != members[left].system }
     }
