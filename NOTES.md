@@ -10,6 +10,7 @@
 - **What if no set exists?** Here the vault says so, and names the system that ran out of backups.
   It doesn't leave a system out, or offer to start one from nothing. So there's no set from when a
   system is registered until its first upload.
+- **Can a system be retired?** Not here, once it has uploaded. One of its backups stays in every set.
 - **Who may do what?** Here a system can only upload its own backups, and staff do everything else.
 
 ## Rules that must always hold
@@ -20,3 +21,20 @@
 5. We are told to resend exactly the messages that were sent and not received: none lost, none twice.
 6. A backup that the vault accepted comes back byte for byte, even after a crash, until it's pruned.
 7. Only a system can add its own backups, and only recovery staff can read, mark or prune them.
+
+## Other rules
+- "Newest" means the last to be accepted, so a system should send one backup at a time. Numbers start
+  at 1 and aren't used again.
+- An upload gets 409 `counts_went_back` if any count is lower than in that system's latest undamaged
+  backup. Otherwise there might be no single newest set.
+- Counts may only name other registered systems (400 `unknown_peer`). Both lists are required.
+- An empty backup is refused (400 `empty_backup`), as that's what a failed dump leaves.
+- A system's name is 1 to 64 lowercase letters, digits, hyphens or underscores.
+- A damaged backup can be downloaded until it's pruned.
+- While there's no set, pruning removes only damaged backups. With no systems, the set is empty.
+- Nothing is pruned unless staff ask. At 2,000 backups an upload gets 409 `too_many_backups`, and over
+  the quota, 403 `over_quota`.
+- Reading a set doesn't reserve it. If uploads move the set on, pruning may remove the earlier members.
+- Pruned files are deleted in the background. That system's next upload waits for it, and gets 503
+  after 20 seconds.
+- Replacing a key stops the old one at once, even for an upload that's under way.
