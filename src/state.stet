@@ -54,9 +54,17 @@ pub fn State.counts_carry_on(self, system: Str, counts: Counts) -> Bool {
     }
   }
 
-  history = current_set.history_of(self, system)
-  latest = history.backups.last() else return true
-  counts.can_follow(latest.counts)
+  for row in @backups.all().under(system).reversed() {
+    invariant every number: Int {
+      if @backups.row((system, number)) is some(backup) and not backup.is_damaged {
+        _rest.rows_left().has((system, number))
+      }
+    }
+
+    if not row.value().is_damaged { return counts.can_follow(row.value().counts) }
+  }
+
+  true
 }
 
 // Whether the system has ever uploaded, or a stored backup has a count for it.
