@@ -8,7 +8,11 @@ import ./recovery { Member }
 import ./resend { Resend }
 import ./state { database, State }
 
-pub fn add_routes(edit router: http.Router<Text>) { router.read("GET /recovery-set", show) }
+pub fn add_routes(edit router: http.Router<Text>) {
+  // On a full vault the search can outlast a request's CPU limit, and a busy server mustn't drop
+  // it.
+  router.with(http.Options { slow: :finish }, group => group.read("GET /recovery-set", show))
+}
 
 // `stepped_over` is the sound backups that are newer than their system's member. After a restore
 // they describe a history that was undone, so staff mark them damaged.
