@@ -55,6 +55,17 @@ fn expect_report_to_match(sites: [Site]) {
 
   expect named_in(report, "members") == "a {best[0].number}, b {best[1].number}, c {best[2].number}"
 
+  var newer = List<Text>()
+  for at, site in sites {
+    for saved in site.saved {
+      if saved.number > best[at].number and not saved.is_damaged {
+        newer.push("{names[at]} {saved.number}")
+      }
+    }
+  }
+
+  expect named_in(report, "stepped_over") == newer.join(", ")
+
   var in_flight = List<Text>(), resent = List<Text>()
   for from in 0..3 {
     for to in 0..3 {

@@ -48,15 +48,53 @@ fn report_on(state: State, members: [Member]) -> Report {
     backups.view(member.system, member.backup.number, row)
   })
 
-  var stepped_over = List<BackupId>()
-  for member in members {
-    for row in state.backups.all()
-        .under(member.system)
-        .after((member.system, member.backup.number)) {
-      if row.value().is_damaged { continue }
-      stepped_over.push(BackupId { system: member.system, number: row.key().1 })
-    }
+  Report {
+    members: views,
+    resend: resend.ranges(members),
+    stepped_over: stepped_over(state, members),
+  }
+}
+
+fn stepped_over(state: State, members: [Member]) -> List<BackupId> {
+  // One too many would lose a good backup, and one too few would let an undone history back in.
+  claim every id: BackupId { result.has(id) == is_stepped_over(state, members, id) }
+
+  var found = List<BackupId>()
+  for at, member in members {
+    invariant every id: BackupId { found.has(id) == is_stepped_over(state, members[..at], id) }
+
+    found.append(newer_than(state, member))
   }
 
-  Report { members: views, resend: resend.ranges(members), stepped_over }
+  found
+}
+
+fn newer_than(state: State, member: Member) -> List<BackupId> {
+  claim every id: BackupId { result.has(id) == is_newer(state, id, member) }
+
+  var found = List<BackupId>()
+  for row in state.backups.all().under(member.system).after((member.system, member.backup.number)) {
+    invariant every id in found { is_newer(state, id, member) }
+    invariant every id: BackupId {
+      if is_newer(state, id, member) {
+        found.has(id) or _rest.rows_left().has((id.system, id.number))
+      }
+    }
+
+    if row.value().is_damaged { continue }
+    found.push(BackupId { system: member.system, number: row.key().1 })
+  }
+
+  found
+}
+
+spec fn is_stepped_over(state: State, members: [Member], id: BackupId) -> Bool {
+  any member in members { is_newer(state, id, member) }
+}
+
+// It's a sound backup of the member's system, and came after the member.
+spec fn is_newer(state: State, id: BackupId, member: Member) -> Bool {
+  id.system == member.system
+    and id.number > member.backup.number
+    and state.backups.row((id.system, id.number))?.is_damaged == false
 }
