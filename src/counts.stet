@@ -13,15 +13,17 @@ pub fn Counts.peers(self) -> List<Text> { @sent.keys() + @received.keys() }
 
 // Whether one system could have had `earlier`, and then these counts.
 pub fn Counts.can_follow(self, earlier: Counts) -> Bool {
-  claim if result {
-    every peer: Text {
-      (@sent.get(peer) else 0) >= (earlier.sent.get(peer) else 0)
-        and (@received.get(peer) else 0) >= (earlier.received.get(peer) else 0)
-    }
-  }
+  claim result == earlier.is_within(self)
 
   earlier.sent.all((peer, count) => @sent_to(peer) >= count)
     and earlier.received.all((peer, count) => @received_from(peer) >= count)
+}
+
+pub spec fn Counts.is_within(self, later: Counts) -> Bool {
+  every peer: Text {
+    (@sent.get(peer) else 0) <= (later.sent.get(peer) else 0)
+      and (@received.get(peer) else 0) <= (later.received.get(peer) else 0)
+  }
 }
 
 // Reads a list such as "stockroom:12,payroll:3". Returns none if it's malformed, or has a name

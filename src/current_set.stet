@@ -16,7 +16,7 @@ pub fn Verdict.members(self) -> List<Member> {
 pub fn of(state: State) -> Verdict {
   claim if result is :found(members) { is_recovery_set(state, members) }
   claim every other: List<Member> {
-    if state.sends_never_shrink() and is_recovery_set(state, other) {
+    if state.counts_never_shrink() and is_recovery_set(state, other) {
       result is :found(members)
         and members.size == other.size
         and every at in 0..other.size { other[at].backup.number <= members[at].backup.number }
@@ -24,7 +24,7 @@ pub fn of(state: State) -> Verdict {
   }
 
   histories = state.systems.all().keys().map(system => history_of(state, system))
-  prove if state.sends_never_shrink() { recovery.sends_never_shrink(histories) }
+  prove if state.counts_never_shrink() { recovery.sends_never_shrink(histories) }
   prove every other: List<Member> {
     if is_recovery_set(state, other) {
       recovery.is_consistent(histories, positions(histories, other)) and every at in 0..other.size {

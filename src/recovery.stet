@@ -115,7 +115,7 @@ spec fn is_no_newer(choice: [Size], than: [Size]) -> Bool {
   choice.size == than.size and every system in 0..choice.size { choice[system] <= than[system] }
 }
 
-// It follows from `State.sends_never_shrink`, which every change to the vault keeps true.
+// It follows from `State.counts_never_shrink`, which every change to the vault keeps true.
 pub spec fn sends_never_shrink(histories: [History]) -> Bool {
   every sender in 0..histories.size {
     every receiver in 0..histories.size {

@@ -45,14 +45,7 @@ pub const database = saved_state.Database<State>.new()
 // Whether none of these counts is lower than in the system's latest sound backup. A damaged one
 // doesn't bind it, since its counts may be wrong, or from before a restore.
 pub fn State.counts_carry_on(self, system: Str, counts: Counts) -> Bool {
-  claim every number: Int, peer: Text {
-    if result
-        and @sends_never_shrink()
-        and @backups.row((system, number)) is some(row)
-        and not row.is_damaged {
-      (row.counts.sent.get(peer) else 0) <= (counts.sent.get(peer) else 0)
-    }
-  }
+  claim if @counts_never_shrink() { result == @has_none_higher(system, counts) }
 
   for row in @backups.all().under(system).reversed() {
     invariant every number: Int {
@@ -61,7 +54,24 @@ pub fn State.counts_carry_on(self, system: Str, counts: Counts) -> Bool {
       }
     }
 
-    if not row.value().is_damaged { return counts.can_follow(row.value().counts) }
+    if row.value().is_damaged { continue }
+    spec latest = row.key().1
+    prove @backups.row((system, latest)) is some(backup) and identical(backup, row.value())
+    prove every number: Int {
+      if @backups.row((system, number)) is some(backup) and not backup.is_damaged {
+        number <= latest
+      }
+    }
+
+    prove every number: Int {
+      if @counts_never_shrink()
+          and @backups.row((system, number)) is some(backup)
+          and not backup.is_damaged {
+        backup.counts.is_within(row.value().counts)
+      }
+    }
+
+    return counts.can_follow(row.value().counts)
   }
 
   true
@@ -79,22 +89,31 @@ pub fn State.is_in_use(self, name: Str) -> Bool {
   false
 }
 
+// No sound backup of the system has a count that's higher than in these.
+pub spec fn State.has_none_higher(self, system: Str, counts: Counts) -> Bool {
+  every number: Int {
+    if @backups.row((system, number)) is some(row) and not row.is_damaged {
+      row.counts.is_within(counts)
+    }
+  }
+}
+
 // Without this, two consistent sets could each be the newer one for a different system.
-pub spec fn State.sends_never_shrink(self) -> Bool {
-  every system: Text, earlier: Int, later: Int, peer: Text {
+pub spec fn State.counts_never_shrink(self) -> Bool {
+  every system: Text, earlier: Int, later: Int {
     if earlier < later
         and @backups.row((system, earlier)) is some(first)
         and not first.is_damaged
         and @backups.row((system, later)) is some(second)
         and not second.is_damaged {
-      (first.counts.sent.get(peer) else 0) <= (second.counts.sent.get(peer) else 0)
+      first.counts.is_within(second.counts)
     }
   }
 }
 
 // True of a new vault, and after every change.
-spec fn State.is_valid(self) -> Bool {
-  @sends_never_shrink() and every name: Text, number: Int {
+pub spec fn State.is_valid(self) -> Bool {
+  @counts_never_shrink() and every name: Text, number: Int {
     if @backups.row((name, number)) is not none {
       @systems.row(name) is some(system) and 1 <= number <= system.last_number
     }
