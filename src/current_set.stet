@@ -23,7 +23,17 @@ pub fn of(state: State) -> Verdict {
     }
   }
 
-  histories = state.systems.all().keys().map(system => history_of(state, system))
+  // If there's no set, the system that's named has no sound backup, or has run out of them.
+  claim if result is :no_backup(system) {
+    state.systems.row(system) is not none and not has_sound_backup(state, system)
+  }
+
+  claim if result is :ran_out(receiver, sender) and state.counts_never_shrink() {
+    has_sound_backup(state, receiver) and has_run_out(histories_of(state), receiver, sender)
+  }
+
+  histories = histories_of(state)
+  prove if state.counts_never_shrink() { recovery.receipts_never_shrink(histories) }
   prove if state.counts_never_shrink() { recovery.sends_never_shrink(histories) }
   prove every other: List<Member> {
     if is_recovery_set(state, other) {
@@ -40,6 +50,10 @@ pub fn of(state: State) -> Verdict {
     :no_backup(system) => :no_backup(histories[system].system)
     :ran_out(receiver, sender) => :ran_out(histories[receiver].system, histories[sender].system)
   }
+}
+
+fn histories_of(state: State) -> List<History> {
+  state.systems.all().keys().map(system => history_of(state, system))
 }
 
 // The system's sound backups.
@@ -102,6 +116,20 @@ pub spec fn is_sound(state: State, system: Str, backup: Candidate) -> Bool {
   state.backups.row((system, backup.number)) is some(row)
     and not row.is_damaged
     and identical(row.counts, backup.counts)
+}
+
+spec fn has_sound_backup(state: State, system: Str) -> Bool {
+  any number: Int { state.backups.row((system, number))?.is_damaged == false }
+}
+
+spec fn has_run_out(histories: [History], receiver: Str, sender: Str) -> Bool {
+  any to in 0..histories.size {
+    any from in 0..histories.size {
+      histories[to].system == receiver
+        and histories[from].system == sender
+        and recovery.has_run_out(histories, to, from)
+    }
+  }
 }
 
 // Where each member is in its system's history.

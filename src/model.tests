@@ -1,7 +1,7 @@
 // Runs the real server beside a model that's written from SPEC.md, and calls none of the server's
 // code. Three systems exchange numbered messages, and the model tries every combination of backups.
 import random
-import server/scenarios { TestClient, kill, start }
+import server/scenarios { Reply, TestClient, kill, start }
 import ./main
 import ./scene { chosen, mark_damaged, named_in, prune, register, staff, staff_setting, upload }
 
@@ -46,11 +46,41 @@ fn best_set(sites: [Site]) -> List<Saved>? {
   best
 }
 
+// For each system, the sound backups that no message rules out. One is ruled out if it has received
+// more than all of those that a sender has left. This stops short of a system's oldest.
+fn not_ruled_out(sites: [Site]) -> List<List<Saved>> {
+  var left = sites.map(site => site.saved.filter(saved => not saved.is_damaged))
+  for _ in 0..sites.sum(site => site.saved.size) {
+    for to in 0..3 {
+      for from in 0..3 {
+        if left[to].size > 1 and is_ahead(left, to, left[to].size - 1, from) { _ = left[to].pop() }
+      }
+    }
+  }
+
+  left
+}
+
+fn is_ahead(left: [List<Saved>], to: Int, at: Int, from: Int) -> Bool {
+  left[from].all(theirs => theirs.tally.sent[to] < left[to][at].tally.received[from])
+}
+
+fn expect_right_system_named(sites: [Site], report: Reply) {
+  named = position_of(report.text_at("system"))
+  if sites.any(site => site.saved.all(saved => saved.is_damaged)) {
+    expect sites[named].saved.all(saved => saved.is_damaged)
+  } else {
+    expect is_ahead(not_ruled_out(sites), named, 0, position_of(report.text_at("sender")))
+  }
+}
+
+fn position_of(name: Str) -> Int { names.find(name) else panic("the reply names no system") }
+
 fn expect_report_to_match(sites: [Site]) {
   report = staff().get("/recovery-set")
   best = best_set(sites) else {
     expect report.status() == 409
-    return
+    return expect_right_system_named(sites, report)
   }
 
   expect named_in(report, "members") == "a {best[0].number}, b {best[1].number}, c {best[2].number}"

@@ -30,6 +30,18 @@ pub fn newest_consistent(histories: [History]) -> Outcome {
     }
   }
 
+  // If there's no set, the system that's named is really the one in the way.
+  claim (result is :no_backup(_)) == histories.any(history => history.backups.is_empty())
+  claim if result is :no_backup(system) {
+    system < histories.size and histories[system].backups.is_empty()
+  }
+
+  claim if result is :ran_out(receiver, sender) {
+    receiver < histories.size
+      and sender < histories.size
+      and if receipts_never_shrink(histories) { has_run_out(histories, receiver, sender) }
+  }
+
   if histories.find_where(history => history.backups.is_empty()) is some(system) {
     return :no_backup(system)
   }
@@ -38,6 +50,7 @@ pub fn newest_consistent(histories: [History]) -> Outcome {
 
   // A step back can only upset the pairs that include its system, so only those are checked again.
   var unchecked = List.filled(histories.size, true)
+  spec var steps = 0
   while unchecked.find(true) is some(system) {
     decreases choice.sum() * 2 + unchecked.count(it => it)
 
@@ -55,8 +68,14 @@ pub fn newest_consistent(histories: [History]) -> Outcome {
       }
     }
 
+    invariant steps >= 0
+    invariant every each in 0..histories.size {
+      is_forced_back(histories, each, choice[each], Steps { count: steps })
+    }
+
     if find_disagreement(histories, choice, system) is some((receiver, sender)) {
       if choice[receiver] == 0 { return :ran_out(receiver, sender) }
+      spec steps += 1
       choice[receiver] -= 1
       unchecked[receiver] = true
     } else {
@@ -115,7 +134,39 @@ spec fn is_no_newer(choice: [Size], than: [Size]) -> Bool {
   choice.size == than.size and every system in 0..choice.size { choice[system] <= than[system] }
 }
 
-// It follows from `State.counts_never_shrink`, which every change to the vault keeps true.
+// Every backup of the receiver has more from the sender than the sender's newest usable one has
+// sent.
+pub spec fn has_run_out(histories: [History], receiver: Int, sender: Int) -> Bool {
+  receiver != sender and any last in 0..backup_count(histories, sender) {
+    (any steps: Steps { is_forced_back(histories, sender, last, steps) })
+      and every at in 0..backup_count(histories, receiver) {
+        received(histories, receiver, at, sender) > sent(histories, sender, last, receiver)
+      }
+  }
+}
+
+spec data Steps { count: Int }
+
+// Each of the system's backups after `last` has received more than some sender had sent, once that
+// sender had been forced back itself. That took fewer steps, so the reasons can't go in a circle.
+// "It's in no consistent set" wouldn't do here, since when there's no set that's true of them all.
+spec fn is_forced_back(histories: [History], system: Int, last: Int, steps: Steps) -> Bool {
+  decreases max(steps.count, 0)
+
+  every at in last + 1..backup_count(histories, system) {
+    any sender in 0..histories.size {
+      any theirs in 0..backup_count(histories, sender) {
+        sender != system
+          and received(histories, system, at, sender) > sent(histories, sender, theirs, system)
+          and any fewer in 0..steps.count {
+            is_forced_back(histories, sender, theirs, Steps { count: fewer })
+          }
+      }
+    }
+  }
+}
+
+// These two follow from `State.counts_never_shrink`, which every change to the vault keeps true.
 pub spec fn sends_never_shrink(histories: [History]) -> Bool {
   every sender in 0..histories.size {
     every receiver in 0..histories.size {
@@ -126,6 +177,23 @@ pub spec fn sends_never_shrink(histories: [History]) -> Bool {
       }
     }
   }
+}
+
+pub spec fn receipts_never_shrink(histories: [History]) -> Bool {
+  every receiver in 0..histories.size {
+    every sender in 0..histories.size {
+      every later in 0..histories[receiver].backups.size {
+        every earlier in 0..later {
+          received(histories, receiver, earlier, sender)
+            <= received(histories, receiver, later, sender)
+        }
+      }
+    }
+  }
+}
+
+spec fn backup_count(histories: [History], system: Int) -> Int {
+  histories.get(system)?.backups.size else 0
 }
 
 spec fn sent(histories: [History], sender: Int, at: Int, receiver: Int) -> Int {

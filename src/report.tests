@@ -97,3 +97,22 @@ test "after a restore, the systems carry on once the backups that were stepped o
     expect chosen() == "a 2, b 4"
   })
 }
+
+test "the system that's named is the one that ran out, and not one that only stepped back" {
+  with_server(() => {
+    (a, b, c, d) = (register("a"), register("b"), register("c"), register("d"))
+    replies = [
+      upload(a, "", ""),
+      upload(b, "c:1", ""),
+      upload(b, "c:5", "d:9"),
+      upload(c, "", "b:2"),
+      upload(c, "", "b:5"),
+      upload(d, "b:8", ""),
+    ]
+
+    expect replies.all(reply => reply.status() == 201)
+    report = staff().get("/recovery-set")
+    expect refusal(report) == "409 no_recovery_set"
+    expect report.text_at("system") == "c" and report.text_at("sender") == "b"
+  })
+}
