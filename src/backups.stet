@@ -36,6 +36,8 @@ pub data BackupView is Json {
 }
 
 pub fn view(system: Str, number: Int, backup: Backup) -> BackupView {
+  claim result.describes(system, number, backup)
+
   BackupView {
     system,
     number,
@@ -47,6 +49,18 @@ pub fn view(system: Str, number: Int, backup: Backup) -> BackupView {
     damaged: backup.is_damaged,
     download: "/systems/{system}/backups/{number}",
   }
+}
+
+pub spec fn BackupView.describes(self, system: Str, number: Int, backup: Backup) -> Bool {
+  @system == system
+    and @number == number
+    and @download == "/systems/{system}/backups/{number}"
+    and @uploaded_at == backup.uploaded_at
+    and @size == backup.file.blob.size
+    and @sha256 == backup.file.sha256
+    and identical(@sent, backup.counts.sent)
+    and identical(@received, backup.counts.received)
+    and @damaged == backup.is_damaged
 }
 
 // Both are required, even when empty. Otherwise a misspelled `received` would be ignored, and the
@@ -142,7 +156,15 @@ fn list(_: Staff<Text>, request: Request, name: Str, wanted: Wanted) -> BackupPa
 
 // A damaged backup can be downloaded too, since it may be all that there is to salvage.
 fn download(_: Staff<Text>, edit out: http.Stream, request: Request, name: Str, number: Int) {
-  file = database.read(request, state => error.found(state.backups.get((name, number))).file)
+  claim before attachments.send(_, _, sent, _, _, _) {
+    any file_of(_, system, wanted) returned stored {
+      system == name and wanted == number and identical(stored, sent)
+    }
+  }
+
+  claim if succeeds { attachments.send returned _ }
+
+  file = database.read(request, state => file_of(state, name, number))
   attachments.send(
     request,
     database.upload_folder(),
@@ -151,6 +173,15 @@ fn download(_: Staff<Text>, edit out: http.Stream, request: Request, name: Str, 
     "{name}-{number}.backup",
     edit out,
   )
+}
+
+fn file_of(state: State, name: Str, number: Int) -> attachments.File {
+  claim match state.backups.row((name, number)) {
+    some(backup) => succeeds and identical(result, backup.file)
+    none => fails
+  }
+
+  error.found(state.backups.get((name, number))).file
 }
 
 // There's no way back, since later uploads may have lower counts than this backup has.

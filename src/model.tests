@@ -85,6 +85,11 @@ fn expect_report_to_match(sites: [Site]) {
 
   expect named_in(report, "members") == "a {best[0].number}, b {best[1].number}, c {best[2].number}"
 
+  for at, saved in best {
+    download = staff().get(report.text_at("members.{at}.download"))
+    expect download.body == contents_of(names[at], saved.number)
+  }
+
   var newer = List<Text>()
   for at, site in sites {
     for saved in site.saved {
@@ -126,9 +131,12 @@ fn listed(counts: [Int]) -> Text {
   entries.join(",")
 }
 
+fn contents_of(system: Str, number: Int) -> Text { "backup {number} of {system}" }
+
 fn back_up(edit site: Site) {
   site.uploads += 1
-  reply = upload(site.client, listed(site.live.sent), listed(site.live.received))
+  contents = contents_of(site.client.name, site.uploads)
+  reply = upload(site.client, listed(site.live.sent), listed(site.live.received), contents)
   expect reply.int_at("number") == site.uploads
   site.saved.push(Saved { number: site.uploads, tally: site.live })
 }

@@ -22,26 +22,47 @@ data Report is Json {
   stepped_over: List<BackupId>,
 }
 
+// It has the fields of any other error, and says where to look.
+data NoSet is Json { error: Text, message: Text, system: Text, sender: Text? }
+
 fn show(_: Staff<Text>, request: Request) -> Response {
-  database.read(request, state => match current_set.of(state) {
+  claim if succeeds {
+    any reply_for(_) returned reply { identical(reply, result) }
+  }
+
+  database.read(request, state => reply_for(state))
+}
+
+fn reply_for(state: State) -> Response {
+  claim match current_set.of(state) {
+    :found(members) => result.status == 200
+      and result.bytes() is some(body)
+      and any report: Report {
+        json.spells(body, report) and is_report_on(report, state, members)
+      }
+    :no_backup(system) => is_no_set(result, system, none)
+    :ran_out(system, sender) => is_no_set(result, system, sender)
+  }
+
+  match current_set.of(state) {
     :found(members) => http.json_of(200, report_on(state, members))
     :no_backup(system) => no_set("{system} has no usable backup", system, none)
     :ran_out(system, sender) => {
       message = "every usable backup of {system} has received more than {sender} can account for"
       no_set(message, system, sender)
     }
-  })
+  }
 }
 
-// It has the fields of any other error, and says where to look.
-data NoSet is Json { error: Text, message: Text, system: Text, sender: Text? }
-
 fn no_set(message: Str, system: Str, take sender: Text?) -> Response {
+  claim is_no_set(result, system, sender)
+
   http.json(409, json.encode(NoSet { error: "no_recovery_set", message, system, sender }))
 }
 
 fn report_on(state: State, members: [Member]) -> Report {
   proved require current_set.is_recovery_set(state, members)
+  claim is_report_on(result, state, members)
 
   views = members.map(member => {
     row = state.backups.get((member.system, member.backup.number)) else panic("a member is stored")
@@ -86,6 +107,29 @@ fn newer_than(state: State, member: Member) -> List<BackupId> {
   }
 
   found
+}
+
+spec fn is_report_on(report: Report, state: State, members: [Member]) -> Bool {
+  report.members.size == members.size
+    and (every at, member in members {
+      state.backups.row((member.system, member.backup.number)) is some(row)
+        and report.members[at].describes(member.system, member.backup.number, row)
+    })
+    and resend.covers_every_gap(report.resend, members)
+    and resend.has_only_gaps(report.resend, members)
+    and resend.has_distinct_pairs(report.resend)
+    and every id: BackupId {
+      report.stepped_over.has(id) == is_stepped_over(state, members, id)
+    }
+}
+
+spec fn is_no_set(reply: Response, system: Str, sender: Text?) -> Bool {
+  reply.status == 409 and reply.bytes() is some(body) and any sent: NoSet {
+    json.spells(body, sent)
+      and sent.error == "no_recovery_set"
+      and sent.system == system
+      and sent.sender == sender
+  }
 }
 
 spec fn is_stepped_over(state: State, members: [Member], id: BackupId) -> Bool {

@@ -10,22 +10,10 @@ pub fn ranges(members: [Member]) -> List<Resend> {
   proved require has_distinct_systems(members)
 
   // No message is lost.
-  claim every sender in members {
-    every receiver in members {
-      if is_in_flight(sender, receiver) {
-        any range in result { is_gap(range, sender, receiver) }
-      }
-    }
-  }
+  claim covers_every_gap(result, members)
 
   // Nothing is resent that had arrived, or was never sent.
-  claim every range in result {
-    any sender in members {
-      any receiver in members {
-        is_in_flight(sender, receiver) and is_gap(range, sender, receiver)
-      }
-    }
-  }
+  claim has_only_gaps(result, members)
 
   // No pair has two ranges, so nothing is resent twice.
   claim has_distinct_pairs(result)
@@ -78,6 +66,26 @@ fn between(sender: Member, receiver: Member) -> Resend? {
   Resend { from: sender.system, to: receiver.system, first: received + 1, last: sent }
 }
 
+pub spec fn covers_every_gap(list: [Resend], members: [Member]) -> Bool {
+  every sender in members {
+    every receiver in members {
+      if is_in_flight(sender, receiver) {
+        any range in list { is_gap(range, sender, receiver) }
+      }
+    }
+  }
+}
+
+pub spec fn has_only_gaps(list: [Resend], members: [Member]) -> Bool {
+  every range in list {
+    any sender in members {
+      any receiver in members {
+        is_in_flight(sender, receiver) and is_gap(range, sender, receiver)
+      }
+    }
+  }
+}
+
 spec fn is_in_flight(sender: Member, receiver: Member) -> Bool {
   sender.system != receiver.system
     and (receiver.backup.counts.received.get(sender.system) else 0)
@@ -97,7 +105,7 @@ pub spec fn has_distinct_systems(members: [Member]) -> Bool {
   }
 }
 
-spec fn has_distinct_pairs(list: [Resend]) -> Bool {
+pub spec fn has_distinct_pairs(list: [Resend]) -> Bool {
   every j in 0..list.size {
     every i in 0..j { list[i].from != list[j].from or list[i].to != list[j].to }
   }
