@@ -154,8 +154,11 @@ fn exchange_messages(edit sites: List<Site>, edit rng: random.Rng) {
 
 fn prune_both(edit sites: List<Site>, keep: Int) {
   best = best_set(sites)
-  expect prune(keep).status() == 200
+  reply = prune(keep)
+  expect reply.status() == 200 and reply.json_at("more") == "false"
+  var removed = List<Text>()
   for at in 0..3 {
+    stored = copy sites[at].saved
     sites[at].saved.retain(saved => not saved.is_damaged)
     if best is some(set) {
       while sites[at].saved.count(saved => saved.number < set[at].number) > keep {
@@ -163,10 +166,15 @@ fn prune_both(edit sites: List<Site>, keep: Int) {
       }
     }
 
+    for saved in stored {
+      if not sites[at].saved.has(saved) { removed.push("{names[at]} {saved.number}") }
+    }
+
     left = sites[at].saved.reversed().map(saved => "{names[at]} {saved.number}").join(", ")
     expect named_in(staff().get("/systems/{names[at]}/backups"), "backups") == left
   }
 
+  expect scene.names_in(reply, "removed").sorted() == removed.sorted()
   expect best_set(sites) == best
 }
 

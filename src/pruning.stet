@@ -5,7 +5,7 @@ import server/http { Request, Response, Staff }
 import server/verbs { Verbs }
 import ./backups { BackupId }
 import ./current_set
-import ./recovery { Member }
+import ./recovery { Candidate, Member }
 import ./state { database, State }
 
 // Uploads wait while a change runs, so a larger job takes several requests. With its file's
@@ -24,7 +24,13 @@ data Policy is Json { keep_older: Keep }
 data Pruned is Json { removed: List<BackupId>, more: Bool }
 
 fn handle(caller: Staff<Text>, request: Request, policy: Policy) -> Response {
+  claim before prune(_, keep, limit) { keep == policy.keep_older and limit == 1_000 }
+
   database.write(request, caller, (state, _) => {
+    claim succeeds
+      and prune.calls.size == 1
+      and any prune returned pruned { result.bytes() is some(body) and json.spells(body, pruned) }
+
     http.json_of(200, prune(edit state, policy.keep_older, batch_size))
   })
 }
@@ -48,29 +54,61 @@ fn prune(edit state: State, keep: Keep, limit: Size) -> Pruned {
       or identical(state.backups.row(key), (old state).backups.row(key))
   }
 
+  // It lists just what it removed, and removes only what `keep` lets go.
+  claim every id: BackupId {
+    result.removed.has(id) == (is_stored(old state, id) and not is_stored(state, id))
+  }
+
+  claim every id in result.removed {
+    is_unneeded(old state, current_set.of(old state).members(), keep, id)
+  }
+
+  // It removes all of those, or else a full batch, and then says that there's more.
+  claim result.more == any id: BackupId {
+    is_unneeded(old state, current_set.of(old state).members(), keep, id) and is_stored(state, id)
+  }
+
+  claim has_no_repeats(result.removed)
+  claim result.removed.size <= limit and (result.removed.size == limit or not result.more)
+
   members = current_set.of(state).members()
   var unneeded = damaged(state)
-  for member in members {
+  for at, member in members {
     invariant every id in unneeded { not is_member(members, id) }
     invariant every id in unneeded { may_go(state, members, id.system, id.number) }
+    invariant every id: BackupId {
+      unneeded.has(id) == is_unneeded(state, members[..at], keep, id)
+    }
+
+    invariant has_no_repeats(unneeded)
 
     unneeded.append(outdated(state, member, keep))
   }
 
   more = unneeded.size > limit
+  spec all = unneeded
   unneeded.truncate(limit)
+  prove if more {
+    is_unneeded(state, members, keep, all[limit]) and not unneeded.has(all[limit])
+  }
+
   for id in unneeded { state.backups.remove((id.system, id.number)) }
 
   Pruned { removed: unneeded, more }
 }
 
 fn damaged(state: State) -> List<BackupId> {
-  claim every id in result {
-    state.backups.row((id.system, id.number))?.is_damaged == true
-  }
+  claim every id: BackupId { result.has(id) == is_damaged(state, id) }
+  claim has_no_repeats(result)
 
   var found = List<BackupId>()
   for row in state.backups.all() {
+    invariant every id: BackupId {
+      found.has(id) == (is_damaged(state, id) and not _rest.rows_left().has((id.system, id.number)))
+    }
+
+    invariant has_no_repeats(found)
+
     if row.value().is_damaged {
       found.push(BackupId { system: row.key().0, number: row.key().1 })
     }
@@ -81,12 +119,18 @@ fn damaged(state: State) -> List<BackupId> {
 
 // The sound backups that are older than this member, apart from the newest `keep` of those.
 fn outdated(state: State, member: Member, keep: Keep) -> List<BackupId> {
-  claim every id in result {
-    id.system == member.system and id.number < member.backup.number
-  }
+  claim every id: BackupId { result.has(id) == is_outdated(state, member, keep, id) }
+  claim has_no_repeats(result)
 
   history = current_set.history_of(state, member.system)
   var older = history.backups.filter(backup => backup.number < member.backup.number)
+  prove lists_older(state, member, older)
+  prove every at in 0..older.size {
+    sound_between(state, member, older[at].number) == older.size - at - 1
+  } by {
+    count_is_position(state, member, older, older[at].number, at + 1)
+  }
+
   older.truncate(max(older.size - keep, 0))
   older.map(backup => BackupId { system: member.system, number: backup.number })
 }
@@ -101,4 +145,82 @@ spec fn may_go(state: State, members: [Member], system: Str, number: Int) -> Boo
   row = state.backups.row((system, number)) else return true
   row.is_damaged
     or any member in members { member.system == system and number < member.backup.number }
+}
+
+spec fn is_unneeded(state: State, members: [Member], keep: Int, id: BackupId) -> Bool {
+  is_damaged(state, id) or any member in members { is_outdated(state, member, keep, id) }
+}
+
+// It's older than the member, and at least `keep` sound backups lie between the two.
+spec fn is_outdated(state: State, member: Member, keep: Int, id: BackupId) -> Bool {
+  id.system == member.system
+    and is_sound(state, id.system, id.number)
+    and id.number < member.backup.number
+    and sound_between(state, member, id.number) >= keep
+}
+
+spec fn sound_between(state: State, member: Member, after: Int) -> Int {
+  decreases max(member.backup.number - after, 0)
+
+  if after + 1 >= member.backup.number { return 0 }
+  sound_between(state, member, after + 1)
+    + if is_sound(state, member.system, after + 1) { 1 } else { 0 }
+}
+
+spec fn is_stored(state: State, id: BackupId) -> Bool {
+  state.backups.row((id.system, id.number)) is not none
+}
+
+spec fn is_damaged(state: State, id: BackupId) -> Bool {
+  state.backups.row((id.system, id.number))?.is_damaged == true
+}
+
+spec fn is_sound(state: State, system: Str, number: Int) -> Bool {
+  Int.min_value() <= number <= Int.max_value()
+    and state.backups.row((system, number))?.is_damaged == false
+}
+
+spec fn has_no_repeats(ids: [BackupId]) -> Bool {
+  every j in 0..ids.size {
+    every i in 0..j { ids[i] != ids[j] }
+  }
+}
+
+// `older` is the sound backups before the member, in order.
+spec fn lists_older(state: State, member: Member, older: [Candidate]) -> Bool {
+  (every backup in older {
+    backup.number < member.backup.number and is_sound(state, member.system, backup.number)
+  })
+    and (every number: Int {
+      if number < member.backup.number and is_sound(state, member.system, number) {
+        any backup in older { backup.number == number }
+      }
+    })
+    and every j in 0..older.size {
+      every i in 0..j { older[i].number < older[j].number }
+    }
+}
+
+// If `next` is where the list passes `after`, the rest of the list is what lies between.
+proof fn count_is_position(
+  state: State,
+  member: Member,
+  older: [Candidate],
+  after: Int,
+  next: Int,
+) {
+  require lists_older(state, member, older), 0 <= next <= older.size
+  require every at in 0..older.size { (older[at].number <= after) == (at < next) }
+  decreases max(member.backup.number - after, 0)
+  claim sound_between(state, member, after) == older.size - next
+
+  if after + 1 < member.backup.number {
+    count_is_position(
+      state,
+      member,
+      older,
+      after + 1,
+      if is_sound(state, member.system, after + 1) { next + 1 } else { next },
+    )
+  }
 }

@@ -47,12 +47,12 @@ pub fn set_up_hospital() -> TestClient {
 }
 
 // Names the backups in one of a reply's lists, as in "payroll 1, purchasing 2".
-pub fn named_in(reply: Reply, list: Str) -> Text {
-  names = List.filled_by(reply.int_at("{list}.size"), at => {
+pub fn named_in(reply: Reply, list: Str) -> Text { names_in(reply, list).join(", ") }
+
+pub fn names_in(reply: Reply, list: Str) -> List<Text> {
+  List.filled_by(reply.int_at("{list}.size"), at => {
     "{reply.text_at("{list}.{at}.system")} {reply.int_at("{list}.{at}.number")}"
   })
-
-  names.join(", ")
 }
 
 // Names the members of the current set.
