@@ -20,7 +20,13 @@ pub fn sign_in(staff: config.Tokens, request: http.SignInRequest) -> auth.SignIn
 
 // Refuses everyone but the system itself, even staff.
 pub fn check_is_system(caller: http.SignedIn<Text>, system: Str) {
+  claim succeeds == is_system(caller, system)
+
   if caller.role != system_role or caller.id != caller_id_of(system) {
     fail error.forbidden("only a system can upload its own backups", code: "not_this_system")
   }
+}
+
+pub spec fn is_system(caller: http.SignedIn<Text>, system: Str) -> Bool {
+  caller.role == system_role and caller.id == "system:{system}"
 }

@@ -6,7 +6,7 @@ import server/http { Request, Response, SignedIn, Staff }
 import server/rules
 import server/verbs { Verbs }
 import ./access
-import ./counts { Count, Counts, parse_list }
+import ./counts { Count, Counts, is_list, lists, parse_list }
 import ./state { Backup, database, max_backups_per_system, State }
 
 const max_backup_bytes = 1 << 40
@@ -68,6 +68,9 @@ pub spec fn BackupView.describes(self, system: Str, number: Int, backup: Backup)
 data CountLists is http.Query { sent: Text, received: Text }
 
 fn CountLists.parse(self) -> Counts {
+  claim succeeds == @are_well_formed()
+  claim if succeeds { @spell(result) }
+
   shape: Literal = "must be a list like stockroom:12,payroll:3, with each name once"
   Counts {
     sent: error.check_field("sent", parse_list(@sent), shape),
@@ -75,15 +78,29 @@ fn CountLists.parse(self) -> Counts {
   }
 }
 
+spec fn CountLists.are_well_formed(self) -> Bool { is_list(@sent) and is_list(@received) }
+
+spec fn CountLists.spell(self, counts: Counts) -> Bool {
+  lists(@sent, counts.sent) and lists(@received, counts.received)
+}
+
 fn upload(
   caller: SignedIn<Text>,
   edit out: http.Stream,
   request: Request,
   name: Str,
-  lists: CountLists,
+  query: CountLists,
 ) {
+  // A system's own request is taken up, and nobody else's is.
+  claim if access.is_system(caller, name) and query.are_well_formed() { attachments.receive called }
+  claim before attachments.receive { access.is_system(caller, name) }
+
+  // It's judged and stored under that system's name, with the counts that the request gave.
+  claim before check_upload(_, system, given) { system == name and query.spell(given) }
+  claim before accept(_, system, given, _, _) { system == name and query.spell(given) }
+
   access.check_is_system(caller, name)
-  counts = lists.parse()
+  counts = query.parse()
   attachments.receive(
     request,
     rules.caller(caller),
@@ -93,23 +110,28 @@ fn upload(
     database,
     // This saves reading a large body that would be refused anyway.
     (state, _) => {
+      claim if fails { check_upload failed _ }
+
       check_upload(state, name, counts)
       name
     },
     (state, tx, file) => {
-      // A dump that failed often leaves an empty file, which mustn't take a real backup's place.
-      if file.blob.size == 0 {
-        fail error.bad_request("the backup is empty", code: "empty_backup")
+      claim if fails {
+        accept failed _
+      } else {
+        accept.calls.size == 1 and any accept(_, _, _, stored, _) returned reply {
+          identical(stored, file) and identical(reply, result)
+        }
       }
 
-      backup = Backup { counts: Frozen.of(counts), file, uploaded_at: tx.now }
-      number = add(edit state, name, backup)
-      http.json_of(201, view(name, number, backup))
+      accept(edit state, name, counts, file, tx.now)
     },
   )
 }
 
-fn check_upload(state: State, name: Str, counts: Counts) {
+pub fn check_upload(state: State, name: Str, counts: Counts) {
+  claim if state.counts_never_shrink() { succeeds == may_upload(state, name, counts) }
+
   if counts.peers().any(peer => peer == name or not state.systems.has(peer)) {
     fail error.bad_request("counts must be for other registered systems", code: "unknown_peer")
   }
@@ -123,15 +145,68 @@ fn check_upload(state: State, name: Str, counts: Counts) {
   }
 }
 
-// Returns the backup's number.
-fn add(edit state: State, name: Str, take backup: Backup) -> Int {
-  check_upload(state, name, backup.counts)
+// Stores the file as the system's next backup, and returns the reply.
+pub fn accept(
+  edit state: State,
+  name: Str,
+  counts: Counts,
+  file: attachments.File,
+  now: Moment,
+) -> Response {
+  // It's refused only for one of these reasons.
+  claim if (old state).counts_never_shrink() {
+    succeeds
+      == (file.blob.size > 0
+        and (old state).systems.row(name) is not none
+        and may_upload(old state, name, counts))
+  }
+
+  // It's stored as it was sent, the reply says so, and no other backup changes.
+  claim if succeeds {
+    state.systems.row(name) is some(system)
+      and (old state).systems.row(name)?.last_number == system.last_number - 1
+      and (old state).backups.row((name, system.last_number)) is none
+      and state.backups.differs_only_at(old state.backups, (name, system.last_number))
+      and state.backups.row((name, system.last_number)) is some(row)
+      and identical(row.counts.value, counts)
+      and identical(row.file, file)
+      and not row.is_damaged
+      and result.status == 201
+      and shows(result, name, system.last_number, row)
+  }
+
+  // A dump that failed often leaves an empty file, which mustn't take a real backup's place.
+  if file.blob.size == 0 {
+    fail error.bad_request("the backup is empty", code: "empty_backup")
+  }
+
+  check_upload(state, name, counts)
+
   var system = error.found(state.systems.get(name))
   system.last_number += 1
   number = system.last_number
   state.systems.put(name, system)
+
+  backup = Backup { counts: Frozen.of(counts), file, uploaded_at: now }
   state.backups.insert((name, number), backup)
-  number
+  http.json_of(201, view(name, number, backup))
+}
+
+// From NOTES.md, with its limit written out.
+spec fn may_upload(state: State, name: Str, counts: Counts) -> Bool {
+  (every peer: Text {
+    if counts.sent.has(peer) or counts.received.has(peer) {
+      peer != name and state.systems.row(peer) is not none
+    }
+  })
+    and state.has_none_higher(name, counts)
+    and state.backups.count_in(:under(name)) < 2_000
+}
+
+spec fn shows(reply: Response, system: Str, number: Int, backup: Backup) -> Bool {
+  reply.bytes() is some(body) and any shown: BackupView {
+    json.spells(body, shown) and shown.describes(system, number, backup)
+  }
 }
 
 type PageSize = Int where 1 <= it <= 200
