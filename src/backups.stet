@@ -261,10 +261,32 @@ fn file_of(state: State, name: Str, number: Int) -> attachments.File {
 
 // There's no way back, since later uploads may have lower counts than this backup has.
 fn mark_damaged(caller: Staff<Text>, request: Request, name: Str, number: Int) -> Response {
+  claim before mark(_, system, wanted) { system == name and wanted == number }
+
   database.write(request, caller, (state, _) => {
-    var backup = error.found(state.backups.get((name, number)))
-    backup.is_damaged = true
-    state.backups.put((name, number), backup)
-    http.json_of(200, view(name, number, backup))
+    claim if fails {
+      mark failed _
+    } else {
+      any mark returned reply { identical(reply, result) }
+    }
+
+    mark(edit state, name, number)
   })
+}
+
+fn mark(edit state: State, name: Str, number: Int) -> Response {
+  claim match (old state).backups.row((name, number)) {
+    some(was) => succeeds
+      and state.backups.differs_only_at(old state.backups, (name, number))
+      and state.backups.row((name, number)) is some(row)
+      and identical(row, Backup { ..was, is_damaged: true })
+      and result.status == 200
+      and shows(result, name, number, row)
+    none => fails
+  }
+
+  var backup = error.found(state.backups.get((name, number)))
+  backup.is_damaged = true
+  state.backups.put((name, number), backup)
+  http.json_of(200, view(name, number, backup))
 }

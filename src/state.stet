@@ -120,6 +120,23 @@ pub spec fn State.is_valid(self) -> Bool {
   }
 }
 
+// A stored backup keeps its file, its counts and any mark, and a number that's been used, even by a
+// backup that was pruned, is never given to another.
+spec fn State.keeps_history_of(self, before: State) -> Bool {
+  (every name: Text, number: Int {
+    if @backups.row((name, number)) is some(now) {
+      match before.backups.row((name, number)) {
+        some(was) => identical(now.file, was.file)
+          and identical(now.counts, was.counts)
+          and (now.is_damaged or not was.is_damaged)
+        none => number > before.last_number_of(name)
+      }
+    }
+  }) and every name: Text { @last_number_of(name) >= before.last_number_of(name) }
+}
+
+spec fn State.last_number_of(self, name: Str) -> Int { @systems.row(name)?.last_number else 0 }
+
 pub proof fn new_state_is_valid() { claim State {}.is_valid() }
 
 pub const system_role = 0
@@ -178,11 +195,13 @@ pub State is saved_state.Stored {
 
       members = current_set.of(before).members()
       set_remains = members.all(member => backups.has((member.system, member.backup.number)))
-      tx.guard_rule("no member of the current set is removed", set_remains)
+      kept_set = tx.keeps_rule("no member of the current set is removed", set_remains)
+      proved require kept_set
     }
 
     if not tx.skips_proof {
       proved require if before.is_valid() { after.is_valid() }
+      proved require if before.is_valid() { after.keeps_history_of(before) }
     }
   }
 }
