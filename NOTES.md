@@ -7,6 +7,9 @@
 - **What does pruning keep, beyond the current set?** Here it keeps every sound backup that is newer
   than the set, since a later upload may let it in, and as many older ones as the caller asks for.
   Those older ones needn't agree with one another. Should it keep whole earlier sets instead?
+- **Should the vault look for files that have gone bad?** Here it only notices during a download, and
+  leaves marking to staff, since the disk may come back. Until then the backup can be a member, and
+  pruning with a low `keep_older` can remove the good ones behind it. So download the set first.
 - **What if no set exists?** Here the vault says so, and names the system that ran out of backups.
   It doesn't leave a system out, or offer to start one from nothing. So there's no set from when a
   system is registered until its first upload.
@@ -20,6 +23,7 @@
 4. Pruning never removes a member of the current set.
 5. We are told to resend exactly the messages that were sent and not received: none lost, none twice.
 6. A backup that the vault accepted comes back byte for byte, even after a crash, until it's pruned.
+   If its file has changed or gone, its download fails, and never passes as a good one.
 7. Only a system can add its own backups, and only recovery staff can read, mark or prune them.
 
 ## Other rules
@@ -31,6 +35,8 @@
 - An empty backup is refused (400 `empty_backup`), as that's what a failed dump leaves.
 - A system's name is 1 to 64 lowercase letters, digits, hyphens or underscores.
 - A damaged backup can be downloaded until it's pruned.
+- A download whose file has changed or gone gets 503. If the change is past the first 64 KiB, it may
+  start with 200 instead, and then breaks off before the changed bytes, short of its Content-Length.
 - While there's no set, pruning removes only damaged backups. With no systems, the set is empty.
 - Nothing is pruned unless staff ask. At 2,000 backups an upload gets 409 `too_many_backups`, and over
   the quota, 403 `over_quota`.

@@ -1,5 +1,10 @@
 #!/usr/bin/env python3
-"""A large backup streams in and out, and outlasts a kill. BACKUP_MIB sets its size."""
+"""A large backup streams in and out, outlasts a kill, and never arrives whole once it's harmed.
+
+BACKUP_MIB sets its size.
+"""
+import contextlib
+import glob
 import hashlib
 import os
 
@@ -33,6 +38,19 @@ with Server() as server:
     [member] = Client(STAFF).call("GET", "/recovery-set")["members"]
     assert member["size"] == MIB << 20 and member["sha256"] == uploaded.hexdigest()
     assert timed("download", lambda: download(member["download"])) == uploaded.hexdigest()
+
+    with open(max(glob.glob("data/blobs/*"), key=os.path.getsize), "r+b") as file:
+        file.seek(member["size"] - 1)
+        [last] = file.read(1)
+        file.seek(member["size"] - 1)
+        file.write(bytes([last ^ 1]))
+
+    reply, arrived = Client(STAFF).open("GET", member["download"]), 0
+    assert reply.status == 200 and int(reply.getheader("content-length")) == member["size"]
+    with contextlib.suppress(ConnectionResetError):
+        while chunk := reply.read(1 << 20):
+            arrived += len(chunk)
+    assert arrived < member["size"]
 
     server.process.terminate()
     assert server.process.wait(20) == 0
