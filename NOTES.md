@@ -15,6 +15,8 @@
   system is registered until its first upload.
 - **Can a system be retired?** Not here, once it has uploaded. One of its backups stays in every set.
 - **Who may do what?** Here a system can only upload its own backups, and staff do everything else.
+  But whoever has a system's key can work out its latest counts, by seeing which uploads get
+  `counts_went_back`. Is that acceptable? It can't learn another system's that way.
 
 ## Rules that must always hold
 1. In a recovery set, no system remembers a message that another never sent.

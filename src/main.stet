@@ -10,12 +10,20 @@ import server/http
 import server/saved_state
 import ./access
 import ./backups
+import ./privacy
 import ./pruning
 import ./report
 import ./state { database, staff_role }
 import ./systems
 
 const default_quota = 1 << 40  // bytes for each system
+
+// Every route is for staff, apart from these two. privacy.stet says what an upload can reveal.
+claim before http.Router.adds(_, route, _) {
+  route.entry is :staff
+    or route.text == "POST /systems/:name/backups"
+    or route.text == "GET /healthz"
+}
 
 fn add_routes(edit router: http.Router<Text>) {
   systems.add_routes(edit router)
