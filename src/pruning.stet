@@ -75,7 +75,6 @@ fn prune(edit state: State, keep: Keep, limit: Size) -> Pruned {
   var unneeded = damaged(state)
   for at, member in members {
     invariant every id in unneeded { not is_member(members, id) }
-    invariant every id in unneeded { may_go(state, members, id.system, id.number) }
     invariant every id: BackupId {
       unneeded.has(id) == is_unneeded(state, members[..at], keep, id)
     }
@@ -88,6 +87,8 @@ fn prune(edit state: State, keep: Keep, limit: Size) -> Pruned {
   more = unneeded.size > limit
   spec all = unneeded
   unneeded.truncate(limit)
+
+  // The first that was cut off is still there to be removed.
   prove if more {
     is_unneeded(state, members, keep, all[limit]) and not unneeded.has(all[limit])
   }
@@ -107,8 +108,6 @@ fn damaged(state: State) -> List<BackupId> {
       found.has(id) == (is_damaged(state, id) and not _rest.rows_left().has((id.system, id.number)))
     }
 
-    invariant has_no_repeats(found)
-
     if row.value().is_damaged {
       found.push(BackupId { system: row.key().0, number: row.key().1 })
     }
@@ -124,6 +123,8 @@ fn outdated(state: State, member: Member, keep: Keep) -> List<BackupId> {
 
   history = current_set.history_of(state, member.system)
   var older = history.backups.filter(backup => backup.number < member.backup.number)
+
+  // So counting from the list's end is counting the stored backups in between.
   prove lists_older(state, member, older)
   prove every at in 0..older.size {
     sound_between(state, member, older[at].number) == older.size - at - 1

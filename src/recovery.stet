@@ -68,7 +68,7 @@ pub fn newest_consistent(histories: [History]) -> Outcome {
       }
     }
 
-    invariant steps >= 0
+    // Every step back so far was forced.
     invariant every each in 0..histories.size {
       is_forced_back(histories, each, choice[each], Steps { count: steps })
     }

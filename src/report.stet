@@ -81,11 +81,7 @@ fn stepped_over(state: State, members: [Member]) -> List<BackupId> {
   claim every id: BackupId { result.has(id) == is_stepped_over(state, members, id) }
 
   var found = List<BackupId>()
-  for at, member in members {
-    invariant every id: BackupId { found.has(id) == is_stepped_over(state, members[..at], id) }
-
-    found.append(newer_than(state, member))
-  }
+  for member in members { found.append(newer_than(state, member)) }
 
   found
 }

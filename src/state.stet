@@ -55,6 +55,8 @@ pub fn State.counts_carry_on(self, system: Str, counts: Counts) -> Bool {
     }
 
     if row.value().is_damaged { continue }
+
+    // This is the latest sound backup, so no other has a higher count.
     spec latest = row.key().1
     prove @backups.row((system, latest)) is some(backup) and identical(backup, row.value())
     prove every number: Int {
