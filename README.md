@@ -56,31 +56,65 @@ is open, and the rest are for staff. A write that's repeated under an `Idempoten
 
 ## Recovering
 1. Stop the systems, and get `/recovery-set`.
-2. Fetch each member's `download`, and compare its `sha256`. If one won't restore, mark it damaged
-   and get the set again.
+2. Fetch each member's `download`, and compare its `sha256`. If one keeps getting 503, breaks off
+   or won't restore, mark it damaged and get the set again.
 3. Restore every member, and resend each range. Messages from one system to another are numbered from
    1, and a range includes both ends.
 4. **Mark each `stepped_over` backup damaged before the systems start again.** It belongs to a history
    that the restore undid, and could otherwise get into a later set.
 
 ## What's proved, and what isn't
-Proved, taking the store's tables on trust:
+The proofs take the store's tables and the server library on trust, and cover the calls that return.
+
+**The set**
 - A set has one stored, undamaged backup for every system, and none has received more from another
   than that other has sent.
 - If any such set exists, one is found, and no other has a newer backup for any system. That rests on
-  sent counts never shrinking among a system's undamaged backups, which is proved of every route.
-- The ranges for a set cover just the messages that were sent and not received, each once.
-- Pruning leaves every member of the current set as it was. It removes an undamaged backup only if
-  that system's member is newer.
+  counts never shrinking among a system's undamaged backups, which is proved of every route.
+- The JSON from `/recovery-set` has just that set's members, each with its stored counts, size, hash
+  and download path. Its ranges cover just the messages that were sent and not received, each once.
+  `stepped_over` has every undamaged backup that's newer than its system's member, and no other.
+- If there's no set, the reply is 409. The `system` that it names has no undamaged backup, or else
+  each one has received more than the `sender` had sent, once that had stepped back only where a
+  message forced it to. The wording of `message` isn't checked.
+
+**Uploads, downloads and marks**
+- The vault's own checks accept a system's upload just when both lists are well formed and name only
+  other registered systems, the body isn't empty, no count is lower than in one of its undamaged
+  backups, and it has under 2,000. The library may still refuse it, as for its quota or a full disk.
+- It's stored under that system's name and next number, with the counts in the request's two lists
+  and the file that the library received. The reply shows what was stored.
+- A download hands the library the file of the backup that was asked for. Marking a backup marks that
+  one and no other.
+- No route changes a stored backup's file or counts, takes off a mark, or uses a number again.
+
+**Pruning**
+- It removes the damaged backups, and each undamaged one that's older than its system's member with
+  at least `keep_older` undamaged ones in between. It removes all of those, or else 1,000, and nothing
+  else. `removed` lists just what went, and `more` is true just when some are left.
+- No route removes a member of the current set.
+
+**Who may read**
+- Every route requires staff, apart from the upload and `/healthz`.
+- The vault's answer to an upload, whether it accepts or refuses, depends on the stored backups in
+  two ways only: whether one of that system's own has a higher count, and whether it has 2,000. That
+  covers the two functions that judge and store an upload. It leaves out timing, and the library's
+  refusals.
 
 Checked on every change, which is refused otherwise: only a system adds its own backups; only staff
-mark or remove them, or manage keys; a backup's only change is being marked damaged; and no member of
-the current set is removed.
+mark or remove them, or manage keys; and a system that's in use isn't removed.
 
-Only tested: reading the counts from a request, turning a set into its reply, how many older backups
-pruning keeps, who may read, and that an accepted backup comes back byte for byte after crashes and
-disk faults. src/model.tests compares the running server with a model that tries every combination.
-The vault takes each system's word for its counts, and never looks inside a backup.
+Only tested:
+- That a token or a key signs in the right caller, and that a path or a query reaches its handler.
+- That an accepted backup comes back byte for byte after crashes and disk faults, and that a download
+  fails if its file has changed or gone (src/disk_damage.tests).
+- That no reply of the running server tells an outsider about a system's backups (src/privacy.tests,
+  which finds the routes by itself).
+- Which error a refusal gives, the lists of systems and backups, the order of `stepped_over` and
+  `removed`, quotas and idempotency keys.
+
+src/model.tests compares the running server with a model that tries every combination. The vault
+takes each system's word for its counts, and never looks inside a backup.
 
 ## Limits
 50 systems, 2,000 backups each, and 1 TiB for one backup. On four cores, the fullest vault
