@@ -93,7 +93,7 @@ fn upload(
 ) {
   // A system's own request is taken up, and nobody else's is.
   claim if access.is_system(caller, name) and query.are_well_formed() { attachments.receive called }
-  claim before attachments.receive { access.is_system(caller, name) }
+  claim before attachments.receive { access.is_system(caller, name) and query.are_well_formed() }
 
   // It's judged and stored under that system's name, with the counts that the request gave.
   claim before check_upload(_, system, given) { system == name and query.spell(given) }

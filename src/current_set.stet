@@ -10,6 +10,9 @@ pub type Verdict =
 
 // It's empty if there's no set.
 pub fn Verdict.members(self) -> List<Member> {
+  // Pruning, its claims and its rule all call this, so a slip here would hide from them.
+  claim if self is :found(members) { identical(result, members) } else { result.is_empty() }
+
   if self is :found(members) { members } else { [] }
 }
 
