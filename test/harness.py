@@ -2,6 +2,7 @@
 import http.client
 import json
 import os
+import socket
 import subprocess
 import time
 
@@ -58,6 +59,21 @@ class Client:
         lists = [",".join(f"{peer}:{n}" for peer, n in counts.items()) for counts in (sent, received)]
         path = f"/systems/{self.name}/backups?sent={lists[0]}&received={lists[1]}"
         return self.call("POST", path, contents, status)
+
+    def begin_upload(self, size):
+        """Announces a backup of this size, sends none of it, and returns the open socket."""
+        connection = socket.create_connection((self.connection.host, os.environ["PORT"]), 120)
+        connection.sendall(
+            f"POST /systems/{self.name}/backups?sent=&received= HTTP/1.1\r\nhost: localhost\r\n"
+            f"authorization: Bearer {self.key}\r\n"
+            f"content-length: {size}\r\nexpect: 100-continue\r\n\r\n".encode()
+        )
+        return connection
+
+
+def first_status(connection):
+    """Returns 100 if the server is waiting for the body, and otherwise its refusal's status."""
+    return int(connection.makefile("rb").readline().split()[1])
 
 
 def timed(label, action):
