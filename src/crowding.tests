@@ -1,0 +1,45 @@
+// Every open request holds a connection, and perhaps a file, out of a supply that all callers
+// share. A scene has no such limit to run into, so these count the requests. test/crowding.py runs
+// into it.
+import tasks
+import server/scenarios { Reply, TestClient, anonymous, fill_in_path, served_routes, wait }
+import ./main
+import ./scene { register, staff, staff_setting, upload }
+
+with scenarios
+
+fn with_server(steps: fn()) { scenarios.run(main.main, settings: [staff_setting], steps) }
+
+fn slow(client: TestClient) -> TestClient { client.with_slow_body(10s) }
+
+// Sends a dozen slow requests at once, and counts those that the server keeps waiting for.
+fn count_held(client: TestClient, method: Str, path: Str) -> Int {
+  began = Clock.monotonic()
+  waits = tasks.map_index(12, _ => {
+    _ = slow(client).call(method, "{path}?sent=&received=", "contents", :text)
+    Clock.monotonic() - began
+  })
+
+  waits.count(waited => waited > 5s)
+}
+
+test "on any route, nobody but staff can keep more than four requests open" {
+  with_server(() => {
+    (a, b) = (register("a"), register("b"))
+    for (method, pattern) in served_routes() {
+      for path in fill_in_path(pattern, ["a", "1"]) {
+        for outsider in [a, b, anonymous()] { expect count_held(outsider, method, path) <= 4 }
+      }
+    }
+  })
+}
+
+test "every system can have four uploads open at once, and again when those have ended" {
+  with_server(() => {
+    systems = List.filled_by(50, number => register("s{number}"))
+    for _ in 1..=2 {
+      replies = tasks.map_index(200, at => upload(slow(systems[at % 50]), "", ""))
+      expect replies.all(reply => reply.status() == 201)
+    }
+  })
+}
