@@ -27,10 +27,12 @@
 6. A backup that the vault accepted comes back byte for byte, even after a crash, until it's pruned.
    If its file has changed or gone, its download fails, and never passes as a good one.
 7. Only a system can add its own backups, and only recovery staff can read, mark or prune them.
+8. One system can't crowd out staff or another system by keeping requests open.
 
 ## Other rules
 - "Newest" means the last to be accepted, so a system should send one backup at a time. Numbers start
   at 1 and aren't used again.
+- A system may have four requests open at once, and a fifth gets 429. Staff have no such limit.
 - An upload gets 409 `counts_went_back` if any count is lower than in that system's latest undamaged
   backup. Otherwise there might be no single newest set.
 - Counts may only name other registered systems (400 `unknown_peer`). Both lists are required.

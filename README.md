@@ -110,6 +110,7 @@ Only tested:
   fails if its file has changed or gone (src/disk_damage.tests).
 - That no reply of the running server tells an outsider about a system's backups (src/privacy.tests,
   which finds the routes by itself).
+- That one system can't crowd out the others or staff (src/crowding.tests, test/crowding.py).
 - Which error a refusal gives, the lists of systems and backups, the order of `stepped_over` and
   `removed`, quotas and idempotency keys.
 
@@ -120,3 +121,6 @@ takes each system's word for its counts, and never looks inside a backup.
 50 systems, 2,000 backups each, and 1 TiB for one backup. On four cores, the fullest vault
 (slow/full_vault.py) took 1.5 GB of memory, and under a second to step all 100,000 backups back. The
 largest backup tried was 16 GB, which streamed through in under 30 MB of memory.
+
+Let it open at least 8,192 files (`ulimit -Hn`), since 50 busy systems can hold 1,000 for uploads
+alone. Past that limit, uploads and downloads get 503.

@@ -6,9 +6,16 @@ import server/config
 import server/http
 import ./state { caller_id_of, database, staff_role, system_role }
 
+// An upload holds several open files, so without a limit one system could take them all.
+// It needs one, and a few more for retries while a dead connection times out.
+pub const max_open_requests = 4
+
+// Staff are as good as exempt, since they may download every member at once.
+const staff_multiple = 1_000_000
+
 pub fn sign_in(staff: config.Tokens, request: http.SignInRequest) -> auth.SignIn<Text> {
   if auth.verify_token(request.bearer(), staff) is some(proof) {
-    return auth.by_proof(proof, staff_role)
+    return auth.by_proof(proof, staff_role).with_tenant_size(_ => staff_multiple)
   }
 
   auth.by_hash(request.bearer(), hash => {

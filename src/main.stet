@@ -40,7 +40,12 @@ fn main() {
   staff = config.tokens_from_env("STAFF_TOKENS")
   quota = settings.size("SYSTEM_QUOTA", :decimal, min: 1, max: 1 << 50, unit: 1) else default_quota
   files = attachments.Options { max_bytes_per_owner: quota }
-  http_config = http.Config { max_body: 65_536, staff_role, logged_params: ["name", "number"] }
+  http_config = http.Config {
+    max_body: 65_536,
+    staff_role,
+    calls_per_tenant: access.max_open_requests,
+    logged_params: ["name", "number"],
+  }
 
   // Check the settings first, since opening the data may upgrade it, and that can't be undone.
   http_config.validate(host)
