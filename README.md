@@ -87,6 +87,7 @@ The proofs take the store's tables and the server library on trust, and cover th
 - A download hands the library the file of the backup that was asked for. Marking a backup marks that
   one and no other.
 - No route changes a stored backup's file or counts, takes off a mark, or uses a number again.
+- Registering a system, replacing its key or removing it leaves every backup as it was.
 
 **Pruning**
 - It removes the damaged backups, and each undamaged one that's older than its system's member with

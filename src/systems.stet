@@ -31,6 +31,8 @@ data Named is Json { name: SystemName }
 fn register(caller: Staff<Text>, request: Request, new: Named) -> Response {
   key = auth.new_token()
   database.write(request, caller, (state, _) => {
+    claim identical(state.backups, old state.backups)
+
     if state.systems.has(new.name) {
       fail error.conflict("a system has that name already", code: "name_taken")
     }
@@ -48,6 +50,8 @@ fn register(caller: Staff<Text>, request: Request, new: Named) -> Response {
 fn replace_key(caller: Staff<Text>, request: Request, name: SystemName) -> Response {
   key = auth.new_token()
   database.write(request, caller, (state, _) => {
+    claim identical(state.backups, old state.backups)
+
     if not state.systems.update(name, system => { system.key_hash = codec.hex(key.hash) }) {
       fail error.not_found()
     }
@@ -59,6 +63,8 @@ fn replace_key(caller: Staff<Text>, request: Request, name: SystemName) -> Respo
 // A system that was registered by mistake never uploads, so there'd be no set until it's removed.
 fn remove(caller: Staff<Text>, request: Request, name: Str) -> Response {
   database.write(request, caller, (state, _) => {
+    claim identical(state.backups, old state.backups)
+
     if not state.systems.has(name) { fail error.not_found() }
     if state.is_in_use(name) {
       fail error.conflict("it has uploaded, or another system's backup names it", code: "in_use")
