@@ -8,7 +8,7 @@ import glob
 import hashlib
 import os
 
-from harness import STAFF, Client, Server, timed
+from harness import STAFF, Client, Server, first_status, timed
 
 MIB = int(os.environ.get("BACKUP_MIB", 300))
 uploaded = hashlib.sha256()
@@ -32,6 +32,11 @@ def download(path):
 with Server() as server:
     payroll = Client(STAFF).register("payroll")
     timed("upload", lambda: payroll.upload({}, {}, chunks()))
+
+    # Only the disk stands in the way of a backup of 1 TiB. One with that much room answers 100.
+    assert first_status(payroll.begin_upload(1 << 40)) in (100, 507)
+    assert first_status(payroll.begin_upload((1 << 40) + 1)) == 413
+
     server.kill()
     server.start()
 
