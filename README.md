@@ -16,7 +16,8 @@ to resend. NOTES.md has the rules and the open questions.
 | `STAFF_TOKENS` | required | Recovery staff, as `name:token,name:token` |
 | `HOST`, `PORT` | 127.0.0.1, 8080 | It speaks plain HTTP, so put a TLS proxy in front |
 | `DATA` | `data` | The folder for its records and the backups, which it doesn't encrypt |
-| `SYSTEM_QUOTA` | `1TiB` | How much each system may store |
+| `DATA_THERE` | | Set it to 1 after the first start. Otherwise a wrong or unmounted `DATA` starts an empty vault |
+| `SYSTEM_QUOTA` | `1TiB` | How much each system may store. Allow for two backups at least, since a member stays until its successor is in |
 
 Register two systems, and back them up. The stockroom's second backup has 12 orders from purchasing,
 whose only backup has sent 10:
@@ -39,7 +40,8 @@ The set has backup 1 of each, and says to resend
 
 ## Routes
 Send a key or a token as `Authorization: Bearer …`. An upload takes that system's key, `GET /healthz`
-is open, and the rest are for staff. A write that's repeated under an `Idempotency-Key` is done once.
+is open, and the rest are for staff. A write that's repeated within a day under an `Idempotency-Key`
+is done once.
 
 | Route | What it does |
 |-|-|
@@ -55,13 +57,19 @@ is open, and the rest are for staff. A write that's repeated under an `Idempoten
 | `POST /prune` `{"keep_older"}` | Removes damaged backups, and all but the last `keep_older` of those older than each member. It lists up to 1,000 as `removed`, so repeat it while `more` is true |
 
 ## Recovering
-1. Stop the systems, and get `/recovery-set`.
-2. Fetch each member's `download`, and compare its `sha256`. If one keeps getting 503, breaks off
-   or won't restore, mark it damaged and get the set again.
+1. Stop the systems, their uploads and any scheduled pruning, and get `/recovery-set`.
+2. Fetch each member's `download`, and compare its `sha256`. If one won't restore, or the server's log
+   says that its file is damaged or missing, mark it damaged and get the set again. A mark is for
+   good, so don't go by a 503 or a broken download alone. A busy server can cause those too.
 3. Restore every member, and resend each range. Messages from one system to another are numbered from
    1, and a range includes both ends.
 4. **Mark each `stepped_over` backup damaged before the systems start again.** It belongs to a history
-   that the restore undid, and could otherwise get into a later set.
+   that the restore undid, and could otherwise get into a later set. The next pruning deletes
+   these, so first download any that you want to keep.
+
+**Choose `keep_older` for the system that backs up most often.** It counts backups, and not sets. If
+the stockroom backs up hourly and purchasing daily, falling back to purchasing's previous backup can
+take the stockroom back 24. With fewer kept, one damaged backup can leave no set at all.
 
 ## What's proved, and what isn't
 The proofs take the store's tables and the server library on trust, and cover the calls that return.
@@ -107,21 +115,22 @@ mark or remove them, or manage keys; and a system that's in use isn't removed.
 
 Only tested:
 - That a token or a key signs in the right caller, and that a path or a query reaches its handler.
+- That each handler runs its proved code on the latest saved data, and sends its answer.
 - That an accepted backup comes back byte for byte after crashes and disk faults, and that a download
   fails if its file has changed or gone (src/disk_damage.tests).
 - That no reply of the running server tells an outsider about a system's backups (src/privacy.tests,
   which finds the routes by itself).
 - That one system can't crowd out the others or staff (src/crowding.tests, test/crowding.py).
 - Which error a refusal gives, the lists of systems and backups, the order of `stepped_over` and
-  `removed`, quotas and idempotency keys.
+  `removed`, quotas, the size limit and idempotency keys.
 
 src/model.tests compares the running server with a model that tries every combination. The vault
 takes each system's word for its counts, and never looks inside a backup.
 
 ## Limits
 50 systems, 2,000 backups each, and 1 TiB for one backup. On four cores, the fullest vault
-(slow/full_vault.py) took 1.5 GB of memory, and under a second to step all 100,000 backups back. The
-largest backup tried was 16 GB, which streamed through in under 30 MB of memory.
+(slow/full_vault.py) took 1.5 GB of memory, and stepping all 100,000 backups back takes about a second.
+The largest backup tried was 16 GB, which streamed through in under 30 MB of memory.
 
 Let it open at least 8,192 files (`ulimit -Hn`), since 50 busy systems can hold 1,000 for uploads
 alone. Past that limit, uploads and downloads get 503.
