@@ -1,19 +1,31 @@
 # Notes
 
 ## Open questions about the spec
+- **Should pruning keep whole earlier sets?** Here it keeps every sound backup that is newer than the
+  set, since a later upload may let it in, and `keep_older` older ones for each system. Those needn't
+  agree with one another. With one system hourly, one daily and `keep_older` 3, marking the daily
+  member leaves no set, though there would be one without the pruning. Keeping sets takes more disk.
 - **What happens after a restore?** The systems' counts go back, and the backups that were stepped
   over describe messages that will now be numbered again. The vault can't see a restore, so staff
-  mark those backups damaged before the systems start again. Should one call do that?
-- **What does pruning keep, beyond the current set?** Here it keeps every sound backup that is newer
-  than the set, since a later upload may let it in, and as many older ones as the caller asks for.
-  Those older ones needn't agree with one another. Should it keep whole earlier sets instead?
+  mark those backups damaged before the systems start again. If they miss one, or its upload lands
+  afterwards, it gets into a later set with no warning. Should one call do that?
+- **Should pruning delete every damaged backup?** Here it does, whatever `keep_older` is, even if it's
+  all that a system has left, or was only marked after a restore. It could keep them for a time.
 - **Should the vault look for files that have gone bad?** Here it only notices during a download, and
   leaves marking to staff, since the disk may come back. Until then the backup can be a member, and
   pruning with a low `keep_older` can remove the good ones behind it. So download the set first.
+- **Should an upload say when its backup was taken, and give its hash?** Here it does neither. If a
+  slow or repeated upload of Monday's lands after Friday's with the same counts, it's the newest, and
+  pruning can remove Friday's. A `Content-Digest` header is ignored, so a system has to compare the
+  reply's `sha256` itself.
+- **What if a system stops backing up?** Those that go on hearing from it get ahead of the set, so
+  their new backups can't be pruned. At 2,000, or their quota, their uploads are refused until it
+  backs up again. The vault could thin them out instead.
 - **What if no set exists?** Here the vault says so, and names the system that ran out of backups.
   It doesn't leave a system out, or offer to start one from nothing. So there's no set from when a
   system is registered until its first upload.
 - **Can a system be retired?** Not here, once it has uploaded. One of its backups stays in every set.
+  One that another's backup names can't be removed either, even if it has never uploaded.
 - **Who may do what?** Here a system can only upload its own backups, and staff do everything else.
   But whoever has a system's key can work out its latest counts, by seeing which uploads get
   `counts_went_back`. Is that acceptable? It can't learn another system's that way.
@@ -47,4 +59,6 @@
 - Reading a set doesn't reserve it. If uploads move the set on, pruning may remove the earlier members.
 - Pruned files are deleted in the background. That system's next upload waits for it, and gets 503
   after 20 seconds.
-- Replacing a key stops the old one at once, even for an upload that's under way.
+- Once a key is replaced, nothing more is stored under the old one. An upload that's under way gets
+  401 if it ends first, or else is cut off with 504 within 30 seconds. Until then it counts as one of
+  the four open requests, and toward the quota for unfinished uploads, so the new key may get 429 or 503.

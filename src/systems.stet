@@ -46,7 +46,7 @@ fn register(caller: Staff<Text>, request: Request, new: Named) -> Response {
   })
 }
 
-// The old key stops working at once, even for an upload that's under way.
+// Nothing more is stored under the old key, even by an upload that's under way.
 fn replace_key(caller: Staff<Text>, request: Request, name: SystemName) -> Response {
   key = auth.new_token()
   database.write(request, caller, (state, _) => {
