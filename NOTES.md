@@ -5,30 +5,11 @@
   set, since a later upload may let it in, and `keep_older` older ones for each system. Those needn't
   agree with one another. With one system hourly, one daily and `keep_older` 3, marking the daily
   member leaves no set, though there would be one without the pruning. Keeping sets takes more disk.
-- **What happens after a restore?** The systems' counts go back, and the backups that were stepped
-  over describe messages that will now be numbered again. The vault can't see a restore, so staff
-  mark those backups damaged before the systems start again. If they miss one, or its upload lands
-  afterwards, it gets into a later set with no warning. Should one call do that?
 - **Should pruning delete every damaged backup?** Here it does, whatever `keep_older` is, even if it's
   all that a system has left, or was only marked after a restore. It could keep them for a time.
 - **Should the vault look for files that have gone bad?** Here it only notices during a download, and
   leaves marking to staff, since the disk may come back. Until then the backup can be a member, and
   pruning with a low `keep_older` can remove the good ones behind it. So download the set first.
-- **Should an upload say when its backup was taken, and give its hash?** Here it does neither. If a
-  slow or repeated upload of Monday's lands after Friday's with the same counts, it's the newest, and
-  pruning can remove Friday's. A `Content-Digest` header is ignored, so a system has to compare the
-  reply's `sha256` itself.
-- **What if a system stops backing up?** Those that go on hearing from it get ahead of the set, so
-  their new backups can't be pruned. At 2,000, or their quota, their uploads are refused until it
-  backs up again. The vault could thin them out instead.
-- **What if no set exists?** Here the vault says so, and names the system that ran out of backups.
-  It doesn't leave a system out, or offer to start one from nothing. So there's no set from when a
-  system is registered until its first upload.
-- **Can a system be retired?** Not here, once it has uploaded. One of its backups stays in every set.
-  One that another's backup names can't be removed either, even if it has never uploaded.
-- **Who may do what?** Here a system can only upload its own backups, and staff do everything else.
-  But whoever has a system's key can work out its latest counts, by seeing which uploads get
-  `counts_went_back`. Is that acceptable? It can't learn another system's that way.
 
 ## Rules that must always hold
 1. In a recovery set, no system remembers a message that another never sent.
@@ -42,8 +23,18 @@
 8. One system can't crowd out staff or another system by keeping requests open.
 
 ## Other rules
-- "Newest" means the last to be accepted, so a system should send one backup at a time. Numbers start
-  at 1 and aren't used again.
+- "Newest" means the last to be accepted, so a system should send one backup at a time. A slow or
+  repeated upload of Monday's that lands after Friday's, with the same counts, is the newest. Numbers
+  start at 1 and aren't used again.
+- A system compares the reply's `sha256` with its own. A `Content-Digest` header is ignored.
+- The vault can't see a restore, so staff mark what was stepped over before the systems start again.
+  One that they miss, or whose upload lands afterwards, can get into a later set with no warning.
+- Sound backups that are newer than the set are never thinned out. So if a system stops backing up,
+  those that go on hearing from it fill up, and their uploads are refused until it backs up again.
+- A set needs every registered system, so there's none from when a system is registered until its
+  first upload. A system can't be removed once it has uploaded, or while another's backup names it.
+- A system can only upload its own backups, and staff do everything else. Whoever has a system's key
+  can work out that system's latest counts, from which uploads get `counts_went_back`, but no other's.
 - A system may have four requests open at once, and a fifth gets 429. Staff have no such limit.
 - An upload gets 409 `counts_went_back` if any count is lower than in that system's latest undamaged
   backup. Otherwise there might be no single newest set.
