@@ -4,7 +4,8 @@ import server/scenarios { anonymous, becomes_true, count_files_containing }
 import ./counts { Counts }
 import ./main
 import ./scene {
-  chosen, mark_damaged, named_in, register, set_up_hospital, staff, staff_setting, upload,
+  chosen, mark_damaged, named_in, register, set_up_hospital, set_up_orders, staff, staff_setting,
+  upload,
 }
 import ./state { Backup, System }
 
@@ -21,6 +22,59 @@ test "pruning leaves the set and what's newer, and frees the disk" with scenario
     expect staff().get("/systems/purchasing/backups/1").status() == 404
     expect staff().get("/systems/stockroom/backups/2").body == "stockroom on Tuesday"
     expect becomes_true(1m, () => count_files_containing("purchasing on Monday") == 0)
+  })
+}
+
+test "keep_older 1 leaves a set to fall back on if a member is marked" with scenarios {
+  with_server(() => {
+    set_up_orders()
+    expect removed_by_pruning(1) == "purchasing 1, stockroom 1, stockroom 2, stockroom 3"
+    expect removed_by_pruning(1) == ""
+
+    expect mark_damaged("purchasing", 3).status() == 200
+    report = staff().get("/recovery-set")
+    expect named_in(report, "members") == "purchasing 2, stockroom 4"
+    expect report.json_at("resend") == "[]"
+    expect named_in(report, "stepped_over") == "stockroom 5, stockroom 6, stockroom 7"
+  })
+}
+
+test "keep_older 2 leaves a set after two marks" with scenarios {
+  with_server(() => {
+    set_up_orders()
+    expect removed_by_pruning(2) == "stockroom 1"
+    for number in [3, 2] { expect mark_damaged("purchasing", number).status() == 200 }
+    expect chosen() == "purchasing 1, stockroom 2"
+  })
+}
+
+test "a huge keep_older keeps everything, and 0 keeps just the set" with scenarios {
+  with_server(() => {
+    set_up_orders()
+    for keep in [1_000_000, Int.max_value()] { expect removed_by_pruning(keep) == "" }
+    expect removed_by_pruning(0)
+      == "purchasing 1, purchasing 2, "
+        + "stockroom 1, stockroom 2, stockroom 3, stockroom 4, stockroom 5, stockroom 6"
+  })
+}
+
+test "a system that can't go back doesn't stop the others" with scenarios {
+  with_server(() => {
+    set_up_orders()
+    expect upload(register("payroll"), "", "").status() == 201
+    expect removed_by_pruning(1) == "purchasing 1, stockroom 1, stockroom 2, stockroom 3"
+  })
+}
+
+test "a system's last few backups stay even if they fit no set" with scenarios {
+  with_server(() => {
+    (purchasing, stockroom) = (register("purchasing"), register("stockroom"))
+    for sent in [10, 20, 30] {
+      expect upload(purchasing, "stockroom:{sent}", "").status() == 201
+    }
+
+    expect upload(stockroom, "", "purchasing:30").status() == 201
+    expect removed_by_pruning(1) == "purchasing 1"
   })
 }
 

@@ -46,6 +46,20 @@ pub fn set_up_hospital() -> TestClient {
   purchasing
 }
 
+// Purchasing backs up three times, and the stockroom seven times over the same 30 orders.
+pub fn set_up_orders() {
+  (purchasing, stockroom) = (register("purchasing"), register("stockroom"))
+  for sent in [10, 20, 30] {
+    expect upload(purchasing, "stockroom:{sent}", "", "sent {sent}").status() == 201
+  }
+
+  for received in [5, 10, 15, 20, 25, 28, 30] {
+    expect upload(stockroom, "", "purchasing:{received}", "received {received}").status() == 201
+  }
+
+  expect chosen() == "purchasing 3, stockroom 7"
+}
+
 // Names the backups in one of a reply's lists, as in "payroll 1, purchasing 2".
 pub fn named_in(reply: Reply, list: Str) -> Text { names_in(reply, list).join(", ") }
 
