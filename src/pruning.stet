@@ -40,6 +40,16 @@ fn prune(edit state: State, keep: Keep, limit: Size) -> Pruned {
     current_set.is_sound(state, member.system, member.backup)
   }
 
+  // Whichever `keep` backups or fewer are marked next, any set that they would have left is still
+  // there, or else a newer one is. So the newest is the same as without this pruning.
+  claim every marks: List<BackupId>, set: List<Member> {
+    if (old state).counts_never_shrink()
+        and marks.size <= keep
+        and outlasts(old state, set, marks) {
+      any kept: List<Member> { outlasts(state, kept, marks) and is_no_newer(set, kept) }
+    }
+  }
+
   // A sound backup goes only if its system's member is newer.
   claim every system: Text, number: Int {
     if state.backups.row((system, number)) is none {
@@ -140,6 +150,16 @@ spec fn is_member(members: [Member], id: BackupId) -> Bool {
   any member in members {
     member.system == id.system and member.backup.number == id.number
   }
+}
+
+// It's a recovery set, and would still be one if these backups were marked damaged.
+spec fn outlasts(state: State, set: [Member], marks: [BackupId]) -> Bool {
+  current_set.is_recovery_set(state, set) and every mark in marks { not is_member(set, mark) }
+}
+
+spec fn is_no_newer(set: [Member], than: [Member]) -> Bool {
+  set.size == than.size
+    and every at in 0..set.size { set[at].backup.number <= than[at].backup.number }
 }
 
 spec fn may_go(state: State, members: [Member], system: Str, number: Int) -> Bool {

@@ -136,14 +136,66 @@ test "whatever fails while pruning, the set can still be downloaded" with scenar
 test "pruning in batches ends where pruning at once does" {
   var state = State {}
   state.systems.insert("a", System { key_hash: "a" })
-  backup = Backup {
-    counts: Frozen.of(Counts {}),
-    file: attachments.fake_file(),
-    uploaded_at: Moment.epoch(),
-  }
-
-  for number in 1..=6 { state.backups.insert(("a", number), backup) }
+  for number in 1..=6 { state.backups.insert(("a", number), backup_with(Counts {})) }
   expect prune(edit state, 1, limit: 2).more and state.backups.size() == 4
   expect not prune(edit state, 1, limit: 2).more
   expect state.backups.all().keys().map(key => key.1) == [5, 6]
+}
+
+const names = ["a", "b", "c"]
+
+type Site = Int where 0 <= it < 3
+type Few = Int where 0 <= it <= 3
+
+// One system's next backup, with how many more messages it has exchanged with each of the others.
+data Upload { site: Site, sent: [Few; 2], received: [Few; 2], is_damaged: Bool }
+
+// Each system's first backup has no counts, so there's always a set.
+fn vault_after(uploads: [Upload]) -> State {
+  var state = State {}
+  for site, name in names {
+    var counts = Counts {}
+    state.systems.insert(name, System { key_hash: name })
+    state.backups.insert((name, 1), backup_with(counts))
+    for at, next in uploads.filter(each => each.site == site) {
+      for other, peer in names.filter(each => each != name) {
+        counts.sent[peer] = counts.sent_to(peer) + next.sent[other]
+        counts.received[peer] = counts.received_from(peer) + next.received[other]
+      }
+
+      backup = Backup { ..backup_with(counts), is_damaged: next.is_damaged }
+      state.backups.insert((name, at + 2), backup)
+    }
+  }
+
+  state
+}
+
+fn backup_with(counts: Counts) -> Backup {
+  Backup { counts: Frozen.of(counts), file: attachments.fake_file(), uploaded_at: Moment.epoch() }
+}
+
+fn marked(take state: State, member: Member) -> State {
+  expect state.backups.update((member.system, member.backup.number), row => row.is_damaged = true)
+  state
+}
+
+// Only a member's mark changes the set, so this covers every choice of that many backups.
+fn expect_same_sets(whole: State, pruned: State, marks: Int) {
+  members = current_set.of(whole).members()
+  expect current_set.of(pruned).members() == members
+  if marks == 0 { return }
+  for member in members {
+    expect_same_sets(marked(copy whole, member), marked(copy pruned, member), marks - 1)
+  }
+}
+
+test "after pruning, any keep_older marks give the set that they would have given" (
+  uploads: List<Upload>,
+  keep: Few,
+) {
+  whole = vault_after(uploads)
+  var pruned = copy whole
+  _ = prune(edit pruned, keep, batch_size)
+  expect_same_sets(whole, pruned, keep)
 }
