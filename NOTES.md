@@ -1,10 +1,6 @@
 # Notes
 
 ## Open questions about the spec
-- **Should pruning keep whole earlier sets?** Here it keeps every sound backup that is newer than the
-  set, since a later upload may let it in, and `keep_older` older ones for each system. Those needn't
-  agree with one another. With one system hourly, one daily and `keep_older` 3, marking the daily
-  member leaves no set, though there would be one without the pruning. Keeping sets takes more disk.
 - **Should pruning delete every damaged backup?** Here it does, whatever `keep_older` is, even if it's
   all that a system has left, or was only marked after a restore. It could keep them for a time.
 - **Should the vault look for files that have gone bad?** Here it only notices during a download, and
@@ -21,6 +17,8 @@
    If its file has changed or gone, its download fails, and never passes as a good one.
 7. Only a system can add its own backups, and only recovery staff can read, mark or prune them.
 8. One system can't crowd out staff or another system by keeping requests open.
+9. After pruning with `keep_older` K, marking any K backups or fewer gives just the set that it would
+   have given without that pruning.
 
 ## Other rules
 - "Newest" means the last to be accepted, so a system should send one backup at a time. A slow or

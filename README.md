@@ -17,7 +17,7 @@ to resend. NOTES.md has the rules and the open questions.
 | `HOST`, `PORT` | 127.0.0.1, 8080 | It speaks plain HTTP, so put a TLS proxy in front |
 | `DATA` | `data` | The folder for its records and the backups, which it doesn't encrypt |
 | `DATA_THERE` | | Set it to 1 after the first start. Otherwise a wrong or unmounted `DATA` starts an empty vault |
-| `SYSTEM_QUOTA` | `1TiB` | How much each system may store. Allow for two backups at least, since a member stays until its successor is in |
+| `SYSTEM_QUOTA` | `1TiB` | How much each system may store. Allow for all that pruning keeps, and for the uploads until the next pruning |
 
 Register two systems, and back them up. The stockroom's second backup has 12 orders from purchasing,
 whose only backup has sent 10:
@@ -54,7 +54,7 @@ is done once.
 | `GET /systems/NAME/backups/NUMBER` | Downloads one |
 | `POST /systems/NAME/backups/NUMBER/damaged` | Marks it damaged, for good |
 | `GET /recovery-set` | Gives the `members`, the ranges to `resend`, and the newer backups that were `stepped_over`. If there's no set, it's 409 `no_recovery_set`, with the `system` that ran out of backups |
-| `POST /prune` `{"keep_older"}` | Removes damaged backups, and all but the last `keep_older` of those older than each member. It lists up to 1,000 as `removed`, so repeat it while `more` is true |
+| `POST /prune` `{"keep_older"}` | Removes damaged backups, and the older ones that `keep_older` doesn't keep (see Pruning). It lists up to 1,000 as `removed`, so repeat it while `more` is true |
 
 ## Recovering
 1. Stop the systems, their uploads and any scheduled pruning, and get `/recovery-set`.
@@ -67,9 +67,22 @@ is done once.
    that the restore undid, and could otherwise get into a later set. The next pruning deletes
    these, so first download any that you want to keep.
 
-**Choose `keep_older` for the system that backs up most often.** It counts backups, and not sets. If
-the stockroom backs up hourly and purchasing daily, falling back to purchasing's previous backup can
-take the stockroom back 24. With fewer kept, one damaged backup can leave no set at all.
+## Pruning
+**Set `keep_older` to the number of damaged backups that you want to be ready for.** After pruning
+with K, marking any K backups or fewer gives the same set as if you hadn't pruned. With 0, one damaged
+backup can leave no set at all. There's no need to allow for systems that back up more often.
+
+Pruning takes K steps back from the current set. In a step, each system takes an older backup if any
+consistent set has one for it, and the rest stay. The step ends at the newest consistent set that does
+so. Pruning keeps each system's backup at the end of the last step, and all its undamaged ones after
+that. It also keeps the last K undamaged ones before each member, even if they fit no set.
+
+**That can take much more disk than K + 1 backups each.** If the stockroom backs up hourly and hears
+from purchasing, which backs up daily, each step takes it back about 24. So `keep_older` 3 keeps 4 of
+purchasing's backups and about 73 of the stockroom's, and up to 24 more that are newer than the set.
+If systems send both ways and their backups seldom agree, one step can go back to their first backups,
+and then none of those is freed. Watch the counts in `GET /systems`, and allow for them in
+`SYSTEM_QUOTA`, since a system's uploads are refused at its quota or at 2,000 backups.
 
 ## What's proved, and what isn't
 The proofs take the store's tables and the server library on trust, and cover the calls that return.

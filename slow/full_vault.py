@@ -4,11 +4,15 @@
 Run it in an empty folder, with the built server's path in PROGRAM and a free port in PORT.
 """
 import pathlib
+import shutil
 import sys
 
 sys.path.insert(0, str(pathlib.Path(__file__).resolve().parent.parent / "test"))
 
 import domino
+import ladder
 from harness import LONGEST_NAMES
 
-domino.run(LONGEST_NAMES, depth=2000)
+for vault in [domino, ladder]:
+    vault.run(LONGEST_NAMES, depth=2000)
+    shutil.rmtree("data")

@@ -47,15 +47,19 @@ pub fn of(state: State) -> Verdict {
   }
 
   match recovery.newest_consistent(histories) {
-    :found(choice) => :found(List.filled_by(histories.size, at => {
-      Member { system: histories[at].system, backup: histories[at].backups[choice[at]] }
-    }))
+    :found(choice) => :found(members_at(histories, choice))
     :no_backup(system) => :no_backup(histories[system].system)
     :ran_out(receiver, sender) => :ran_out(histories[receiver].system, histories[sender].system)
   }
 }
 
-fn histories_of(state: State) -> List<History> {
+pub fn members_at(histories: [History], choice: [Size]) -> List<Member> {
+  List.filled_by(histories.size, at => {
+    Member { system: histories[at].system, backup: histories[at].backups[choice[at]] }
+  })
+}
+
+pub fn histories_of(state: State) -> List<History> {
   state.systems.all().keys().map(system => history_of(state, system))
 }
 

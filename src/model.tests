@@ -39,11 +39,27 @@ fn has_no_orphans(set: [Saved]) -> Bool {
 }
 
 // Each system's newest backup that's in any consistent set.
-fn best_set(sites: [Site]) -> List<Saved>? {
-  sets = consistent_sets(sites)
+fn best_set(sites: [Site]) -> List<Saved>? { newest_of(consistent_sets(sites)) }
+
+fn newest_of(sets: [[Saved; 3]]) -> List<Saved>? {
   var best = List<Saved>()
   for at in 0..3 { best.push((try sets.max_by(set => set[at].number))[at]) }
   best
+}
+
+// A system takes an older backup if any consistent set has one for it, and any other stays.
+fn step_back(sites: [Site], from: [Saved]) -> List<Saved> {
+  sets = consistent_sets(sites)
+  var fitting = copy sets
+  for at, saved in from {
+    if sets.any(set => set[at].number < saved.number) {
+      fitting.retain(set => set[at].number < saved.number)
+    } else {
+      fitting.retain(set => set[at].number == saved.number)
+    }
+  }
+
+  newest_of(fitting) else panic("no set is a step back")
 }
 
 // For each system, the sound backups that no message rules out. One is ruled out if it has received
@@ -154,14 +170,18 @@ fn exchange_messages(edit sites: List<Site>, edit rng: random.Rng) {
 
 fn prune_both(edit sites: List<Site>, keep: Int) {
   best = best_set(sites)
+  var last_step = copy best
+  for _ in 0..keep { last_step = last_step.map(set => step_back(sites, set)) }
+
   reply = prune(keep)
   expect reply.status() == 200 and reply.json_at("more") == "false"
   var removed = List<Text>()
   for at in 0..3 {
     stored = copy sites[at].saved
     sites[at].saved.retain(saved => not saved.is_damaged)
-    if best is some(set) {
-      while sites[at].saved.count(saved => saved.number < set[at].number) > keep {
+    if best is some(set) and last_step is some(earliest) {
+      while sites[at].saved.count(saved => saved.number < set[at].number) > keep
+          and sites[at].saved[0].number < earliest[at].number {
         _ = sites[at].saved.remove(0)
       }
     }

@@ -5,6 +5,7 @@ import server/http { Request, Response, Staff }
 import server/verbs { Verbs }
 import ./backups { BackupId }
 import ./current_set
+import ./fallback
 import ./recovery { Candidate, Member }
 import ./state { database, State }
 
@@ -17,7 +18,7 @@ pub fn add_routes(edit router: http.Router<Text>) {
   router.with(http.Options { cpu: 10s }, group => group.write("POST /prune", handle))
 }
 
-// How many sound backups to keep behind each member, in case that turns out to be damaged.
+// How many backups may turn out to be damaged, with recovery no worse off for the pruning.
 type Keep = Int where it >= 0
 
 data Policy is Json { keep_older: Keep }
@@ -36,9 +37,9 @@ fn handle(caller: Staff<Text>, request: Request, policy: Policy) -> Response {
 }
 
 fn prune(edit state: State, keep: Keep, limit: Size) -> Pruned {
-  claim every member in current_set.of(old state).members() {
-    current_set.is_sound(state, member.system, member.backup)
-  }
+  spec current = current_set.of(old state).members()
+  spec last_step = fallback.of(old state, current, keep)
+  claim every member in current { current_set.is_sound(state, member.system, member.backup) }
 
   // Whichever `keep` backups or fewer are marked next, any set that they would have left is still
   // there, or else a newer one is. So the newest is the same as without this pruning.
@@ -52,9 +53,7 @@ fn prune(edit state: State, keep: Keep, limit: Size) -> Pruned {
 
   // A sound backup goes only if its system's member is newer.
   claim every system: Text, number: Int {
-    if state.backups.row((system, number)) is none {
-      may_go(old state, current_set.of(old state).members(), system, number)
-    }
+    if state.backups.row((system, number)) is none { may_go(old state, current, system, number) }
   }
 
   // It only removes backups, and leaves the rest as they were.
@@ -69,29 +68,28 @@ fn prune(edit state: State, keep: Keep, limit: Size) -> Pruned {
     result.removed.has(id) == (is_stored(old state, id) and not is_stored(state, id))
   }
 
-  claim every id in result.removed {
-    is_unneeded(old state, current_set.of(old state).members(), keep, id)
-  }
+  claim every id in result.removed { is_unneeded(old state, current, last_step, keep, id) }
 
   // It removes all of those, or else a full batch, and then says that there's more.
   claim result.more == any id: BackupId {
-    is_unneeded(old state, current_set.of(old state).members(), keep, id) and is_stored(state, id)
+    is_unneeded(old state, current, last_step, keep, id) and is_stored(state, id)
   }
 
   claim has_no_repeats(result.removed)
   claim result.removed.size <= limit and (result.removed.size == limit or not result.more)
 
   members = current_set.of(state).members()
+  earliest = fallback.of(state, members, keep)
   var unneeded = damaged(state)
   for at, member in members {
     invariant every id in unneeded { not is_member(members, id) }
     invariant every id: BackupId {
-      unneeded.has(id) == is_unneeded(state, members[..at], keep, id)
+      unneeded.has(id) == is_unneeded(state, members[..at], earliest, keep, id)
     }
 
     invariant has_no_repeats(unneeded)
 
-    unneeded.append(outdated(state, member, keep))
+    unneeded.append(outdated(state, member, keep, earliest[at].backup.number))
   }
 
   more = unneeded.size > limit
@@ -100,7 +98,7 @@ fn prune(edit state: State, keep: Keep, limit: Size) -> Pruned {
 
   // The first that was cut off is still there to be removed.
   prove if more {
-    is_unneeded(state, members, keep, all[limit]) and not unneeded.has(all[limit])
+    is_unneeded(state, members, earliest, keep, all[limit]) and not unneeded.has(all[limit])
   }
 
   for id in unneeded { state.backups.remove((id.system, id.number)) }
@@ -126,9 +124,13 @@ fn damaged(state: State) -> List<BackupId> {
   found
 }
 
-// The sound backups that are older than this member, apart from the newest `keep` of those.
-fn outdated(state: State, member: Member, keep: Keep) -> List<BackupId> {
-  claim every id: BackupId { result.has(id) == is_outdated(state, member, keep, id) }
+// The sound backups that are older than this member, apart from the newest `keep` of those, and any
+// from number `earliest` on.
+fn outdated(state: State, member: Member, keep: Keep, earliest: Int) -> List<BackupId> {
+  claim every id: BackupId {
+    result.has(id) == is_outdated(state, member, keep, earliest, id)
+  }
+
   claim has_no_repeats(result)
 
   history = current_set.history_of(state, member.system)
@@ -143,6 +145,7 @@ fn outdated(state: State, member: Member, keep: Keep) -> List<BackupId> {
   }
 
   older.truncate(max(older.size - keep, 0))
+  older.retain(backup => backup.number < earliest)
   older.map(backup => BackupId { system: member.system, number: backup.number })
 }
 
@@ -168,15 +171,24 @@ spec fn may_go(state: State, members: [Member], system: Str, number: Int) -> Boo
     or any member in members { member.system == system and number < member.backup.number }
 }
 
-spec fn is_unneeded(state: State, members: [Member], keep: Int, id: BackupId) -> Bool {
-  is_damaged(state, id) or any member in members { is_outdated(state, member, keep, id) }
+spec fn is_unneeded(
+  state: State,
+  members: [Member],
+  earliest: [Member],
+  keep: Int,
+  id: BackupId,
+) -> Bool {
+  is_damaged(state, id) or any at in 0..min(members.size, earliest.size) {
+    is_outdated(state, members[at], keep, earliest[at].backup.number, id)
+  }
 }
 
-// It's older than the member, and at least `keep` sound backups lie between the two.
-spec fn is_outdated(state: State, member: Member, keep: Int, id: BackupId) -> Bool {
+// It's older than the member and than `earliest`, and at least `keep` sound backups lie between it
+// and the member.
+spec fn is_outdated(state: State, member: Member, keep: Int, earliest: Int, id: BackupId) -> Bool {
   id.system == member.system
     and is_sound(state, id.system, id.number)
-    and id.number < member.backup.number
+    and id.number < min(member.backup.number, earliest)
     and sound_between(state, member, id.number) >= keep
 }
 

@@ -19,8 +19,6 @@ pub type Outcome =
   // Even the receiver's oldest backup has more from the sender than the sender can account for.
   | ran_out(receiver: Size, sender: Size)
 
-// Starts from each system's newest backup, and steps back any that has received a message that the
-// sender's hasn't sent. No older backup of the sender has sent it either, so each step is forced.
 pub fn newest_consistent(histories: [History]) -> Outcome {
   claim terminates
   claim if result is :found(choice) { is_consistent(histories, choice) }
@@ -46,7 +44,36 @@ pub fn newest_consistent(histories: [History]) -> Outcome {
     return :no_backup(system)
   }
 
-  var choice: List<Size> = histories.map(history => history.backups.size - 1)
+  newest_within(histories, histories.map(history => history.backups.size - 1))
+}
+
+// Starts from `limit`, and steps back any system that has received a message that the sender's
+// backup hasn't sent. No older backup of the sender has sent it either, so each step is forced.
+pub fn newest_within(histories: [History], limit: List<Size>) -> Outcome {
+  proved require is_choice(histories, limit)
+  claim terminates
+  claim result is not :no_backup(_)
+  claim if result is :found(choice) {
+    is_consistent(histories, choice) and is_no_newer(choice, limit)
+  }
+
+  claim every other: List<Size> {
+    if sends_never_shrink(histories)
+        and is_consistent(histories, other)
+        and is_no_newer(other, limit) {
+      result is :found(choice) and is_no_newer(other, choice)
+    }
+  }
+
+  claim if result is :ran_out(receiver, sender) {
+    receiver < histories.size
+      and sender < histories.size
+      and if is_latest(histories, limit) and receipts_never_shrink(histories) {
+        has_run_out(histories, receiver, sender)
+      }
+  }
+
+  var choice = limit
 
   // A step back can only upset the pairs that include its system, so only those are checked again.
   var unchecked = List.filled(histories.size, true)
@@ -61,16 +88,22 @@ pub fn newest_consistent(histories: [History]) -> Outcome {
       }
     }
 
+    invariant is_no_newer(choice, limit)
+
     // No consistent choice has been stepped past.
     invariant every other: List<Size> {
-      if sends_never_shrink(histories) and is_consistent(histories, other) {
+      if sends_never_shrink(histories)
+          and is_consistent(histories, other)
+          and is_no_newer(other, limit) {
         is_no_newer(other, choice)
       }
     }
 
     // Every step back so far was forced.
-    invariant every each in 0..histories.size {
-      is_forced_back(histories, each, choice[each], Steps { count: steps })
+    invariant if is_latest(histories, limit) {
+      every each in 0..histories.size {
+        is_forced_back(histories, each, choice[each], Steps { count: steps })
+      }
     }
 
     if find_disagreement(histories, choice, system) is some((receiver, sender)) {
@@ -84,6 +117,44 @@ pub fn newest_consistent(histories: [History]) -> Outcome {
   }
 
   :found(choice)
+}
+
+// The same search from the other end. It starts from each system's oldest backup, and moves on any
+// that hasn't yet sent a message that another has received. It's none if there's no set.
+pub fn oldest_consistent(histories: [History]) -> List<Size>? {
+  claim if result is some(choice) { is_consistent(histories, choice) }
+  claim every other: List<Size> {
+    if receipts_never_shrink(histories) and is_consistent(histories, other) {
+      result is some(choice) and is_no_newer(choice, other)
+    }
+  }
+
+  if histories.any(history => history.backups.is_empty()) { return none }
+
+  var choice = List.filled(histories.size, Size(0)), unchecked = List.filled(histories.size, true)
+  while unchecked.find(true) is some(system) {
+    invariant every receiver in 0..histories.size {
+      every sender in 0..histories.size {
+        unchecked[receiver] or unchecked[sender] or agrees(histories, choice, receiver, sender)
+      }
+    }
+
+    invariant every other: List<Size> {
+      if receipts_never_shrink(histories) and is_consistent(histories, other) {
+        is_no_newer(choice, other)
+      }
+    }
+
+    if find_disagreement(histories, choice, system) is some((_, sender)) {
+      if choice[sender] == histories[sender].backups.size - 1 { return none }
+      choice[sender] += 1
+      unchecked[sender] = true
+    } else {
+      unchecked[system] = false
+    }
+  }
+
+  choice
 }
 
 // Returns a receiver and a sender that disagree, one of which is `system`.
@@ -130,7 +201,11 @@ spec fn agrees(histories: [History], choice: [Size], receiver: Int, sender: Int)
       <= sent(histories, sender, choice.get(sender) else 0, receiver)
 }
 
-spec fn is_no_newer(choice: [Size], than: [Size]) -> Bool {
+spec fn is_latest(histories: [History], choice: [Size]) -> Bool {
+  every system in 0..choice.size { choice[system] == backup_count(histories, system) - 1 }
+}
+
+pub spec fn is_no_newer(choice: [Size], than: [Size]) -> Bool {
   choice.size == than.size and every system in 0..choice.size { choice[system] <= than[system] }
 }
 

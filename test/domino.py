@@ -34,8 +34,8 @@ def run(names, depth):
             assert [member["number"] for member in report["members"]] == [number] * len(names)
             return report
 
-        def prune():
-            return timed("prune", lambda: staff.call("POST", "/prune", {"keep_older": 0}))
+        def prune(keep=0):
+            return timed(f"prune {keep}", lambda: staff.call("POST", "/prune", {"keep_older": keep}))
 
         assert len(expect_set(1)["stepped_over"]) == (depth - 2) * len(names)
 
@@ -56,6 +56,13 @@ def run(names, depth):
         assert all(gap["first"] == gap["last"] == BASE + depth for gap in report["resend"])
         page = timed("list", lambda: staff.call("GET", f"/systems/{names[0]}/backups?limit=200"))
         assert page["backups"][0]["number"] == depth + 1
+
+        # One step back goes all the way to the first backups.
+        assert prune(1) == {"removed": [], "more": False}
+
+        # Without this one, the search for the oldest set goes all the way up instead.
+        staff.call("POST", f"/systems/{names[0]}/backups/1/damaged")
+        assert prune(depth) == {"removed": [{"system": names[0], "number": 1}], "more": False}
 
         while prune()["more"]:
             pass

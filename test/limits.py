@@ -3,8 +3,10 @@
 import shutil
 
 import domino
+import ladder
 from harness import LONGEST_NAMES
 
-domino.run(LONGEST_NAMES, depth=20)
-shutil.rmtree("data")
-domino.run(LONGEST_NAMES[:2], depth=2000)
+for vault in [domino, ladder]:
+    for names, depth in [(LONGEST_NAMES, 20), (LONGEST_NAMES[:2], 2000)]:
+        vault.run(names, depth)
+        shutil.rmtree("data")
