@@ -1,10 +1,13 @@
 // Scenes in which a stored backup's file is changed or lost behind the server's back.
 import json
 import server/scenarios {
-  TestClient, kill, read_file_bytes, remove_file, start, stored_rows, write_file,
+  Reply, TestClient, kill, read_file_bytes, remove_file, start, stored_rows, write_file,
 }
 import ./main
-import ./scene { chosen, mark_damaged, named_in, prune, register, staff, staff_setting, upload }
+import ./scene {
+  chosen, mark_damaged, named_in, prune, refusal, register, set_up_orders, staff, staff_setting,
+  upload,
+}
 
 with scenarios
 
@@ -14,11 +17,16 @@ fn with_server(steps: fn()) {
 
 data Stored { download: Text, file: Text }
 
-fn store(client: TestClient, contents: [u8]) -> Stored {
-  download = upload(client, "", "", contents).text_at("download")
-  row = stored_rows("backups").last() else panic("the backup wasn't stored")
+fn stored(system: Str, number: Int) -> Stored {
+  rows = stored_rows("backups")
+  row = rows.first_where(each => each.key == "\"{system}\", {number}") else panic("it isn't stored")
   name = json.parse(row.value).at("file").at("blob").at("blob$").text()
-  Stored { download, file: "data/blobs/{name}" }
+  Stored { download: "/systems/{system}/backups/{number}", file: "data/blobs/{name}" }
+}
+
+fn store(client: TestClient, contents: [u8]) -> Stored {
+  reply = upload(client, "", "", contents)
+  Stored { ..stored(client.name, reply.int_at("number")), download: reply.text_at("download") }
 }
 
 fn Stored.on_disk(self) -> List<u8> { read_file_bytes(@file) else panic("the file isn't there") }
@@ -108,5 +116,49 @@ test "backups whose files are gone can be pruned, and don't hold up the next upl
 
     expect named_in(prune(0), "removed") == "a 1, a 2, a 3, a 4, a 5, a 6"
     expect staff().get(store(a, "Monday").download).body == "Monday"
+  })
+}
+
+// What pruning removed, or else the member that stopped it.
+fn outcome(reply: Reply) -> Text {
+  if reply.status() == 200 { return named_in(reply, "removed") }
+  expect refusal(reply) == "409 member_unreadable"
+  "stopped by {reply.text_at("system")} {reply.int_at("number")}"
+}
+
+test "pruning removes nothing until every member's file is back" {
+  with_server(() => {
+    set_up_orders()
+    (purchasing, stockroom) = (stored("purchasing", 3), stored("stockroom", 7))
+    (sent, received) = (purchasing.on_disk(), stockroom.on_disk())
+    for member in [purchasing, stockroom] { remove_file(member.file) }
+    expect outcome(prune(0)) == "stopped by purchasing 3"
+
+    write_file(purchasing.file, sent)
+    expect outcome(prune(0)) == "stopped by stockroom 7"
+
+    write_file(stockroom.file, received[..received.size - 1])
+    expect outcome(prune(0)) == "stopped by stockroom 7"
+    for (system, count) in [("purchasing", 3), ("stockroom", 7)] {
+      list = staff().get("/systems/{system}/backups")
+      expect list.int_at("backups.size") == count and not list.contains(`"damaged":true`)
+    }
+
+    write_file(stockroom.file, received)
+    expect outcome(prune(0))
+      == "purchasing 1, purchasing 2, "
+        + "stockroom 1, stockroom 2, stockroom 3, stockroom 4, stockroom 5, stockroom 6"
+  })
+}
+
+test "once a member whose file is gone is marked, pruning goes by the set behind it" {
+  with_server(() => {
+    set_up_orders()
+    remove_file(stored("purchasing", 3).file)
+    expect mark_damaged("purchasing", 3).status() == 200
+    expect scene.names_in(prune(0), "removed").sorted().join(", ")
+      == "purchasing 1, purchasing 3, stockroom 1, stockroom 2, stockroom 3"
+    expect staff().get("/systems/purchasing/backups/2").body == "sent 20"
+    expect staff().get("/systems/stockroom/backups/4").body == "received 20"
   })
 }
