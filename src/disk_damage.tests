@@ -1,5 +1,6 @@
 // Scenes in which a stored backup's file is changed or lost behind the server's back.
 import json
+import tasks
 import server/scenarios {
   Reply, TestClient, kill, read_file_bytes, remove_file, start, stored_rows, write_file,
 }
@@ -160,5 +161,76 @@ test "once a member whose file is gone is marked, pruning goes by the set behind
       == "purchasing 1, purchasing 3, stockroom 1, stockroom 2, stockroom 3"
     expect staff().get("/systems/purchasing/backups/2").body == "sent 20"
     expect staff().get("/systems/stockroom/backups/4").body == "received 20"
+  })
+}
+
+fn count_stored() -> Int { stored_rows("backups").size }
+
+type Role = older | member | stepped_over | marked
+
+test "a file that's gone or has the wrong length stops pruning just if it's a member's" {
+  (harm, role) = (each(Harm.cut_short, :added_to, :emptied, :removed), each(Role.all))
+  (size, keep) = (each(1, 65_536, 200_000), each(0, 1))
+  with_server(() => {
+    (b, a) = (register("b"), register("a"))
+    other = store(a, "other")
+    contents = List.filled(size, u8(7))
+    for received in ["", "", "", "a:1", "a:1"] {
+      expect upload(b, "", received, contents).status() == 201
+    }
+
+    expect mark_damaged("b", 5).status() == 200
+    number = match role {
+      :older => 2
+      :member => 3
+      :stepped_over => 4
+      :marked => 5
+    }
+
+    stored("b", number).suffer(harm, other)
+
+    if role is :member {
+      expect outcome(prune(keep)) == "stopped by b 3" and count_stored() == 6
+      expect chosen() == "a 1, b 3"
+    } else {
+      expect outcome(prune(keep)) == if keep == 0 { "b 5, b 1, b 2" } else { "b 5, b 1" }
+    }
+  })
+}
+
+test "of several unreadable members, pruning names the first by name, with nothing to remove" {
+  with_server(() => {
+    for name in ["c", "b", "d"] { remove_file(store(register(name), "lost").file) }
+    _ = store(register("a"), "whole")
+    expect outcome(prune(0)) == "stopped by b 1"
+  })
+}
+
+test "pruning is stopped by a member that a mark brings into the set at the same time" {
+  with_server(() => {
+    a = register("a")
+    backups = ["Monday", "Tuesday", "Wednesday"].map(day => store(a, day))
+    remove_file(backups[1].file)
+    (pruned, _) = simulate(only: [], () => {
+      tasks.all(() => outcome(prune(0)), () => mark_damaged("a", 3))
+    })
+
+    // In the first, pruning came before the mark.
+    expect pruned is "a 1, a 2" | "stopped by a 2"
+  })
+}
+
+test "pruning is stopped by a member that an upload lets into the set at the same time" {
+  with_server(() => {
+    (a, b) = (register("a"), register("b"))
+    for system in [a, a, b] { _ = store(system, "whole") }
+    expect upload(b, "", "a:1").status() == 201
+    remove_file(stored("b", 2).file)
+    (pruned, _) = simulate(only: [], () => {
+      tasks.all(() => outcome(prune(0)), () => upload(a, "b:1", ""))
+    })
+
+    // In the first, pruning came before the upload.
+    expect pruned is "a 1" | "stopped by b 2"
   })
 }
