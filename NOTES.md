@@ -3,15 +3,13 @@
 ## Open questions about the spec
 - **Should pruning delete every damaged backup?** Here it does, whatever `keep_older` is, even if it's
   all that a system has left, or was only marked after a restore. It could keep them for a time.
-- **Should the vault look for files that have gone bad?** Here it only notices during a download, and
-  leaves marking to staff, since the disk may come back. Until then the backup can be a member, and
-  pruning with a low `keep_older` can remove the good ones behind it. So download the set first.
 
 ## Rules that must always hold
 1. In a recovery set, no system remembers a message that another never sent.
 2. Every system gets its newest backup that allows such a set, and if there is a set, we are given it.
 3. A backup that was marked damaged is never in a recovery set again.
-4. Pruning never removes a member of the current set.
+4. Pruning never removes a member of the current set, and removes nothing while a member's file is
+   missing, can't be opened or has the wrong length.
 5. We are told to resend exactly the messages that were sent and not received: none lost, none twice.
 6. A backup that the vault accepted comes back byte for byte, even after a crash, until it's pruned.
    If its file has changed or gone, its download fails, and never passes as a good one.
@@ -42,6 +40,9 @@
 - A damaged backup can be downloaded until it's pruned.
 - A download whose file has changed or gone gets 503. If the change is past the first 64 KiB, it may
   start with 200 instead, and then breaks off before the changed bytes, short of its Content-Length.
+- Each pruning request opens the members' files just before it removes anything, so it can miss one
+  that's lost in between. A member that was uploaded during the request may go unopened, as its file
+  was only just written. If the disk hangs, pruning gets 503 and removes nothing.
 - While there's no set, pruning removes only damaged backups. With no systems, the set is empty.
 - Nothing is pruned unless staff ask. At 2,000 backups an upload gets 409 `too_many_backups`, and over
   the quota, 403 `over_quota`.

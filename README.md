@@ -54,7 +54,7 @@ is done once.
 | `GET /systems/NAME/backups/NUMBER` | Downloads one |
 | `POST /systems/NAME/backups/NUMBER/damaged` | Marks it damaged, for good |
 | `GET /recovery-set` | Gives the `members`, the ranges to `resend`, and the newer backups that were `stepped_over`. If there's no set, it's 409 `no_recovery_set`, with the `system` that ran out of backups |
-| `POST /prune` `{"keep_older"}` | Removes damaged backups, and the older ones that `keep_older` doesn't keep (see Pruning). It lists up to 1,000 as `removed`, so repeat it while `more` is true |
+| `POST /prune` `{"keep_older"}` | Removes damaged backups, and the older ones that `keep_older` doesn't keep (see Pruning). It lists up to 1,000 as `removed`, so repeat it while `more` is true. If a member's file is bad, it's 409 `member_unreadable`, with that `system` and `number` |
 
 ## Recovering
 1. Stop the systems, their uploads and any scheduled pruning, and get `/recovery-set`.
@@ -83,6 +83,13 @@ purchasing's backups and about 73 of the stockroom's, and up to 24 more that are
 If systems send both ways and their backups seldom agree, one step can go back to their first backups,
 and then none of those is freed. Watch the counts in `GET /systems`, and allow for them in
 `SYSTEM_QUOTA`, since a system's uploads are refused at its quota or at 2,000 backups.
+
+**Pruning removes nothing while a member's file is missing, can't be opened or has the wrong length.**
+It answers 409 `member_unreadable`, names the first such member by system name, and marks nothing.
+Put the file back in `DATA/blobs`, or mark the backup damaged, and prune again. It has to be the vault's
+own file, which has checksums that a download doesn't. Pruning doesn't look at other backups' files,
+and reads only the first 64 KiB of a member's, so **bytes that were changed in place can go unnoticed
+by it.** A download checks them all.
 
 ## What's proved, and what isn't
 The proofs take the store's tables and the server library on trust, and cover the calls that return.

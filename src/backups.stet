@@ -250,7 +250,7 @@ fn download(_: Staff<Text>, edit out: http.Stream, request: Request, name: Str, 
   )
 }
 
-fn file_of(state: State, name: Str, number: Int) -> attachments.File {
+pub fn file_of(state: State, name: Str, number: Int) -> attachments.File {
   claim match state.backups.row((name, number)) {
     some(backup) => succeeds and identical(result, backup.file)
     none => fails

@@ -2,7 +2,8 @@
 import json
 import tasks
 import server/scenarios {
-  Reply, TestClient, kill, read_file_bytes, remove_file, start, stored_rows, write_file,
+  Reply, TestClient, kill, read_file_bytes, remove_file, set_disk_fault, start, stored_rows, wait,
+  write_file,
 }
 import ./main
 import ./scene {
@@ -232,5 +233,38 @@ test "pruning is stopped by a member that an upload lets into the set at the sam
 
     // In the first, pruning came before the upload.
     expect pruned is "a 1" | "stopped by b 2"
+  })
+}
+
+test "a refused pruning can be repeated under its key, and one that's done gets its first answer" {
+  with_server(() => {
+    a = register("a")
+    (_, member) = (store(a, "Monday"), store(a, "Friday"))
+    (whole, repeating) = (member.on_disk(), staff().with_header("idempotency-key", "tonight"))
+    remove_file(member.file)
+    expect outcome(repeating.post("/prune", `{"keep_older":0}`)) == "stopped by a 2"
+
+    write_file(member.file, whole)
+    expect outcome(repeating.post("/prune", `{"keep_older":0}`)) == "a 1"
+
+    remove_file(member.file)
+    expect outcome(repeating.post("/prune", `{"keep_older":0}`)) == "a 1"
+  })
+}
+
+test "if a member's disk hangs, pruning times out and removes nothing" {
+  with_server(() => {
+    a = register("a")
+    (_, member) = (store(a, "Monday"), store(a, "Friday"))
+    set_disk_fault(:stalled(member.file))
+    (reply, _) = tasks.all(
+      () => prune(0),
+      () => {
+        wait(40s)
+        set_disk_fault(:ok)
+      },
+    )
+
+    expect reply.status() == 503 and count_stored() == 2
   })
 }

@@ -1,11 +1,13 @@
 // Removes the backups that recovery no longer needs. A sound backup that's newer than the set
 // always stays, because another system's next upload may let it in.
+import error
 import json { Json }
 import server/http { Request, Response, Staff }
 import server/verbs { Verbs }
 import ./backups { BackupId }
 import ./current_set
 import ./fallback
+import ./inspection { Inspection }
 import ./recovery { Candidate, Member }
 import ./state { database, State }
 
@@ -24,22 +26,61 @@ type Keep = Int where it >= 0
 data Policy is Json { keep_older: Keep }
 data Pruned is Json { removed: List<BackupId>, more: Bool }
 
+// It has the fields of any other error, and says which backup.
+data Unreadable is Json { error: Text, message: Text, system: Text, number: Int }
+
 fn handle(caller: Staff<Text>, request: Request, policy: Policy) -> Response {
-  claim before prune(_, keep, limit) { keep == policy.keep_older and limit == 1_000 }
+  claim before reply_for(_, _, keep) { keep == policy.keep_older }
 
-  database.write(request, caller, (state, _) => {
-    claim succeeds
-      and prune.calls.size == 1
-      and any prune returned pruned { result.bytes() is some(body) and json.spells(body, pruned) }
+  // Each time around opens a backup that was there at the start and hadn't been opened yet.
+  var files = Inspection(database.state())
+  loop {
+    files.open_members(request)
 
-    http.json_of(200, prune(edit state, policy.keep_older, batch_size))
-  })
+    // Even a refusal comes from the write, so that a repeated request gets its first answer.
+    return database.write(request, caller, (state, tx) => {
+      claim reply_for.calls.size == 1
+      claim if succeeds {
+        any reply_for returned reply { identical(reply, some(result)) }
+      }
+
+      reply_for(edit state, files, policy.keep_older) else {
+        tx.rollback()
+        fail error.conflict(code: "set_moved")
+      }
+    }) catch error.Error { code: "set_moved", .. } {
+      continue
+    }
+  }
 }
 
-fn prune(edit state: State, keep: Keep, limit: Size) -> Pruned {
-  spec current = current_set.of(old state).members()
-  spec last_step = fallback.of(old state, current, keep)
-  claim every member in current { current_set.is_sound(state, member.system, member.backup) }
+// It's none if the set has moved on to a backup whose file has yet to be opened.
+fn reply_for(edit state: State, files: Inspection, keep: Keep) -> Response? {
+  members = current_set.of(state).members()
+  for member in members {
+    match files.finding(member) {
+      :readable => {}
+      :unreadable => return refusal(member)
+      :not_opened => return none
+    }
+  }
+
+  http.json_of(200, prune(edit state, members, keep, batch_size))
+}
+
+fn refusal(member: Member) -> Response {
+  http.json(409, json.encode(Unreadable {
+    error: "member_unreadable",
+    message: "put this backup's file back or mark it damaged, and then prune again",
+    system: member.system,
+    number: member.backup.number,
+  }))
+}
+
+fn prune(edit state: State, members: [Member], keep: Keep, limit: Size) -> Pruned {
+  proved require identical(members, current_set.of(state).members())
+  spec last_step = fallback.of(old state, members, keep)
+  claim every member in members { current_set.is_sound(state, member.system, member.backup) }
 
   // Whichever `keep` backups or fewer are marked next, any set that they would have left is still
   // there, or else a newer one is. So the newest is the same as without this pruning.
@@ -53,7 +94,7 @@ fn prune(edit state: State, keep: Keep, limit: Size) -> Pruned {
 
   // A sound backup goes only if its system's member is newer.
   claim every system: Text, number: Int {
-    if state.backups.row((system, number)) is none { may_go(old state, current, system, number) }
+    if state.backups.row((system, number)) is none { may_go(old state, members, system, number) }
   }
 
   // It only removes backups, and leaves the rest as they were.
@@ -68,17 +109,16 @@ fn prune(edit state: State, keep: Keep, limit: Size) -> Pruned {
     result.removed.has(id) == (is_stored(old state, id) and not is_stored(state, id))
   }
 
-  claim every id in result.removed { is_unneeded(old state, current, last_step, keep, id) }
+  claim every id in result.removed { is_unneeded(old state, members, last_step, keep, id) }
 
   // It removes all of those, or else a full batch, and then says that there's more.
   claim result.more == any id: BackupId {
-    is_unneeded(old state, current, last_step, keep, id) and is_stored(state, id)
+    is_unneeded(old state, members, last_step, keep, id) and is_stored(state, id)
   }
 
   claim has_no_repeats(result.removed)
   claim result.removed.size <= limit and (result.removed.size == limit or not result.more)
 
-  members = current_set.of(state).members()
   earliest = fallback.of(state, members, keep)
   var unneeded = damaged(state)
   for at, member in members {

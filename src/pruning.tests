@@ -133,12 +133,17 @@ test "whatever fails while pruning, the set can still be downloaded" with scenar
   })
 }
 
+fn prune_batch(edit state: State, keep: Keep, limit: Size) -> Pruned {
+  members = current_set.of(state).members()
+  prune(edit state, members, keep, limit)
+}
+
 test "pruning in batches ends where pruning at once does" {
   var state = State {}
   state.systems.insert("a", System { key_hash: "a" })
   for number in 1..=6 { state.backups.insert(("a", number), backup_with(Counts {})) }
-  expect prune(edit state, 1, limit: 2).more and state.backups.size() == 4
-  expect not prune(edit state, 1, limit: 2).more
+  expect prune_batch(edit state, 1, limit: 2).more and state.backups.size() == 4
+  expect not prune_batch(edit state, 1, limit: 2).more
   expect state.backups.all().keys().map(key => key.1) == [5, 6]
 }
 
@@ -196,6 +201,6 @@ test "after pruning, any keep_older marks give the set that they would have give
 ) {
   whole = vault_after(uploads)
   var pruned = copy whole
-  _ = prune(edit pruned, keep, batch_size)
+  _ = prune_batch(edit pruned, keep, batch_size)
   expect_same_sets(whole, pruned, keep)
 }

@@ -29,6 +29,15 @@ def download(path):
     return digest.hexdigest()
 
 
+def prune(status):
+    return Client(STAFF).call("POST", "/prune", {"keep_older": 0}, status)
+
+
+def bytes_read(server):
+    with open(f"/proc/{server.process.pid}/io") as counts:
+        return int(counts.readline().removeprefix("rchar:"))
+
+
 with Server() as server:
     payroll = Client(STAFF).register("payroll")
     timed("upload", lambda: payroll.upload({}, {}, chunks()))
@@ -44,7 +53,23 @@ with Server() as server:
     assert member["size"] == MIB << 20 and member["sha256"] == uploaded.hexdigest()
     assert timed("download", lambda: download(member["download"])) == uploaded.hexdigest()
 
-    with open(max(glob.glob("data/blobs/*"), key=os.path.getsize), "r+b") as file:
+    path = max(glob.glob("data/blobs/*"), key=os.path.getsize)
+
+    # Pruning notices a file that's too long or can't be opened, and doesn't read one through.
+    length, read_before = os.path.getsize(path), bytes_read(server)
+    os.truncate(path, length + 1)
+    assert prune(409)["error"] == "member_unreadable"
+    os.truncate(path, length)
+
+    os.rename(path, "aside")
+    os.symlink(os.path.basename(path), path)  # a loop, which not even root can open
+    assert prune(409)["error"] == "member_unreadable"
+    os.replace("aside", path)
+
+    assert timed("prune", lambda: prune(200)) == {"removed": [], "more": False}
+    assert bytes_read(server) - read_before < 1 << 20
+
+    with open(path, "r+b") as file:
         file.seek(member["size"] - 1)
         [last] = file.read(1)
         file.seek(member["size"] - 1)
