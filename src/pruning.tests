@@ -99,6 +99,25 @@ test "while there's no set, only damaged backups go" with scenarios {
   })
 }
 
+test "a system with nothing but damaged backups keeps its newest, until it has another"
+    with scenarios {
+  with_server(() => {
+    payroll = register("payroll")
+    for number, day in ["Monday", "Tuesday"] {
+      expect upload(payroll, "", "", day).status() == 201
+      expect mark_damaged("payroll", number + 1).status() == 200
+    }
+
+    reply = scene.prune(3)
+    expect named_in(reply, "removed") == "payroll 1" and reply.json_at("more") == "false"
+    expect staff().get("/systems/payroll/backups/2").body == "Tuesday"
+    expect scene.refusal(staff().get("/recovery-set")) == "409 no_recovery_set"
+
+    expect upload(payroll, "", "").int_at("number") == 3
+    expect removed_by_pruning(3) == "payroll 2"
+  })
+}
+
 test "only staff prune, and they have to say how much to keep" with scenarios {
   with_server(() => {
     expect set_up_hospital().post("/prune", `{"keep_older":0}`).status() == 403
