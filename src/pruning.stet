@@ -92,6 +92,13 @@ fn prune(edit state: State, members: [Member], keep: Keep, limit: Size) -> Prune
     }
   }
 
+  // Unless staff ask to keep nothing, no system is left without a backup.
+  claim every id: BackupId {
+    if keep > 0 and is_stored(old state, id) {
+      any left: BackupId { left.system == id.system and is_stored(state, left) }
+    }
+  }
+
   // A sound backup goes only if its system's member is newer.
   claim every system: Text, number: Int {
     if state.backups.row((system, number)) is none { may_go(old state, members, system, number) }
