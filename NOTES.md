@@ -1,8 +1,7 @@
 # Notes
 
 ## Open questions about the spec
-- **Should pruning delete every damaged backup?** Here it does, whatever `keep_older` is, even if it's
-  all that a system has left, or was only marked after a restore. It could keep them for a time.
+None.
 
 ## Rules that must always hold
 1. In a recovery set, no system remembers a message that another never sent.
@@ -17,6 +16,7 @@
 8. One system can't crowd out staff or another system by keeping requests open.
 9. After pruning with `keep_older` K, marking any K backups or fewer gives just the set that it would
    have given without that pruning.
+10. Pruning with `keep_older` 1 or more never deletes all that a system has left.
 
 ## Other rules
 - "Newest" means the last to be accepted, so a system should send one backup at a time. A slow or

@@ -54,7 +54,7 @@ is done once.
 | `GET /systems/NAME/backups/NUMBER` | Downloads one |
 | `POST /systems/NAME/backups/NUMBER/damaged` | Marks it damaged, for good |
 | `GET /recovery-set` | Gives the `members`, the ranges to `resend`, and the newer backups that were `stepped_over`. If there's no set, it's 409 `no_recovery_set`, with the `system` that ran out of backups |
-| `POST /prune` `{"keep_older"}` | Removes damaged backups, and the older ones that `keep_older` doesn't keep (see Pruning). It lists up to 1,000 as `removed`, so repeat it while `more` is true. If a member's file is bad, it's 409 `member_unreadable`, with that `system` and `number` |
+| `POST /prune` `{"keep_older"}` | Removes the damaged and older backups that `keep_older` doesn't keep (see Pruning). It lists up to 1,000 as `removed`, so repeat it while `more` is true. If a member's file is bad, it's 409 `member_unreadable`, with that `system` and `number` |
 
 ## Recovering
 1. Stop the systems, their uploads and any scheduled pruning, and get `/recovery-set`.
@@ -76,6 +76,9 @@ Pruning takes K steps back from the current set. In a step, each system takes an
 consistent set has one for it, and the rest stay. The step ends at the newest consistent set that does
 so. Pruning keeps each system's backup at the end of the last step, and all its undamaged ones after
 that. It also keeps the last K undamaged ones before each member, even if they fit no set.
+
+Damaged backups go. But with K of 1 or more, a system that has no undamaged backup keeps its newest
+damaged one, which may be worth salvaging. That one doesn't make `more` true.
 
 **That can take much more disk than K + 1 backups each.** If the stockroom backs up hourly and hears
 from purchasing, which backs up daily, each step takes it back about 24. So `keep_older` 3 keeps 4 of

@@ -179,6 +179,10 @@ fn prune_both(edit sites: List<Site>, keep: Int) {
   for at in 0..3 {
     stored = copy sites[at].saved
     sites[at].saved.retain(saved => not saved.is_damaged)
+    if keep >= 1 and sites[at].saved.is_empty() and stored.last() is some(newest) {
+      sites[at].saved.push(newest)
+    }
+
     if best is some(set) and last_step is some(earliest) {
       while sites[at].saved.count(saved => saved.number < set[at].number) > keep
           and sites[at].saved[0].number < earliest[at].number {

@@ -127,7 +127,7 @@ fn prune(edit state: State, members: [Member], keep: Keep, limit: Size) -> Prune
   claim result.removed.size <= limit and (result.removed.size == limit or not result.more)
 
   earliest = fallback.of(state, members, keep)
-  var unneeded = damaged(state)
+  var unneeded = damaged(state, keep)
   for at, member in members {
     invariant every id in unneeded { not is_member(members, id) }
     invariant every id: BackupId {
@@ -153,22 +153,36 @@ fn prune(edit state: State, members: [Member], keep: Keep, limit: Size) -> Prune
   Pruned { removed: unneeded, more }
 }
 
-fn damaged(state: State) -> List<BackupId> {
-  claim every id: BackupId { result.has(id) == is_damaged(state, id) }
+// The damaged backups, apart from any that's kept as a last resort.
+fn damaged(state: State, keep: Keep) -> List<BackupId> {
+  claim every id: BackupId { result.has(id) == is_scrap(state, keep, id) }
   claim has_no_repeats(result)
 
   var found = List<BackupId>()
   for row in state.backups.all() {
     invariant every id: BackupId {
-      found.has(id) == (is_damaged(state, id) and not _rest.rows_left().has((id.system, id.number)))
+      found.has(id)
+        == (is_scrap(state, keep, id) and not _rest.rows_left().has((id.system, id.number)))
     }
 
-    if row.value().is_damaged {
-      found.push(BackupId { system: row.key().0, number: row.key().1 })
-    }
+    if not row.value().is_damaged { continue }
+    backup = BackupId { system: row.key().0, number: row.key().1 }
+    if keep == 0 or has_better(state, backup) { found.push(backup) }
   }
 
   found
+}
+
+// Whether its system has a newer backup, or a sound one.
+fn has_better(state: State, id: BackupId) -> Bool {
+  claim result == not is_last_resort(state, id)
+
+  // From the newest, so that only one of each system's backups gets past the first row.
+  for row in state.backups.all().under(id.system).reversed() {
+    if row.key().1 > id.number or not row.value().is_damaged { return true }
+  }
+
+  false
 }
 
 // The sound backups that are older than this member, apart from the newest `keep` of those, and any
@@ -225,8 +239,21 @@ spec fn is_unneeded(
   keep: Int,
   id: BackupId,
 ) -> Bool {
-  is_damaged(state, id) or any at in 0..min(members.size, earliest.size) {
+  is_scrap(state, keep, id) or any at in 0..min(members.size, earliest.size) {
     is_outdated(state, members[at], keep, earliest[at].backup.number, id)
+  }
+}
+
+spec fn is_scrap(state: State, keep: Int, id: BackupId) -> Bool {
+  is_damaged(state, id) and not (keep >= 1 and is_last_resort(state, id))
+}
+
+// All of its system's backups are damaged, and none is newer.
+spec fn is_last_resort(state: State, id: BackupId) -> Bool {
+  every number: Int {
+    if state.backups.row((id.system, number)) is some(row) {
+      row.is_damaged and number <= id.number
+    }
   }
 }
 

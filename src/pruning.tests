@@ -166,6 +166,21 @@ test "pruning in batches ends where pruning at once does" {
   expect state.backups.all().keys().map(key => key.1) == [5, 6]
 }
 
+test "a damaged backup that's kept as a last resort isn't more to remove" {
+  var state = State {}
+  for name in ["a", "b"] {
+    state.systems.insert(name, System { key_hash: name })
+    for number in 1..=3 {
+      state.backups.insert((name, number), Backup { ..backup_with(Counts {}), is_damaged: true })
+    }
+  }
+
+  expect prune_batch(edit state, 1, limit: 2).more
+  expect not prune_batch(edit state, 1, limit: 2).more
+  expect state.backups.all().keys() == [("a", 3), ("b", 3)]
+  expect not prune_batch(edit state, 0, limit: 2).more and state.backups.size() == 0
+}
+
 const names = ["a", "b", "c"]
 
 type Site = Int where 0 <= it < 3
