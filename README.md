@@ -121,9 +121,18 @@ The proofs take the store's tables and the server library on trust, and cover th
 - Registering a system, replacing its key or removing it leaves every backup as it was.
 
 **Pruning**
-- It removes the damaged backups, and each undamaged one that's older than its system's member with
-  at least `keep_older` undamaged ones in between. It removes all of those, or else 1,000, and nothing
-  else. `removed` lists just what went, and `more` is true just when some are left.
+- Whichever `keep_older` backups or fewer are marked afterwards, any set that they would have left
+  without the pruning is still there, or a newer one is. So the newest set is the same.
+- The steps back are the ones described under Pruning, and stop early only if no system can go back.
+- It removes each undamaged backup that's older than its system's backup at the end of the last step,
+  and has at least `keep_older` undamaged ones between it and the member. It removes the damaged ones
+  too, except, with `keep_older` 1 or more, the newest of a system that has no undamaged one. It removes
+  all of those, or else 1,000, and nothing else. `removed` lists just what went, and `more` is true
+  just when some are left.
+- With `keep_older` 1 or more, a system that had a backup still has one.
+- It goes ahead just when every current member's file was found readable. Otherwise nothing changes,
+  and a 409 `member_unreadable` names the set's first member that wasn't. Finding out whether a file is
+  readable is only tested.
 - No route removes a member of the current set.
 
 **Who may read**
@@ -141,6 +150,9 @@ Only tested:
 - That each handler runs its proved code on the latest saved data, and sends its answer.
 - That an accepted backup comes back byte for byte after crashes and disk faults, and that a download
   fails if its file has changed or gone (src/disk_damage.tests).
+- That pruning notices a member's file that's missing, can't be opened or has the wrong length, even if
+  the set moves meanwhile, and names the first by system name (src/disk_damage.tests,
+  test/large_backup.py). That steady uploads don't keep it waiting (test/busy_pruning.py).
 - That no reply of the running server tells an outsider about a system's backups (src/privacy.tests,
   which finds the routes by itself).
 - That one system can't crowd out the others or staff (src/crowding.tests, test/crowding.py).

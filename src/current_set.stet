@@ -36,30 +36,32 @@ pub fn of(state: State) -> Verdict {
   }
 
   histories = histories_of(state)
-  prove if state.counts_never_shrink() { recovery.receipts_never_shrink(histories) }
-  prove if state.counts_never_shrink() { recovery.sends_never_shrink(histories) }
-  prove every other: List<Member> {
-    if is_recovery_set(state, other) {
-      recovery.is_consistent(histories, positions(histories, other)) and every at in 0..other.size {
-        histories[at].backups[positions(histories, other)[at]].number == other[at].backup.number
-      }
-    }
-  }
+  proof counts_grow(state, histories)
+  proof sets_are_choices(state, histories)
 
   match recovery.newest_consistent(histories) {
-    :found(choice) => :found(members_at(histories, choice))
+    :found(choice) => {
+      members = members_at(histories, choice)
+      proof set_is_choice(state, histories, choice, members)
+      :found(members)
+    }
     :no_backup(system) => :no_backup(histories[system].system)
     :ran_out(receiver, sender) => :ran_out(histories[receiver].system, histories[sender].system)
   }
 }
 
 pub fn members_at(histories: [History], choice: [Size]) -> List<Member> {
+  proved require recovery.is_choice(histories, choice)
+  claim is_at(histories, choice, result)
+
   List.filled_by(histories.size, at => {
     Member { system: histories[at].system, backup: histories[at].backups[choice[at]] }
   })
 }
 
 pub fn histories_of(state: State) -> List<History> {
+  claim are_histories_of(state, result)
+
   state.systems.all().keys().map(system => history_of(state, system))
 }
 
@@ -139,8 +141,72 @@ spec fn has_run_out(histories: [History], receiver: Str, sender: Str) -> Bool {
   }
 }
 
+// Each system's sound backups, in order.
+pub spec fn are_histories_of(state: State, histories: [History]) -> Bool {
+  histories.map(history => history.system) == state.systems.entries().map(entry => entry.0)
+    and every history in histories {
+      (every backup in history.backups { is_sound(state, history.system, backup) })
+        and (every number: Int {
+          if state.backups.row((history.system, number)) is some(row) and not row.is_damaged {
+            any backup in history.backups { backup.number == number }
+          }
+        })
+        and every later in 0..history.backups.size {
+          every earlier in 0..later {
+            history.backups[earlier].number < history.backups[later].number
+          }
+        }
+    }
+}
+
+// The members are the backups at these positions.
+pub spec fn is_at(histories: [History], choice: [Size], members: [Member]) -> Bool {
+  choice.size == histories.size
+    and members.size == histories.size
+    and every at in 0..histories.size {
+      choice[at] < histories[at].backups.size
+        and members[at].system == histories[at].system
+        and identical(members[at].backup, histories[at].backups[choice[at]])
+    }
+}
+
+pub proof fn counts_grow(state: State, histories: [History]) {
+  require are_histories_of(state, histories)
+  claim if state.counts_never_shrink() { recovery.receipts_never_shrink(histories) }
+  claim if state.counts_never_shrink() { recovery.sends_never_shrink(histories) }
+}
+
+pub proof fn sets_are_choices(state: State, histories: [History]) {
+  require are_histories_of(state, histories)
+  claim every set: List<Member> {
+    if is_recovery_set(state, set) {
+      is_at(histories, positions(histories, set), set)
+        and recovery.is_consistent(histories, positions(histories, set))
+    }
+  } by {
+    if is_recovery_set(state, set) {
+      prove is_at(histories, positions(histories, set), set)
+      set_is_choice(state, histories, positions(histories, set), set)
+    }
+  }
+}
+
+pub proof fn set_is_choice(state: State, histories: [History], choice: [Size], set: [Member]) {
+  require are_histories_of(state, histories), is_at(histories, choice, set)
+  claim is_recovery_set(state, set) == recovery.is_consistent(histories, choice)
+
+  has_distinct_systems(state, histories.map(history => history.system))
+}
+
+pub proof fn has_distinct_systems(state: State, names: [Text]) {
+  require names == state.systems.entries().map(entry => entry.0)
+  claim every j in 0..names.size {
+    every i in 0..j { names[i] != names[j] }
+  }
+}
+
 // Where each member is in its system's history.
-spec fn positions(histories: [History], members: [Member]) -> [Size] {
+pub spec fn positions(histories: [History], members: [Member]) -> [Size] {
   range_list(0, min(histories.size, members.size)).map(at => {
     histories[at].backups.find_where(backup => backup.number == members[at].backup.number) else 0
   })

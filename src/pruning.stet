@@ -1,12 +1,14 @@
 // Removes the backups that recovery no longer needs. A sound backup that's newer than the set
 // always stays, because another system's next upload may let it in.
+part proofs/pruning
+
 import error
 import json { Json }
 import server/http { Request, Response, Staff }
 import server/verbs { Verbs }
 import ./backups { BackupId }
 import ./current_set
-import ./fallback
+import ./fallback { is_member, is_no_newer, outlasts }
 import ./inspection { Inspection }
 import ./recovery { Candidate, Member }
 import ./state { database, State }
@@ -39,9 +41,8 @@ fn handle(caller: Staff<Text>, request: Request, policy: Policy) -> Response {
 
     // Even a refusal comes from the write, so that a repeated request gets its first answer.
     return database.write(request, caller, (state, tx) => {
-      claim reply_for.calls.size == 1
-      claim if succeeds {
-        any reply_for returned reply { identical(reply, some(result)) }
+      claim reply_for.calls.size == 1 and any reply_for returned reply {
+        if reply is some(sent) { succeeds and identical(result, sent) } else { fails }
       }
 
       reply_for(edit state, files, policy.keep_older) else {
@@ -56,8 +57,39 @@ fn handle(caller: Staff<Text>, request: Request, policy: Policy) -> Response {
 
 // It's none if the set has moved on to a backup whose file has yet to be opened.
 fn reply_for(edit state: State, files: Inspection, keep: Keep) -> Response? {
+  spec current = current_set.of(old state).members()
+
+  // It prunes by the current set, just when every member's file is readable.
+  claim before prune(_, given, kept, limit) {
+    identical(given, current) and kept == keep and limit == 1_000
+  }
+
+  claim if are_readable(files, current) {
+    prune.calls.size == 1 and any prune returned pruned {
+      result is some(reply)
+        and reply.status == 200
+        and reply.bytes() is some(body)
+        and json.spells(body, pruned)
+    }
+  } else {
+    identical(state, old state)
+  }
+
+  // Otherwise it goes by the first that isn't.
+  claim every at, member in current {
+    if are_readable(files, current[..at]) {
+      match files.finding(member) {
+        :readable => true
+        :unreadable => result is some(reply) and refuses(reply, member)
+        :not_opened => result is none
+      }
+    }
+  }
+
   members = current_set.of(state).members()
-  for member in members {
+  for at, member in members {
+    invariant are_readable(files, members[..at])
+
     match files.finding(member) {
       :readable => {}
       :unreadable => return refusal(member)
@@ -69,6 +101,8 @@ fn reply_for(edit state: State, files: Inspection, keep: Keep) -> Response? {
 }
 
 fn refusal(member: Member) -> Response {
+  claim refuses(result, member)
+
   http.json(409, json.encode(Unreadable {
     error: "member_unreadable",
     message: "put this backup's file back or mark it damaged, and then prune again",
@@ -78,7 +112,7 @@ fn refusal(member: Member) -> Response {
 }
 
 fn prune(edit state: State, members: [Member], keep: Keep, limit: Size) -> Pruned {
-  proved require identical(members, current_set.of(state).members())
+  proved require are_members(state, members)
   spec last_step = fallback.of(old state, members, keep)
   claim every member in members { current_set.is_sound(state, member.system, member.backup) }
 
@@ -150,6 +184,9 @@ fn prune(edit state: State, members: [Member], keep: Keep, limit: Size) -> Prune
 
   for id in unneeded { state.backups.remove((id.system, id.number)) }
 
+  prove is_pruned(old state, state, members, earliest, keep)
+  proof sets_remain(old state, state, members, earliest, keep)
+  proof a_backup_remains(old state, state, members, earliest, keep)
   Pruned { removed: unneeded, more }
 }
 
@@ -179,6 +216,15 @@ fn has_better(state: State, id: BackupId) -> Bool {
 
   // From the newest, so that only one of each system's backups gets past the first row.
   for row in state.backups.all().under(id.system).reversed() {
+    invariant every other: BackupId {
+      if other.system == id.system
+          and is_stored(state, other)
+          and not _rest.rows_left().has((other.system, other.number)) {
+        is_damaged(state, other) and other.number <= id.number
+      }
+    }
+
+    prove is_stored(state, BackupId { system: id.system, number: row.key().1 })
     if row.key().1 > id.number or not row.value().is_damaged { return true }
   }
 
@@ -210,20 +256,25 @@ fn outdated(state: State, member: Member, keep: Keep, earliest: Int) -> List<Bac
   older.map(backup => BackupId { system: member.system, number: backup.number })
 }
 
-spec fn is_member(members: [Member], id: BackupId) -> Bool {
-  any member in members {
-    member.system == id.system and member.backup.number == id.number
+spec fn are_readable(files: Inspection, members: [Member]) -> Bool {
+  every member in members { files.finding(member) is :readable }
+}
+
+spec fn refuses(reply: Response, member: Member) -> Bool {
+  reply.status == 409 and reply.bytes() is some(body) and any sent: Unreadable {
+    json.spells(body, sent)
+      and sent.error == "member_unreadable"
+      and sent.system == member.system
+      and sent.number == member.backup.number
   }
 }
 
-// It's a recovery set, and would still be one if these backups were marked damaged.
-spec fn outlasts(state: State, set: [Member], marks: [BackupId]) -> Bool {
-  current_set.is_recovery_set(state, set) and every mark in marks { not is_member(set, mark) }
-}
-
-spec fn is_no_newer(set: [Member], than: [Member]) -> Bool {
-  set.size == than.size
-    and every at in 0..set.size { set[at].backup.number <= than[at].backup.number }
+// They're a recovery set, or else there's none to be had.
+spec fn are_members(state: State, members: [Member]) -> Bool {
+  if not members.is_empty() { return current_set.is_recovery_set(state, members) }
+  every set: List<Member> {
+    if state.counts_never_shrink() and current_set.is_recovery_set(state, set) { set.is_empty() }
+  }
 }
 
 spec fn may_go(state: State, members: [Member], system: Str, number: Int) -> Bool {
@@ -250,9 +301,9 @@ spec fn is_scrap(state: State, keep: Int, id: BackupId) -> Bool {
 
 // All of its system's backups are damaged, and none is newer.
 spec fn is_last_resort(state: State, id: BackupId) -> Bool {
-  every number: Int {
-    if state.backups.row((id.system, number)) is some(row) {
-      row.is_damaged and number <= id.number
+  every other: BackupId {
+    if other.system == id.system and is_stored(state, other) {
+      is_damaged(state, other) and other.number <= id.number
     }
   }
 }
@@ -290,44 +341,5 @@ spec fn is_sound(state: State, system: Str, number: Int) -> Bool {
 spec fn has_no_repeats(ids: [BackupId]) -> Bool {
   every j in 0..ids.size {
     every i in 0..j { ids[i] != ids[j] }
-  }
-}
-
-// `older` is the sound backups before the member, in order.
-spec fn lists_older(state: State, member: Member, older: [Candidate]) -> Bool {
-  (every backup in older {
-    backup.number < member.backup.number and is_sound(state, member.system, backup.number)
-  })
-    and (every number: Int {
-      if number < member.backup.number and is_sound(state, member.system, number) {
-        any backup in older { backup.number == number }
-      }
-    })
-    and every j in 0..older.size {
-      every i in 0..j { older[i].number < older[j].number }
-    }
-}
-
-// If `next` is where the list passes `after`, the rest of the list is what lies between.
-proof fn count_is_position(
-  state: State,
-  member: Member,
-  older: [Candidate],
-  after: Int,
-  next: Int,
-) {
-  require lists_older(state, member, older), 0 <= next <= older.size
-  require every at in 0..older.size { (older[at].number <= after) == (at < next) }
-  decreases max(member.backup.number - after, 0)
-  claim sound_between(state, member, after) == older.size - next
-
-  if after + 1 < member.backup.number {
-    count_is_position(
-      state,
-      member,
-      older,
-      after + 1,
-      if is_sound(state, member.system, after + 1) { next + 1 } else { next },
-    )
   }
 }

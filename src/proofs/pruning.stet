@@ -1,0 +1,128 @@
+// The lemmas for pruning's claims.
+part of pruning
+
+// `older` is the sound backups before the member, in order.
+spec fn lists_older(state: State, member: Member, older: [Candidate]) -> Bool {
+  (every backup in older {
+    backup.number < member.backup.number and is_sound(state, member.system, backup.number)
+  })
+    and (every number: Int {
+      if number < member.backup.number and is_sound(state, member.system, number) {
+        any backup in older { backup.number == number }
+      }
+    })
+    and every j in 0..older.size {
+      every i in 0..j { older[i].number < older[j].number }
+    }
+}
+
+// If `next` is where the list passes `after`, the rest of the list is what lies between.
+proof fn count_is_position(
+  state: State,
+  member: Member,
+  older: [Candidate],
+  after: Int,
+  next: Int,
+) {
+  require lists_older(state, member, older), 0 <= next <= older.size
+  require every at in 0..older.size { (older[at].number <= after) == (at < next) }
+  decreases max(member.backup.number - after, 0)
+  claim sound_between(state, member, after) == older.size - next
+
+  if after + 1 < member.backup.number {
+    count_is_position(
+      state,
+      member,
+      older,
+      after + 1,
+      if is_sound(state, member.system, after + 1) { next + 1 } else { next },
+    )
+  }
+}
+
+// Only unneeded backups have gone, and nothing else has changed.
+spec fn is_pruned(
+  before: State,
+  after: State,
+  members: [Member],
+  earliest: [Member],
+  keep: Int,
+) -> Bool {
+  identical(after.systems, before.systems) and every id: BackupId {
+    identical(after.backups.row((id.system, id.number)), before.backups.row((id.system, id.number)))
+      or (is_unneeded(before, members, earliest, keep, id) and not is_stored(after, id))
+  }
+}
+
+// Any set that goes no further back than `earliest` is still there.
+proof fn sets_remain(
+  before: State,
+  after: State,
+  members: [Member],
+  earliest: [Member],
+  keep: Int,
+) {
+  require is_pruned(before, after, members, earliest, keep)
+  require members.is_empty()
+    or (current_set.is_recovery_set(before, members)
+      and current_set.is_recovery_set(before, earliest))
+  claim every set: List<Member> {
+    if current_set.is_recovery_set(before, set)
+        and (members.is_empty() or is_no_newer(earliest, set)) {
+      current_set.is_recovery_set(after, set)
+    }
+  } by {
+    if current_set.is_recovery_set(before, set)
+        and (members.is_empty() or is_no_newer(earliest, set)) {
+      if not members.is_empty() { fallback.same_systems(before, members, set) }
+      prove every member in set {
+        not is_unneeded(before, members, earliest, keep, BackupId {
+          system: member.system,
+          number: member.backup.number,
+        })
+      }
+    }
+  }
+}
+
+// A system keeps its member, or else any sound backup, or else its newest.
+proof fn a_backup_remains(
+  before: State,
+  after: State,
+  members: [Member],
+  earliest: [Member],
+  keep: Int,
+) {
+  require is_pruned(before, after, members, earliest, keep)
+  require every member in members { current_set.is_sound(after, member.system, member.backup) }
+  claim every id: BackupId {
+    if keep > 0 and is_stored(before, id) {
+      any left: BackupId { left.system == id.system and is_stored(after, left) }
+    }
+  } by {
+    if keep > 0 and is_stored(before, id) {
+      has_newest(before, id, Int.max_value())
+      prove every member in members {
+        is_stored(after, BackupId { system: member.system, number: member.backup.number })
+      }
+    }
+  }
+}
+
+proof fn has_newest(state: State, id: BackupId, top: Int) {
+  require is_stored(state, id), id.number <= top <= Int.max_value()
+  require every other: BackupId {
+    if other.system == id.system and is_stored(state, other) { other.number <= top }
+  }
+
+  decreases top - id.number
+  claim any newest: BackupId {
+    newest.system == id.system and is_stored(state, newest) and every other: BackupId {
+      if other.system == id.system and is_stored(state, other) { other.number <= newest.number }
+    }
+  }
+
+  if not is_stored(state, BackupId { system: id.system, number: top }) {
+    has_newest(state, id, top - 1)
+  }
+}
