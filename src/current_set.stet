@@ -185,7 +185,6 @@ pub proof fn sets_are_choices(state: State, histories: [History]) {
     }
   } by {
     if is_recovery_set(state, set) {
-      prove is_at(histories, positions(histories, set), set)
       set_is_choice(state, histories, positions(histories, set), set)
     }
   }

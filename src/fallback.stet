@@ -33,20 +33,19 @@ pub fn of(state: State, members: [Member], steps: Int) -> List<Member> {
   var choice = positions_of(state, histories, members)
   proof current_set.counts_grow(state, histories)
   proof current_set.set_is_choice(state, histories, choice, members)
-  proof first_mark(state, members)
+
+  // It takes one mark to force a system back from `members`, and another for each step.
+  prove if has_set { takes_more_marks(state, members, 0) }
   spec var reached = members
   spec var taken = 0
   for step in 0..steps {
     invariant taken == step
-    invariant is_consistent(histories, choice) and is_at(histories, choice, reached)
-    invariant is_recovery_set(state, reached)
     invariant if has_set { is_steps_back(state, members, taken, reached) }
     invariant if has_set { takes_more_marks(state, reached, taken) }
 
     if choice == oldest { break }
     next = step_back(histories, choice, oldest)
     spec next_set = members_at(histories, next)
-    proof current_set.set_is_choice(state, histories, next, next_set)
     proof is_one_step(
       state,
       histories,
@@ -69,7 +68,6 @@ pub fn of(state: State, members: [Member], steps: Int) -> List<Member> {
     is_oldest_set(state, histories, oldest, last)
   }
 
-  proof enough_marks(state, last, taken, steps)
   last
 }
 

@@ -18,7 +18,7 @@ import ./state { database, State }
 const batch_size = 1_000
 
 pub fn add_routes(edit router: http.Router<Text>) {
-  // On a full vault, the search and its rule together come close to a change's usual second.
+  // On a full vault, the searches and the rule together can take over a change's usual second.
   router.with(http.Options { cpu: 10s }, group => group.write("POST /prune", handle))
 }
 
@@ -184,7 +184,6 @@ fn prune(edit state: State, members: [Member], keep: Keep, limit: Size) -> Prune
 
   for id in unneeded { state.backups.remove((id.system, id.number)) }
 
-  prove is_pruned(old state, state, members, earliest, keep)
   proof sets_remain(old state, state, members, earliest, keep)
   proof a_backup_remains(old state, state, members, earliest, keep)
   Pruned { removed: unneeded, more }
@@ -216,14 +215,6 @@ fn has_better(state: State, id: BackupId) -> Bool {
 
   // From the newest, so that only one of each system's backups gets past the first row.
   for row in state.backups.all().under(id.system).reversed() {
-    invariant every other: BackupId {
-      if other.system == id.system
-          and is_stored(state, other)
-          and not _rest.rows_left().has((other.system, other.number)) {
-        is_damaged(state, other) and other.number <= id.number
-      }
-    }
-
     prove is_stored(state, BackupId { system: id.system, number: row.key().1 })
     if row.key().1 > id.number or not row.value().is_damaged { return true }
   }

@@ -88,8 +88,6 @@ pub fn newest_within(histories: [History], limit: List<Size>) -> Outcome {
       }
     }
 
-    invariant is_no_newer(choice, limit)
-
     // No consistent choice has been stepped past.
     invariant every other: List<Size> {
       if sends_never_shrink(histories)

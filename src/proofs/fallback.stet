@@ -48,13 +48,6 @@ proof fn is_oldest_set(state: State, histories: [History], oldest: [Size], floor
   }
 
   current_set.sets_are_choices(state, histories)
-  prove every set: List<Member> {
-    if is_recovery_set(state, set) { is_no_newer(floor, set) }
-  } by {
-    if is_recovery_set(state, set) {
-      same_order(state, histories, oldest, floor, current_set.positions(histories, set), set)
-    }
-  }
 }
 
 proof fn is_one_step(
@@ -81,20 +74,14 @@ proof fn is_one_step(
     current_set.sets_are_choices(state, histories)
     is_oldest_set(state, histories, oldest, floor)
     same_order(state, histories, oldest, floor, from, from_set)
-    same_order(state, histories, oldest, floor, to, to_set)
-    same_order(state, histories, to, to_set, from, from_set)
     prove every at in 0..from.size { can_go_back(state, from_set, at) == (oldest[at] < from[at]) }
-    prove goes_back(state, from_set, to_set)
     prove every other: List<Member> {
       if goes_back(state, from_set, other) { is_no_newer(other, to_set) }
     } by {
       if goes_back(state, from_set, other) {
         spec choice = current_set.positions(histories, other)
         same_order(state, histories, choice, other, from, from_set)
-        same_order(state, histories, oldest, floor, from, from_set)
         prove is_below(choice, from, oldest)
-        prove recovery.is_no_newer(choice, to)
-        same_order(state, histories, choice, other, to, to_set)
       }
     }
   }
@@ -126,13 +113,11 @@ spec fn newer_of(a: [Member], b: [Member]) -> [Member] {
   })
 }
 
-pub proof fn same_systems(state: State, a: [Member], b: [Member]) {
+proof fn same_systems(state: State, a: [Member], b: [Member]) {
   require is_recovery_set(state, a), is_recovery_set(state, b)
   claim a.size == b.size and every i in 0..a.size {
     every j in 0..b.size { (a[i].system == b[j].system) == (i == j) }
   }
-
-  current_set.has_distinct_systems(state, a.map(member => member.system))
 }
 
 proof fn newer_is_a_set(state: State, a: [Member], b: [Member]) {
@@ -159,27 +144,9 @@ proof fn matched_or_marked(state: State, set: [Member], marks: [BackupId], floor
   require state.counts_never_shrink(), is_recovery_set(state, floor), outlasts(state, set, marks)
   claim is_matched(state, set, marks, floor) or any mark in marks { forces_back(mark, floor, set) }
 
-  same_systems(state, set, floor)
   newer_is_a_set(state, set, floor)
   if not any mark in marks { forces_back(mark, floor, set) } {
     prove outlasts(state, newer_of(set, floor), marks)
-    prove is_no_newer(set, newer_of(set, floor)) and is_no_newer(floor, newer_of(set, floor))
-  }
-}
-
-proof fn first_mark(state: State, floor: [Member]) {
-  require is_recovery_set(state, floor)
-  claim if state.counts_never_shrink() { takes_more_marks(state, floor, 0) }
-
-  prove every marks: List<BackupId>, set: List<Member> {
-    if state.counts_never_shrink() and outlasts(state, set, marks) {
-      is_matched(state, set, marks, floor) or marks.count(mark => is_within(floor, mark)) > 0
-    }
-  } by {
-    if state.counts_never_shrink() and outlasts(state, set, marks) {
-      matched_or_marked(state, set, marks, floor)
-      count_range(marks, mark => is_within(floor, mark))
-    }
   }
 }
 
@@ -216,9 +183,6 @@ proof fn passes_a_mark(
   same_systems(state, from, to)
   prove is_no_newer(to, from)
   matched_or_marked(state, set, marks, to)
-  prove every mark in marks {
-    if forces_back(mark, to, set) { is_within(to, mark) and not is_within(from, mark) }
-  }
 
   count_grows(marks, from, to)
 }
@@ -234,16 +198,4 @@ proof fn count_grows(marks: [BackupId], from: [Member], to: [Member]) {
   claim if any mark in marks { is_within(to, mark) and not is_within(from, mark) } { growth > 0 }
 
   if marks.size > 0 { count_grows(marks[..marks.size - 1], from, to) }
-}
-
-proof fn enough_marks(state: State, floor: [Member], taken: Int, steps: Int) {
-  require is_recovery_set(state, floor)
-  claim every marks: List<BackupId>, set: List<Member> {
-    if takes_more_marks(state, floor, taken)
-        and (taken == steps or is_oldest(state, floor))
-        and marks.size <= steps
-        and outlasts(state, set, marks) {
-      is_matched(state, set, marks, floor)
-    }
-  }
 }

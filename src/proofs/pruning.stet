@@ -74,7 +74,6 @@ proof fn sets_remain(
   } by {
     if current_set.is_recovery_set(before, set)
         and (members.is_empty() or is_no_newer(earliest, set)) {
-      if not members.is_empty() { fallback.same_systems(before, members, set) }
       prove every member in set {
         not is_unneeded(before, members, earliest, keep, BackupId {
           system: member.system,
