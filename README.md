@@ -165,6 +165,7 @@ takes each system's word for its counts, and never looks inside a backup.
 ## Limits
 50 systems, 2,000 backups each, and 1 TiB for one backup. On four cores, the fullest vault
 (slow/full_vault.py) took 1.5 GB of memory, and stepping all 100,000 backups back takes about a second.
+A pruning request there took up to 2.5 s, whatever `keep_older` was, and uploads wait for most of that.
 The largest backup tried was 16 GB, which streamed through in under 30 MB of memory.
 
 Let it open at least 8,192 files (`ulimit -Hn`), since 50 busy systems can hold 1,000 for uploads
