@@ -46,6 +46,8 @@ fn files_of_members(state: State) -> List<(BackupId, attachments.File)> {
 }
 
 // Asking for one byte makes the library open the file, and check its length and its first 64 KiB.
+// server/blobs has no docs in this kit, so disk_damage.tests and test/large_backup.py hold it to
+// that. server/attachments can only read a file by sending it.
 fn is_readable(id: BackupId, file: attachments.File) -> Bool {
   blobs.read(database.upload_folder(), file.blob, 0, 1, _ => {}) catch e {
     // A request that has run out of time has learned nothing about the file.
