@@ -199,6 +199,38 @@ test "a file that's gone or has the wrong length stops pruning just if it's a me
   })
 }
 
+test "pruning notices a change to any byte of a short member, or another file in its place" {
+  with_server(() => {
+    a = register("a")
+    (older, member) = (store(a, "Monday"), store(a, "Friday"))
+    whole = member.on_disk()
+    for at in 0..whole.size {
+      write_file(member.file, flipped(whole, at))
+      expect outcome(prune(0)) == "stopped by a 2"
+    }
+
+    member.suffer(:swapped, older)
+    expect outcome(prune(0)) == "stopped by a 2"
+
+    write_file(member.file, whole)
+    expect outcome(prune(0)) == "a 1"
+  })
+}
+
+test "pruning checks the first 64 KiB of a member of any length, and no further" {
+  size = each(65_535, 65_536, 65_537, 131_072, 131_073)
+  with_server(() => {
+    a = register("a")
+    (_, member) = (store(a, "Monday"), store(a, List.filled_by(size, i => u8(i % 251))))
+    whole = member.on_disk()
+    write_file(member.file, flipped(whole, min(size, 65_536) - 1))
+    expect outcome(prune(0)) == "stopped by a 2"
+
+    write_file(member.file, if size > 65_536 { flipped(whole, 65_536) } else { whole })
+    expect outcome(prune(0)) == "a 1"
+  })
+}
+
 test "of several unreadable members, pruning names the first by name, with nothing to remove" {
   with_server(() => {
     for name in ["c", "b", "d"] { remove_file(store(register(name), "lost").file) }
