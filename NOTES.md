@@ -59,6 +59,8 @@ None.
 - Each pruning request opens the members' files just before it removes anything, so it can miss one
   that's lost in between. A member that was uploaded during the request may go unopened, as its file
   was only just written. If the disk hangs, pruning gets 503 and removes nothing.
+- Pruning gets 412 if it's sent with an `If-Match` or `If-None-Match` that a member's download would
+  refuse. If its client hangs up before the removal is saved, it may remove nothing.
 - While there's no set, pruning removes only damaged backups, and undone ones if it's asked to. With
   no systems, the set is empty.
 - Nothing is pruned unless staff ask. At 2,000 backups an upload gets 409 `too_many_backups`, and over

@@ -231,6 +231,27 @@ test "pruning checks the first 64 KiB of a member of any length, and no further"
   })
 }
 
+// Pruning checks a file by beginning its download, and these headers would change a download.
+test "a download's headers never make pruning blame a good file, or pass a bad one" {
+  range = each("bytes=1-", "bytes=6-", "bytes=99-")
+  with_server(() => {
+    a = register("a")
+    (_, member) = (store(a, "Monday"), store(a, "Friday"))
+    (whole, tag) = (member.on_disk(), staff().get(member.download).header("etag"))
+    for (name, value) in [("if-none-match", "*"), ("if-none-match", tag[..]), ("if-match", `"x"`)] {
+      reply = staff().with_header(name, value).post("/prune", `{"keep_older":0}`)
+      expect reply.status() == 412 and count_stored() == 2
+    }
+
+    resuming = staff().with_header("if-range", tag).with_header("range", range)
+    write_file(member.file, flipped(whole, 0))
+    expect outcome(resuming.post("/prune", `{"keep_older":0}`)) == "stopped by a 2"
+
+    write_file(member.file, whole)
+    expect outcome(resuming.post("/prune", `{"keep_older":0}`)) == "a 1"
+  })
+}
+
 test "of several unreadable members, pruning names the first by name, with nothing to remove" {
   with_server(() => {
     for name in ["c", "b", "d"] { remove_file(store(register(name), "lost").file) }

@@ -1,13 +1,14 @@
 // What one request has found out about the members' files. A change can't read the disk, so they're
 // opened first, and the change then asks about the members that it finds, which may be others.
+import error
 import tasks
 import server/attachments
-import server/blobs
 import server/http { Request }
 import ./backups { BackupId }
 import ./current_set
 import ./recovery { Member }
 import ./state { database, State }
+import ./stored_file
 
 pub type Inspection {
   last_numbers: Map<Text, Int>,         // each system's, when the request began
@@ -21,9 +22,9 @@ pub fn Inspection.new(state: State) -> Inspection {
   Inspection { last_numbers: Map.of(systems, ((name, system)) => (name, Int(system.last_number))) }
 }
 
-pub fn Inspection.open_members(edit self, request: Request) {
+pub fn Inspection.open_members(edit self, request: Request, edit out: http.Stream) {
   for (id, file) in database.read(request, state => files_of_members(state)) {
-    @opened[id] = is_readable(id, file)
+    @opened[id] = is_readable(id, file, request, edit out)
   }
 }
 
@@ -45,16 +46,18 @@ fn files_of_members(state: State) -> List<(BackupId, attachments.File)> {
   })
 }
 
-// Asking for one byte makes the library open the file, and check its length and its first 64 KiB.
-// server/blobs has no docs in this kit, so disk_damage.tests and test/large_backup.py hold it to
-// that. server/attachments can only read a file by sending it.
-fn is_readable(id: BackupId, file: attachments.File) -> Bool {
-  blobs.read(database.upload_folder(), file.blob, 0, 1, _ => {}) catch e {
-    // A request that has run out of time has learned nothing about the file.
-    if tasks.is_canceled() { fail e }
-    Log.line("pruning can't read backup {id.number} of {id.system} ({e.log_tag()})")
-    return false
-  }
+fn is_readable(
+  id: BackupId,
+  file: attachments.File,
+  request: Request,
+  edit out: http.Stream,
+) -> Bool {
+  fault = stored_file.fault_in(file, request, edit out) else return true
 
-  true
+  // A request has learned nothing about the file if it has run out of time, or if it has a header
+  // such as If-Match that a download would refuse.
+  if tasks.is_canceled() { fail error.new(503, "a member's file didn't open in time") }
+  if fault.status == 412 { fail fault }
+  Log.line("pruning can't read backup {id.number} of {id.system} ({fault.log_tag()})")
+  false
 }

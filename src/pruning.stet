@@ -4,6 +4,7 @@ part proofs/pruning
 
 import error
 import json { Json }
+import tasks
 import server/http { Request, Response, Staff }
 import server/verbs { Verbs }
 import ./backups { BackupId }
@@ -19,7 +20,8 @@ const batch_size = 1_000
 
 pub fn add_routes(edit router: http.Router<Text>) {
   // On a full vault, the searches and the rule together can take over a change's usual second.
-  router.with(http.Options { cpu: 10s }, group => group.write("POST /prune", handle))
+  // It's a stream only because checking a file takes one.
+  router.with(http.Options { cpu: 10s }, group => group.write_stream("POST /prune", handle))
 }
 
 // How many backups may turn out to be damaged, with recovery no worse off for the pruning.
@@ -31,13 +33,23 @@ data Pruned is Json { removed: List<BackupId>, more: Bool }
 // It has the fields of any other error, and says which backup.
 data Unreadable is Json { error: Text, message: Text, system: Text, number: Int }
 
-fn handle(caller: Staff<Text>, request: Request, policy: Policy) -> Response {
+fn handle(caller: Staff<Text>, edit out: http.Stream, request: Request, policy: Policy) {
+  // A stream's own time limit would answer 504, which says that the pruning may have been done.
+  out.send(tasks.limit_waits(30s, () => inspect_and_prune(caller, edit out, request, policy)))
+}
+
+fn inspect_and_prune(
+  caller: Staff<Text>,
+  edit out: http.Stream,
+  request: Request,
+  policy: Policy,
+) -> Response {
   claim before reply_for(_, _, keep) { keep == policy.keep_older }
 
   // Each time around opens a backup that was there at the start and hadn't been opened yet.
   var files = Inspection(database.state())
   loop {
-    files.open_members(request)
+    files.open_members(request, edit out)
 
     // Even a refusal comes from the write, so that a repeated request gets its first answer.
     return database.write(request, caller, (state, tx) => {
