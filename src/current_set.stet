@@ -39,7 +39,24 @@ pub fn of(state: State) -> Verdict {
   proof counts_grow(state, histories)
   proof sets_are_choices(state, histories)
 
-  match recovery.newest_consistent(histories) {
+  verdict_on(state, histories, recovery.newest_consistent(histories))
+}
+
+// The newest set in which no system's backup has a higher number than `at_most` gives that system.
+pub fn within(state: State, at_most: Map<Text, Int>) -> Verdict {
+  histories = histories_of(state)
+  var limit = List<Size>()
+  for history in histories {
+    highest = at_most.get(history.system) else return :no_backup(history.system)
+    newest = history.backups.find_last_where(backup => backup.number <= highest)
+    limit.push(newest else return :no_backup(history.system))
+  }
+
+  verdict_on(state, histories, recovery.newest_within(histories, limit))
+}
+
+fn verdict_on(state: State, histories: [History], outcome: recovery.Outcome) -> Verdict {
+  match outcome {
     :found(choice) => {
       members = members_at(histories, choice)
       proof set_is_choice(state, histories, choice, members)

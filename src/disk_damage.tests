@@ -130,7 +130,7 @@ fn outcome(reply: Reply) -> Text {
 
 test "pruning removes nothing until every member's file is back" {
   with_server(() => {
-    set_up_orders()
+    _ = set_up_orders()
     (purchasing, stockroom) = (stored("purchasing", 3), stored("stockroom", 7))
     (sent, received) = (purchasing.on_disk(), stockroom.on_disk())
     for member in [purchasing, stockroom] { remove_file(member.file) }
@@ -155,7 +155,7 @@ test "pruning removes nothing until every member's file is back" {
 
 test "once a member whose file is gone is marked, pruning goes by the set behind it" {
   with_server(() => {
-    set_up_orders()
+    _ = set_up_orders()
     remove_file(stored("purchasing", 3).file)
     expect mark_damaged("purchasing", 3).status() == 200
     expect scene.names_in(prune(0), "removed").sorted().join(", ")

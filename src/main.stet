@@ -13,6 +13,7 @@ import ./backups
 import ./privacy
 import ./pruning
 import ./report
+import ./restores
 import ./state { database, staff_role }
 import ./systems
 
@@ -29,6 +30,7 @@ fn add_routes(edit router: http.Router<Text>) {
   systems.add_routes(edit router)
   backups.add_routes(edit router)
   report.add_routes(edit router)
+  restores.add_routes(edit router)
   pruning.add_routes(edit router)
   router.health("/healthz", () => true)
 }

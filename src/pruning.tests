@@ -27,7 +27,7 @@ test "pruning leaves the set and what's newer, and frees the disk" with scenario
 
 test "keep_older 1 leaves a set to fall back on if a member is marked" with scenarios {
   with_server(() => {
-    set_up_orders()
+    _ = set_up_orders()
     expect removed_by_pruning(1) == "purchasing 1, stockroom 1, stockroom 2, stockroom 3"
     expect removed_by_pruning(1) == ""
 
@@ -41,7 +41,7 @@ test "keep_older 1 leaves a set to fall back on if a member is marked" with scen
 
 test "keep_older 2 leaves a set after two marks" with scenarios {
   with_server(() => {
-    set_up_orders()
+    _ = set_up_orders()
     expect removed_by_pruning(2) == "stockroom 1"
     for number in [3, 2] { expect mark_damaged("purchasing", number).status() == 200 }
     expect chosen() == "purchasing 1, stockroom 2"
@@ -50,7 +50,7 @@ test "keep_older 2 leaves a set after two marks" with scenarios {
 
 test "a huge keep_older keeps everything, and 0 keeps just the set" with scenarios {
   with_server(() => {
-    set_up_orders()
+    _ = set_up_orders()
     for keep in [1_000_000, Int.max_value()] { expect removed_by_pruning(keep) == "" }
     expect removed_by_pruning(0)
       == "purchasing 1, purchasing 2, "
@@ -60,7 +60,7 @@ test "a huge keep_older keeps everything, and 0 keeps just the set" with scenari
 
 test "a system that can't go back doesn't stop the others" with scenarios {
   with_server(() => {
-    set_up_orders()
+    _ = set_up_orders()
     expect upload(register("payroll"), "", "").status() == 201
     expect removed_by_pruning(1) == "purchasing 1, stockroom 1, stockroom 2, stockroom 3"
   })

@@ -3,7 +3,7 @@ import json { Json }
 import server/http { Request, Response, Staff }
 import server/verbs { Verbs }
 import ./backups { BackupId, BackupView }
-import ./current_set
+import ./current_set { Verdict }
 import ./recovery { Member }
 import ./resend { Resend }
 import ./state { database, State }
@@ -16,7 +16,7 @@ pub fn add_routes(edit router: http.Router<Text>) {
 
 // `stepped_over` is the sound backups that are newer than their system's member. After a restore
 // they describe a history that was undone, so staff mark them damaged.
-data Report is Json {
+pub data Report is Json {
   members: List<BackupView>,
   resend: List<Resend>,
   stepped_over: List<BackupId>,
@@ -44,8 +44,17 @@ fn reply_for(state: State) -> Response {
     :ran_out(system, sender) => is_no_set(result, system, sender)
   }
 
-  match current_set.of(state) {
-    :found(members) => http.json_of(200, report_on(state, members))
+  verdict = current_set.of(state)
+  if verdict is :found(members) {
+    http.json_of(200, report_on(state, members))
+  } else {
+    why_none(verdict)
+  }
+}
+
+pub fn why_none(verdict: Verdict) -> Response {
+  match verdict {
+    :found(_) => panic("there's a set")
     :no_backup(system) => no_set("{system} has no usable backup", system, none)
     :ran_out(system, sender) => {
       message = "every usable backup of {system} has received more than {sender} can account for"
@@ -60,7 +69,7 @@ fn no_set(message: Str, system: Str, take sender: Text?) -> Response {
   http.json(409, json.encode(NoSet { error: "no_recovery_set", message, system, sender }))
 }
 
-fn report_on(state: State, members: [Member]) -> Report {
+pub fn report_on(state: State, members: [Member]) -> Report {
   proved require current_set.is_recovery_set(state, members)
   claim is_report_on(result, state, members)
 

@@ -46,8 +46,9 @@ pub fn set_up_hospital() -> TestClient {
   purchasing
 }
 
-// Purchasing backs up three times, and the stockroom seven times over the same 30 orders.
-pub fn set_up_orders() {
+// Purchasing backs up three times, and the stockroom seven times over the same 30 orders. Returns
+// their clients.
+pub fn set_up_orders() -> (TestClient, TestClient) {
   (purchasing, stockroom) = (register("purchasing"), register("stockroom"))
   for sent in [10, 20, 30] {
     expect upload(purchasing, "stockroom:{sent}", "", "sent {sent}").status() == 201
@@ -58,6 +59,7 @@ pub fn set_up_orders() {
   }
 
   expect chosen() == "purchasing 3, stockroom 7"
+  (purchasing, stockroom)
 }
 
 // Names the backups in one of a reply's lists, as in "payroll 1, purchasing 2".
@@ -79,3 +81,9 @@ pub fn mark_damaged(system: Str, number: Int) -> Reply {
 pub fn prune(keep: Int) -> Reply {
   staff().post("/prune", json.object().put("keep_older", keep).finish())
 }
+
+pub fn open_restore(body: Str = `{}`) -> Reply { staff().post("/restores", body) }
+
+pub fn show_restore(number: Int) -> Reply { staff().get("/restores/{number}") }
+
+pub fn cancel_restore(number: Int) -> Reply { staff().post("/restores/{number}/cancel", "") }

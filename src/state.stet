@@ -33,9 +33,14 @@ pub data Backup {
   is_damaged: Bool = false,
 }
 
+// An open restore has the highest number that each system's backup may have. Its set is worked out
+// from those each time, so that it follows marks.
+pub type Restore = open(at_most: Map<Text, Int>) | canceled
+
 pub type State {
   pub systems: store.Table<Text, System, store.InMemory, SystemIndexes> = store.Table(),  // by name
   pub backups: store.Table<(Text, Int), Backup> = store.Table(),  // by system and number
+  pub restores: store.Table<Int, Restore> = store.Table(),  // by number, from 1
 }
 
 pub State is store.Tables
@@ -77,6 +82,12 @@ pub fn State.counts_carry_on(self, system: Str, counts: Counts) -> Bool {
   }
 
   true
+}
+
+// Only the latest restore can be open, since none opens until the one before has ended.
+pub fn State.open_restore(self) -> Int? {
+  latest = @restores.size()
+  if @restores.read(latest, restore => restore is :open(_)) == true { latest } else { none }
 }
 
 // Whether the system has ever uploaded, or a stored backup has a count for it.
@@ -156,7 +167,8 @@ pub State is saved_state.Stored {
   }
 
   fn rules(before: State, after: State, edit tx: Tx) {
-    State { systems, backups } = after  // A new table won't compile until it's listed here.
+    // A new table won't compile until it's listed here.
+    State { systems, backups, restores } = after
 
     same_keys = systems.all_changes(before.systems, (_, was, now) => was?.key_hash == now?.key_hash)
     tx.guard_rule("only staff give out or revoke keys", same_keys or tx.role == staff_role)
@@ -191,6 +203,18 @@ pub State is saved_state.Stored {
     })
 
     tx.guard_rule("a backup only changes when staff mark it damaged", only_marked)
+
+    in_turn = restores.all_changes(before.restores, (number, was, now) => match (was, now) {
+      (none, some(:open(_))) =>
+        before.open_restore() is none and number == before.restores.size() + 1
+      (some(:open(_)), some(:canceled)) => true
+      else => was == now
+    })
+
+    tx.guard_rule("restores open one at a time, and then only end", in_turn)
+
+    same_restores = restores.all_changes(before.restores, (_, was, now) => was == now)
+    tx.guard_rule("only staff open or end a restore", same_restores or tx.role == staff_role)
 
     if not backups.all_changes(before.backups, (_, _, now) => now is not none) {
       tx.guard_rule("only staff remove backups", tx.role == staff_role)

@@ -29,7 +29,10 @@ fn add(edit state: State, system: Str, number: Int, take backup: Backup) {
 // Returns the rule that this edit of the example breaks, or "" if it's allowed. `who` is "staff" or
 // a system's name.
 fn broken_rule(who: Str, make_edit: fn(edit State)) -> Text {
-  before = example()
+  broken_from(example(), who, make_edit)
+}
+
+fn broken_from(before: State, who: Str, make_edit: fn(edit State)) -> Text {
   var after = copy before
   var tx = if who == "staff" {
     saved_state.fake_tx("rosa", Moment.epoch(), staff_role)
@@ -88,4 +91,29 @@ test "no member of the current set is removed" {
 test "a system that's in use is never removed" {
   rule = "a system that's in use is never removed"
   expect broken_rule("staff", state => state.systems.remove(each("a", "b"))) == rule
+}
+
+fn opened() -> Restore { :open(Map.of_pairs([("a", 1), ("b", 2)])) }
+
+fn with_restore(take restore: Restore) -> State {
+  var state = example()
+  state.restores.insert(1, restore)
+  state
+}
+
+test "restores open one at a time, and then only end" {
+  rule = "restores open one at a time, and then only end"
+  (open, canceled) = (with_restore(opened()), with_restore(:canceled))
+  expect broken_from(open, "staff", state => state.restores.put(1, :canceled)) == ""
+  expect broken_from(open, "staff", state => state.restores.put(1, :open(Map()))) == rule
+  expect broken_from(open, "staff", state => state.restores.put(2, opened())) == rule
+  expect broken_from(canceled, "staff", state => state.restores.put(2, opened())) == ""
+  expect broken_from(canceled, "staff", state => state.restores.put(each(1, 3), opened())) == rule
+  expect broken_from(canceled, "staff", state => state.restores.remove(1)) == rule
+}
+
+test "only staff open or end a restore" {
+  rule = "only staff open or end a restore"
+  expect broken_rule("a", state => state.restores.put(1, opened())) == rule
+  expect broken_from(with_restore(opened()), "a", state => state.restores.put(1, :canceled)) == rule
 }

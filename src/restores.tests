@@ -1,0 +1,135 @@
+import server/scenarios { Reply, kill, start }
+import ./main
+import ./scene {
+  cancel_restore, chosen, mark_damaged, named_in, open_restore, refusal, register, set_up_orders,
+  show_restore, staff, staff_setting, upload,
+}
+
+with scenarios
+
+fn with_server(steps: fn()) { scenarios.run(main.main, settings: [staff_setting], steps) }
+
+fn members(reply: Reply) -> Text { named_in(reply, "members") }
+
+fn listed() -> Text { staff().get("/restores").json_at("restores") }
+
+fn expect_blocked_by(number: Int, reply: Reply) {
+  expect refusal(reply) == "409 restore_open" and reply.int_at("number") == number
+}
+
+test "a drill holds its set while uploads go on, and changes nothing once it's canceled" {
+  with_server(() => {
+    (purchasing, stockroom) = set_up_orders()
+    opened = open_restore()
+    expect opened.status() == 201 and opened.int_at("number") == 1
+    expect opened.text_at("status") == "open" and members(opened) == "purchasing 3, stockroom 7"
+    for field in ["members", "resend", "stepped_over"] {
+      expect opened.json_at(field) == staff().get("/recovery-set").json_at(field)
+    }
+
+    expect upload(purchasing, "stockroom:40", "").status() == 201
+    expect upload(stockroom, "", "purchasing:35").status() == 201
+    expect chosen() == "purchasing 4, stockroom 8"
+
+    kill()
+    start([])
+    shown = show_restore(1)
+    expect shown.status() == 200 and members(shown) == "purchasing 3, stockroom 7"
+    expect named_in(shown, "stepped_over") == "purchasing 4, stockroom 8"
+    expect_blocked_by(1, open_restore())
+
+    expect cancel_restore(1).body == `{"number":1,"status":"canceled"}`
+    expect show_restore(1).body == `{"number":1,"status":"canceled"}`
+    expect chosen() == "purchasing 4, stockroom 8"
+    expect upload(purchasing, "stockroom:40", "").status() == 201
+    expect refusal(cancel_restore(1)) == "409 not_open"
+    expect open_restore().int_at("number") == 2
+    expect listed() == `[{"number":2,"status":"open"},{"number":1,"status":"canceled"}]`
+  })
+}
+
+test "limits choose an earlier set" {
+  with_server(() => {
+    _ = set_up_orders()
+    first = open_restore(`{"at_most":{"purchasing":2}}`)
+    expect members(first) == "purchasing 2, stockroom 4" and first.json_at("resend") == "[]"
+    expect cancel_restore(1).status() == 200
+
+    second = open_restore(`{"at_most":{"stockroom":3}}`)
+    expect members(second) == "purchasing 3, stockroom 3"
+    expect second.json_at("resend")
+      == `[{"from":"purchasing","to":"stockroom","first":16,"last":30}]`
+    expect cancel_restore(2).status() == 200
+
+    for body in [
+      `{"at_most":{"payroll":1}}`,
+      `{"at_most":{"purchasing":0}}`,
+      `{"at_most":{"purchasing":-1}}`,
+      `{"at_most":{"purchasing":null}}`,
+      `{"at_mots":{"purchasing":1}}`,
+      `{"purchasing":1}`,
+    ] {
+      expect open_restore(body).status() == 400
+    }
+
+    expect mark_damaged("purchasing", 1).status() == 200
+    refused = open_restore(`{"at_most":{"purchasing":1}}`)
+    expect refusal(refused) == "409 no_recovery_set" and refused.text_at("system") == "purchasing"
+    expect staff().get("/restores").int_at("restores.size") == 2
+    expect open_restore().int_at("number") == 3
+  })
+}
+
+test "a limit beyond a system's last backup doesn't let a later upload in" {
+  with_server(() => {
+    (purchasing, _) = set_up_orders()
+    expect open_restore(`{"at_most":{"purchasing":9223372036854775807}}`).status() == 201
+    expect upload(purchasing, "stockroom:40", "").status() == 201
+    expect members(show_restore(1)) == "purchasing 3, stockroom 7"
+  })
+}
+
+test "an upload doesn't bring a backup that was stepped over into an open restore" {
+  with_server(() => {
+    purchasing = scene.set_up_hospital()
+    expect open_restore().status() == 201
+    expect upload(purchasing, "stockroom:12", "").status() == 201
+    expect chosen() == "payroll 2, purchasing 3, stockroom 2"
+    expect members(show_restore(1)) == "payroll 1, purchasing 2, stockroom 1"
+  })
+}
+
+test "marking a member moves the restore back, and never on to a later upload" {
+  with_server(() => {
+    (purchasing, _) = set_up_orders()
+    expect open_restore().status() == 201
+    expect upload(purchasing, "stockroom:40", "").status() == 201
+    expect mark_damaged("purchasing", 3).status() == 200
+    expect chosen() == "purchasing 4, stockroom 7"
+    expect members(show_restore(1)) == "purchasing 2, stockroom 4"
+  })
+}
+
+test "a restore that has run out of sets is still open, and can be canceled" {
+  with_server(() => {
+    payroll = register("payroll")
+    expect upload(payroll, "", "").status() == 201 and open_restore().status() == 201
+    expect upload(payroll, "", "").status() == 201 and mark_damaged("payroll", 1).status() == 200
+    expect chosen() == "payroll 2"
+    expect refusal(show_restore(1)) == "409 no_recovery_set"
+    expect listed() == `[{"number":1,"status":"open"}]`
+    expect cancel_restore(1).text_at("status") == "canceled"
+  })
+}
+
+test "a new vault has no restores, and none opens until every system has a backup" {
+  with_server(() => {
+    expect listed() == "[]"
+    for number in [-1, 0, 1] {
+      expect show_restore(number).status() == 404 and cancel_restore(number).status() == 404
+    }
+
+    _ = register("payroll")
+    expect refusal(open_restore()) == "409 no_recovery_set" and listed() == "[]"
+  })
+}
