@@ -12,6 +12,7 @@ import ./current_set
 import ./fallback { is_member, is_no_newer, outlasts }
 import ./inspection { Inspection }
 import ./recovery { Candidate, Member }
+import ./restores
 import ./state { database, State }
 
 // Uploads wait while a change runs, so a larger job takes several requests. With its file's
@@ -70,13 +71,14 @@ fn inspect_and_prune(
 // It's none if the set has moved on to a backup whose file has yet to be opened.
 fn reply_for(edit state: State, files: Inspection, keep: Keep) -> Response? {
   spec current = current_set.of(old state).members()
+  spec is_free = (old state).open_restore() is none
 
-  // It prunes by the current set, just when every member's file is readable.
+  // It prunes by the current set, just when no restore is open and every member's file is readable.
   claim before prune(_, given, kept, limit) {
     identical(given, current) and kept == keep and limit == 1_000
   }
 
-  claim if are_readable(files, current) {
+  claim if is_free and are_readable(files, current) {
     prune.calls.size == 1 and any prune returned pruned {
       result is some(reply)
         and reply.status == 200
@@ -87,9 +89,13 @@ fn reply_for(edit state: State, files: Inspection, keep: Keep) -> Response? {
     identical(state, old state)
   }
 
-  // Otherwise it goes by the first that isn't.
+  // Otherwise it names the open restore, or else goes by the first member that isn't readable.
+  claim if (old state).open_restore() is some(number) {
+    result is some(reply) and restores.says_still_open(reply, number)
+  }
+
   claim every at, member in current {
-    if are_readable(files, current[..at]) {
+    if is_free and are_readable(files, current[..at]) {
       match files.finding(member) {
         :readable => true
         :unreadable => result is some(reply) and refuses(reply, member)
@@ -97,6 +103,8 @@ fn reply_for(edit state: State, files: Inspection, keep: Keep) -> Response? {
       }
     }
   }
+
+  if state.open_restore() is some(number) { return restores.still_open(number) }
 
   members = current_set.of(state).members()
   for at, member in members {

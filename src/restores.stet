@@ -53,6 +53,8 @@ fn open(edit state: State, limits: Limits) -> Response {
 }
 
 pub fn still_open(number: Int) -> Response {
+  claim says_still_open(result, number)
+
   message = "finish or cancel the open restore first"
   http.json(409, json.encode(StillOpen { error: "restore_open", message, number }))
 }
@@ -104,4 +106,10 @@ fn limits_if_open(state: State, number: Int) -> Map<Text, Int> {
   :open(at_most) = error.found(state.restores.get(number))
     else fail error.conflict("this restore was finished or canceled", code: "not_open")
   at_most
+}
+
+pub spec fn says_still_open(reply: Response, number: Int) -> Bool {
+  reply.status == 409 and reply.bytes() is some(body) and any sent: StillOpen {
+    json.spells(body, sent) and sent.error == "restore_open" and sent.number == number
+  }
 }

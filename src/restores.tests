@@ -1,3 +1,4 @@
+import tasks
 import server/scenarios { Reply, kill, start }
 import ./main
 import ./scene {
@@ -36,7 +37,9 @@ test "a drill holds its set while uploads go on, and changes nothing once it's c
     shown = show_restore(1)
     expect shown.status() == 200 and members(shown) == "purchasing 3, stockroom 7"
     expect named_in(shown, "stepped_over") == "purchasing 4, stockroom 8"
-    expect_blocked_by(1, open_restore())
+    for reply in [scene.prune(0), scene.try_register("payroll"), open_restore()] {
+      expect_blocked_by(1, reply)
+    }
 
     expect cancel_restore(1).body == `{"number":1,"status":"canceled"}`
     expect show_restore(1).body == `{"number":1,"status":"canceled"}`
@@ -131,5 +134,43 @@ test "a new vault has no restores, and none opens until every system has a backu
 
     _ = register("payroll")
     expect refusal(open_restore()) == "409 no_recovery_set" and listed() == "[]"
+  })
+}
+
+test "pruning and registering go on once the restore has ended, and keys can be replaced before" {
+  with_server(() => {
+    _ = set_up_orders()
+    expect open_restore().status() == 201
+    expect staff().post("/systems/stockroom/key", "").status() == 200
+    expect refusal(staff().delete("/systems/stockroom")) == "409 in_use"
+    expect cancel_restore(1).status() == 200
+    expect scene.prune(0).int_at("removed.size") == 8
+    expect scene.try_register("payroll").status() == 201
+  })
+}
+
+test "of two restores, a pruning and a registration at once, none spoils another" {
+  with_server(() => {
+    _ = set_up_orders()
+    earlier = `{"at_most":{"purchasing":2}}`
+    [first, second, pruned, registered] = simulate(only: [], () => {
+      tasks.map_index(4, at => match at {
+        0 | 1 => open_restore(earlier)
+        2 => scene.prune(0)
+        else => scene.try_register("payroll")
+      })
+    }) else panic("there were four requests")
+
+    if first.status() == 201 or second.status() == 201 {
+      for reply in [if first.status() == 201 { second } else { first }, pruned, registered] {
+        expect_blocked_by(1, reply)
+      }
+
+      expect members(show_restore(1)) == "purchasing 2, stockroom 4"
+    } else {
+      // Pruning took the earlier set away, or the new system has no backup.
+      expect refusal(first) == "409 no_recovery_set" and refusal(second) == "409 no_recovery_set"
+      expect pruned.status() == 200 and registered.status() == 201
+    }
   })
 }

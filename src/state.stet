@@ -216,8 +216,16 @@ pub State is saved_state.Stored {
     same_restores = restores.all_changes(before.restores, (_, was, now) => was == now)
     tx.guard_rule("only staff open or end a restore", same_restores or tx.role == staff_role)
 
+    same_systems =
+      systems.all_changes(before.systems, (_, was, now) => (was is none) == (now is none))
+    is_free = before.open_restore() is none
+    tx.guard_rule("no system comes or goes while a restore is open", same_systems or is_free)
+
     if not backups.all_changes(before.backups, (_, _, now) => now is not none) {
       tx.guard_rule("only staff remove backups", tx.role == staff_role)
+
+      kept_backups = tx.keeps_rule("no backup is removed while a restore is open", is_free)
+      proved require kept_backups
 
       members = current_set.of(before).members()
       set_remains = members.all(member => backups.has((member.system, member.backup.number)))

@@ -117,3 +117,18 @@ test "only staff open or end a restore" {
   expect broken_rule("a", state => state.restores.put(1, opened())) == rule
   expect broken_from(with_restore(opened()), "a", state => state.restores.put(1, :canceled)) == rule
 }
+
+test "no system comes or goes while a restore is open" {
+  rule = "no system comes or goes while a restore is open"
+  (open, canceled, new) =
+    (with_restore(opened()), with_restore(:canceled), System { key_hash: "k" })
+  expect broken_from(open, "staff", state => state.systems.put("c", new)) == rule
+  expect broken_from(canceled, "staff", state => state.systems.put("c", new)) == ""
+}
+
+test "no backup is removed while a restore is open" {
+  rule = "no backup is removed while a restore is open"
+  (open, canceled) = (with_restore(opened()), with_restore(:canceled))
+  expect broken_from(open, "staff", state => state.backups.remove(("b", 1))) == rule
+  expect broken_from(canceled, "staff", state => state.backups.remove(("b", 1))) == ""
+}

@@ -5,6 +5,7 @@ import json { Json }
 import server/auth
 import server/http { Request, Response, Staff }
 import server/verbs { Verbs }
+import ./restores
 import ./state { database, max_systems, System, SystemName }
 
 pub fn add_routes(edit router: http.Router<Text>) {
@@ -32,6 +33,9 @@ fn register(caller: Staff<Text>, request: Request, new: Named) -> Response {
   key = auth.new_token()
   database.write(request, caller, (state, _) => {
     claim identical(state.backups, old state.backups)
+
+    // An open restore's set would have no backup for it.
+    if state.open_restore() is some(number) { return restores.still_open(number) }
 
     if state.systems.has(new.name) {
       fail error.conflict("a system has that name already", code: "name_taken")
