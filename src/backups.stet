@@ -32,11 +32,12 @@ pub data BackupView is Json {
   sent: Map<Text, Count>,
   received: Map<Text, Count>,
   damaged: Bool,
+  undone: Bool,
   download: Text,
 }
 
-pub fn view(system: Str, number: Int, backup: Backup) -> BackupView {
-  claim result.describes(system, number, backup)
+pub fn view(state: State, system: Str, number: Int, backup: Backup) -> BackupView {
+  claim result.describes(state, system, number, backup)
 
   BackupView {
     system,
@@ -47,11 +48,18 @@ pub fn view(system: Str, number: Int, backup: Backup) -> BackupView {
     sent: backup.counts.sent,
     received: backup.counts.received,
     damaged: backup.is_damaged,
+    undone: state.is_undone(system, number),
     download: "/systems/{system}/backups/{number}",
   }
 }
 
-pub spec fn BackupView.describes(self, system: Str, number: Int, backup: Backup) -> Bool {
+pub spec fn BackupView.describes(
+  self,
+  state: State,
+  system: Str,
+  number: Int,
+  backup: Backup,
+) -> Bool {
   @system == system
     and @number == number
     and @download == "/systems/{system}/backups/{number}"
@@ -61,6 +69,7 @@ pub spec fn BackupView.describes(self, system: Str, number: Int, backup: Backup)
     and identical(@sent, backup.counts.sent)
     and identical(@received, backup.counts.received)
     and @damaged == backup.is_damaged
+    and @undone == state.has_undone(system, number)
 }
 
 // Both are required, even when empty. Otherwise a misspelled `received` would be ignored, and the
@@ -172,7 +181,7 @@ pub fn accept(
       and identical(row.file, file)
       and not row.is_damaged
       and result.status == 201
-      and shows(result, name, system.last_number, row)
+      and shows(result, state, name, system.last_number, row)
   }
 
   // A dump that failed often leaves an empty file, which mustn't take a real backup's place.
@@ -189,7 +198,7 @@ pub fn accept(
 
   backup = Backup { counts: Frozen.of(counts), file, uploaded_at: now }
   state.backups.insert((name, number), backup)
-  http.json_of(201, view(name, number, backup))
+  http.json_of(201, view(state, name, number, backup))
 }
 
 // From NOTES.md, with its limit written out.
@@ -203,9 +212,9 @@ spec fn may_upload(state: State, name: Str, counts: Counts) -> Bool {
     and state.backups.count_in(:under(name)) < 2_000
 }
 
-spec fn shows(reply: Response, system: Str, number: Int, backup: Backup) -> Bool {
+spec fn shows(reply: Response, state: State, system: Str, number: Int, backup: Backup) -> Bool {
   reply.bytes() is some(body) and any shown: BackupView {
-    json.spells(body, shown) and shown.describes(system, number, backup)
+    json.spells(body, shown) and shown.describes(state, system, number, backup)
   }
 }
 
@@ -223,13 +232,13 @@ fn list(_: Staff<Text>, request: Request, name: Str, wanted: Wanted) -> BackupPa
     page = rows.page(
       wanted.from,
       wanted.limit,
-      ((_, number), backup) => some(view(name, number, backup)),
+      ((_, number), backup) => some(view(state, name, number, backup)),
     )
     BackupPage { backups: page.items, next: page.next }
   })
 }
 
-// A damaged backup can be downloaded too, since it may be all that there is to salvage.
+// A damaged or undone backup can be downloaded too, since it may be all that there is to salvage.
 fn download(_: Staff<Text>, edit out: http.Stream, request: Request, name: Str, number: Int) {
   claim before attachments.send(_, _, sent, _, _, _) {
     any file_of(_, system, wanted) returned stored {
@@ -281,12 +290,12 @@ fn mark(edit state: State, name: Str, number: Int) -> Response {
       and state.backups.row((name, number)) is some(row)
       and identical(row, Backup { ..was, is_damaged: true })
       and result.status == 200
-      and shows(result, name, number, row)
+      and shows(result, state, name, number, row)
     none => fails
   }
 
   var backup = error.found(state.backups.get((name, number)))
   backup.is_damaged = true
   state.backups.put((name, number), backup)
-  http.json_of(200, view(name, number, backup))
+  http.json_of(200, view(state, name, number, backup))
 }

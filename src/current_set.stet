@@ -87,7 +87,7 @@ pub fn history_of(state: State, system: Str) -> History {
   claim result.system == system
   claim every backup in result.backups { is_sound(state, system, backup) }
   claim every number: Int {
-    if state.backups.row((system, number)) is some(row) and not row.is_damaged {
+    if state.has_sound(system, number) {
       any backup in result.backups { backup.number == number }
     }
   }
@@ -111,14 +111,16 @@ pub fn history_of(state: State, system: Str) -> History {
     }
 
     invariant every done in 0..at {
-      rows[done].1.is_damaged or any backup in backups { backup.number == rows[done].0.1 }
+      not state.has_sound(system, rows[done].0.1)
+        or any backup in backups { backup.number == rows[done].0.1 }
     }
 
     invariant every later in 0..backups.size {
       every earlier in 0..later { backups[earlier].number < backups[later].number }
     }
 
-    if not row.is_damaged { backups.push(Candidate { number, counts: row.counts }) }
+    if row.is_damaged or state.is_undone(system, number) { continue }
+    backups.push(Candidate { number, counts: row.counts })
   }
 
   History { system, backups }
@@ -137,15 +139,15 @@ pub spec fn is_recovery_set(state: State, members: [Member]) -> Bool {
     }
 }
 
-// It's stored with these counts, and isn't marked damaged.
+// It's stored with these counts, and is neither marked damaged nor undone.
 pub spec fn is_sound(state: State, system: Str, backup: Candidate) -> Bool {
   state.backups.row((system, backup.number)) is some(row)
-    and not row.is_damaged
+    and state.has_sound(system, backup.number)
     and identical(row.counts, backup.counts)
 }
 
 spec fn has_sound_backup(state: State, system: Str) -> Bool {
-  any number: Int { state.backups.row((system, number))?.is_damaged == false }
+  any number: Int { state.has_sound(system, number) }
 }
 
 spec fn has_run_out(histories: [History], receiver: Str, sender: Str) -> Bool {
@@ -164,7 +166,7 @@ pub spec fn are_histories_of(state: State, histories: [History]) -> Bool {
     and every history in histories {
       (every backup in history.backups { is_sound(state, history.system, backup) })
         and (every number: Int {
-          if state.backups.row((history.system, number)) is some(row) and not row.is_damaged {
+          if state.has_sound(history.system, number) {
             any backup in history.backups { backup.number == number }
           }
         })

@@ -14,8 +14,8 @@ pub fn add_routes(edit router: http.Router<Text>) {
   router.with(http.Options { slow: :finish }, group => group.read("GET /recovery-set", show))
 }
 
-// `stepped_over` is the sound backups that are newer than their system's member. After a restore
-// they describe a history that was undone, so staff mark them damaged.
+// `stepped_over` is the sound backups that are newer than their system's member. Finishing a
+// restore undoes them.
 pub data Report is Json {
   members: List<BackupView>,
   resend: List<Resend>,
@@ -75,7 +75,7 @@ pub fn report_on(state: State, members: [Member]) -> Report {
 
   views = members.map(member => {
     row = state.backups.get((member.system, member.backup.number)) else panic("a member is stored")
-    backups.view(member.system, member.backup.number, row)
+    backups.view(state, member.system, member.backup.number, row)
   })
 
   Report {
@@ -86,7 +86,7 @@ pub fn report_on(state: State, members: [Member]) -> Report {
 }
 
 fn stepped_over(state: State, members: [Member]) -> List<BackupId> {
-  // One too many would lose a good backup, and one too few would let an undone history back in.
+  // Staff go by this to see what work a restore would lose.
   claim every id: BackupId { result.has(id) == is_stepped_over(state, members, id) }
 
   var found = List<BackupId>()
@@ -107,7 +107,7 @@ fn newer_than(state: State, member: Member) -> List<BackupId> {
       }
     }
 
-    if row.value().is_damaged { continue }
+    if row.value().is_damaged or state.is_undone(member.system, row.key().1) { continue }
     found.push(BackupId { system: member.system, number: row.key().1 })
   }
 
@@ -118,7 +118,7 @@ spec fn is_report_on(report: Report, state: State, members: [Member]) -> Bool {
   report.members.size == members.size
     and (every at, member in members {
       state.backups.row((member.system, member.backup.number)) is some(row)
-        and report.members[at].describes(member.system, member.backup.number, row)
+        and report.members[at].describes(state, member.system, member.backup.number, row)
     })
     and resend.covers_every_gap(report.resend, members)
     and resend.has_only_gaps(report.resend, members)
@@ -145,5 +145,5 @@ spec fn is_stepped_over(state: State, members: [Member], id: BackupId) -> Bool {
 spec fn is_newer(state: State, id: BackupId, member: Member) -> Bool {
   id.system == member.system
     and id.number > member.backup.number
-    and state.backups.row((id.system, id.number))?.is_damaged == false
+    and state.has_sound(id.system, id.number)
 }

@@ -4,13 +4,19 @@ import format
 import json { Json }
 import server/http { Request, Response, Staff }
 import server/verbs { Verbs }
+import ./backups { BackupId }
 import ./current_set
 import ./report { Report }
-import ./state { database, Restore, State }
+import ./resend { Resend }
+import ./state { database, Restore, Restored, Span, State }
 
 pub fn add_routes(edit router: http.Router<Text>) {
   // These search for a set, as pruning and /recovery-set do, and need the same allowances.
-  router.with(http.Options { cpu: 10s }, group => group.write("POST /restores", handle_open))
+  router.with(http.Options { cpu: 10s }, group => {
+    group.write("POST /restores", handle_open)
+    group.write("POST /restores/:number/finish", handle_finish)
+  })
+
   router.with(http.Options { slow: :finish }, group => group.read("GET /restores/:number", show))
 
   router.read("GET /restores", list)
@@ -23,8 +29,18 @@ data Summary is Json { number: Int, status: Status }
 data RestoreList is Json { restores: List<Summary> }
 data OpenView is Json { number: Int, status: Status, report: format.Flat<Report> }
 
+data FinishedView is Json {
+  number: Int,
+  status: Status,
+  members: List<BackupId>,
+  resend: List<Resend>,
+}
+
 type Limit = Int where it >= 1
 data Limits is Json { at_most: Map<Text, Limit> = Map() }
+
+// The number of the backup that staff restored, for each system.
+data Named is Json { members: Map<Text, Int> }
 
 // It has the fields of any other error, and says which restore.
 data StillOpen is Json { error: Text, message: Text, number: Int }
@@ -67,6 +83,9 @@ fn view(state: State, number: Int) -> Response {
   match error.found(state.restores.get(number)) {
     :open(at_most) => show_open(state, number, at_most, 200)
     :canceled => http.json_of(200, Summary { number, status: :canceled })
+    :finished(Restored { members, resend }) => {
+      http.json_of(200, FinishedView { number, status: :finished, members, resend })
+    }
   }
 }
 
@@ -88,8 +107,9 @@ fn list(_: Staff<Text>, request: Request) -> RestoreList {
 }
 
 table status_of(restore: Restore) -> Status {
-  :open(_)  => :open
-  :canceled => :canceled
+  :open(_)     => :open
+  :canceled    => :canceled
+  :finished(_) => :finished
 }
 
 fn handle_cancel(caller: Staff<Text>, request: Request, number: Int) -> Response {
@@ -100,6 +120,31 @@ fn cancel(edit state: State, number: Int) -> Response {
   _ = limits_if_open(state, number)
   state.restores.put(number, :canceled)
   view(state, number)
+}
+
+fn handle_finish(caller: Staff<Text>, request: Request, number: Int, named: Named) -> Response {
+  database.write(request, caller, (state, _) => finish(edit state, number, named))
+}
+
+fn finish(edit state: State, number: Int, named: Named) -> Response {
+  verdict = current_set.within(state, limits_if_open(state, number))
+  :found(members) = verdict else return report.why_none(verdict)
+  ids = members.map(member => BackupId { system: member.system, number: member.backup.number })
+  if named.members.size != ids.size or ids.any(id => named.members.get(id.system) != id.number) {
+    fail error.conflict("those aren't the restore's members", code: "set_changed")
+  }
+
+  for id in ids { undo_after(edit state, id) }
+
+  state.restores.put(number, :finished(Restored { members: ids, resend: resend.ranges(members) }))
+  view(state, number)
+}
+
+fn undo_after(edit state: State, member: BackupId) {
+  var system = state.systems.get(member.system) else panic("a member's system is registered")
+  if system.last_number <= member.number { return }
+  system.undone.push(Span { after: member.number, through: system.last_number })
+  state.systems.put(member.system, system)
 }
 
 fn limits_if_open(state: State, number: Int) -> Map<Text, Int> {

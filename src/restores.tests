@@ -1,9 +1,9 @@
 import tasks
-import server/scenarios { Reply, kill, start }
+import server/scenarios { Reply, kill, power_loss, start }
 import ./main
 import ./scene {
-  cancel_restore, chosen, mark_damaged, named_in, open_restore, refusal, register, set_up_orders,
-  show_restore, staff, staff_setting, upload,
+  cancel_restore, chosen, finish_restore, mark_damaged, named_in, open_restore, refusal, register,
+  set_up_orders, show_restore, staff, staff_setting, undone, upload,
 }
 
 with scenarios
@@ -44,7 +44,9 @@ test "a drill holds its set while uploads go on, and changes nothing once it's c
     expect cancel_restore(1).body == `{"number":1,"status":"canceled"}`
     expect show_restore(1).body == `{"number":1,"status":"canceled"}`
     expect chosen() == "purchasing 4, stockroom 8"
+    expect undone("purchasing") == "" and undone("stockroom") == ""
     expect upload(purchasing, "stockroom:40", "").status() == 201
+    expect refusal(finish_restore(1, `{"purchasing":3,"stockroom":7}`)) == "409 not_open"
     expect refusal(cancel_restore(1)) == "409 not_open"
     expect open_restore().int_at("number") == 2
     expect listed() == `[{"number":2,"status":"open"},{"number":1,"status":"canceled"}]`
@@ -102,7 +104,7 @@ test "an upload doesn't bring a backup that was stepped over into an open restor
   })
 }
 
-test "marking a member moves the restore back, and never on to a later upload" {
+test "a mark moves the restore back, and finishing with its new set undoes all that's newer" {
   with_server(() => {
     (purchasing, _) = set_up_orders()
     expect open_restore().status() == 201
@@ -110,6 +112,32 @@ test "marking a member moves the restore back, and never on to a later upload" {
     expect mark_damaged("purchasing", 3).status() == 200
     expect chosen() == "purchasing 4, stockroom 7"
     expect members(show_restore(1)) == "purchasing 2, stockroom 4"
+
+    for named in [
+      `{"purchasing":3,"stockroom":7}`,
+      `{"purchasing":2}`,
+      `{"purchasing":2,"stockroom":3}`,
+      `{"purchasing":2,"payroll":4}`,
+      `{"purchasing":2,"stockroom":4,"payroll":1}`,
+      `{}`,
+    ] {
+      expect refusal(finish_restore(1, named)) == "409 set_changed"
+    }
+
+    expect staff().post("/restores/1/finish", `{}`).status() == 400
+    expect undone("stockroom") == ""
+
+    finished = finish_restore(1, `{"stockroom":4,"purchasing":2}`)
+    expect finished.status() == 200 and finished.text_at("status") == "finished"
+    expect undone("purchasing") == "purchasing 3, purchasing 4"
+    expect undone("stockroom") == "stockroom 5, stockroom 6, stockroom 7"
+    expect chosen() == "purchasing 2, stockroom 4"
+    expect staff().get("/recovery-set").json_at("stepped_over") == "[]"
+
+    expect refusal(finish_restore(1, `{"purchasing":2,"stockroom":4}`)) == "409 not_open"
+    expect refusal(cancel_restore(1)) == "409 not_open"
+    expect show_restore(1).body == finished.body
+    expect listed() == `[{"number":1,"status":"finished"}]`
   })
 }
 
@@ -120,6 +148,10 @@ test "a restore that has run out of sets is still open, and can be canceled" {
     expect upload(payroll, "", "").status() == 201 and mark_damaged("payroll", 1).status() == 200
     expect chosen() == "payroll 2"
     expect refusal(show_restore(1)) == "409 no_recovery_set"
+    for named in [`{"payroll":1}`, `{"payroll":2}`] {
+      expect refusal(finish_restore(1, named)) == "409 no_recovery_set"
+    }
+
     expect listed() == `[{"number":1,"status":"open"}]`
     expect cancel_restore(1).text_at("status") == "canceled"
   })
@@ -130,6 +162,7 @@ test "a new vault has no restores, and none opens until every system has a backu
     expect listed() == "[]"
     for number in [-1, 0, 1] {
       expect show_restore(number).status() == 404 and cancel_restore(number).status() == 404
+      expect finish_restore(number, `{}`).status() == 404
     }
 
     _ = register("payroll")
@@ -171,6 +204,58 @@ test "of two restores, a pruning and a registration at once, none spoils another
       // Pruning took the earlier set away, or the new system has no backup.
       expect refusal(first) == "409 no_recovery_set" and refusal(second) == "409 no_recovery_set"
       expect pruned.status() == 200 and registered.status() == 201
+    }
+  })
+}
+
+test "an undone backup can be downloaded and marked, and stays undone" {
+  with_server(() => {
+    _ = scene.set_up_restored()
+    power_loss()
+    start([])
+    expect staff().get("/systems/stockroom/backups/2").body == "received 12"
+    marked = mark_damaged("stockroom", 2)
+    expect marked.json_at("damaged") == "true" and marked.json_at("undone") == "true"
+    expect mark_damaged("stockroom", 1).json_at("undone") == "false"
+
+    // What was restored is on record, whatever is marked afterwards.
+    expect show_restore(1).json_at("members")
+      == `[{"system":"purchasing","number":1},{"system":"stockroom","number":1}]`
+  })
+}
+
+test "a mark that arrives with the finish either changes the set or comes after it" {
+  with_server(() => {
+    _ = set_up_orders()
+    expect open_restore(`{"at_most":{"purchasing":2}}`).status() == 201
+    (finished, _) = simulate(only: [], () => {
+      tasks.all(
+        () => finish_restore(1, `{"purchasing":2,"stockroom":4}`),
+        () => mark_damaged("purchasing", 2),
+      )
+    })
+
+    if finished.status() == 200 {
+      expect undone("purchasing") == "purchasing 3" and chosen() == "purchasing 1, stockroom 2"
+    } else {
+      expect refusal(finished) == "409 set_changed" and undone("purchasing") == ""
+    }
+  })
+}
+
+test "whatever fails, a restore is finished all at once or not at all" {
+  set_time_limit(5m)
+  with_server(() => {
+    _ = set_up_orders()
+    expect open_restore(`{"at_most":{"purchasing":2}}`).status() == 201
+    reply = simulate(() => finish_restore(1, `{"purchasing":2,"stockroom":4}`))
+    (shown, lost) = (show_restore(1), [undone("purchasing"), undone("stockroom")])
+    expect members(shown) == "purchasing 2, stockroom 4"
+    if shown.text_at("status") == "finished" {
+      expect lost == ["purchasing 3", "stockroom 5, stockroom 6, stockroom 7"]
+    } else {
+      expect shown.text_at("status") == "open" and lost == ["", ""]
+      expect reply.end is not :status(200)
     }
   })
 }

@@ -87,3 +87,32 @@ pub fn open_restore(body: Str = `{}`) -> Reply { staff().post("/restores", body)
 pub fn show_restore(number: Int) -> Reply { staff().get("/restores/{number}") }
 
 pub fn cancel_restore(number: Int) -> Reply { staff().post("/restores/{number}/cancel", "") }
+
+pub fn finish_restore(number: Int, members: Str) -> Reply {
+  staff().post("/restores/{number}/finish", "\{\"members\":{members}}")
+}
+
+// Names the system's undone backups, oldest first.
+pub fn undone(system: Str) -> Text {
+  list = staff().get("/systems/{system}/backups?limit=200")
+  var found = List<Text>()
+  for at, name in reverse names_in(list, "backups") {
+    if list.json_at("backups.{at}.undone") != "false" { found.push(name) }
+  }
+
+  found.join(", ")
+}
+
+// Purchasing has sent 10, and the stockroom's backups have received 4 and 12. Restore 1 is finished
+// with the first of each. Returns their clients.
+pub fn set_up_restored() -> (TestClient, TestClient) {
+  (purchasing, stockroom) = (register("purchasing"), register("stockroom"))
+  expect upload(purchasing, "stockroom:10", "").status() == 201
+  for received in [4, 12] {
+    expect upload(stockroom, "", "purchasing:{received}", "received {received}").status() == 201
+  }
+
+  expect open_restore().status() == 201
+  expect finish_restore(1, `{"purchasing":1,"stockroom":1}`).status() == 200
+  (purchasing, stockroom)
+}

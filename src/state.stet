@@ -3,8 +3,10 @@ import error
 import server/attachments
 import server/saved_state { Tx }
 import server/store
+import ./backups { BackupId }
 import ./counts { Count, Counts }
 import ./current_set
+import ./resend { Resend }
 
 pub const max_systems = 50
 pub const max_backups_per_system = 2_000
@@ -17,8 +19,13 @@ fn is_system_name(text: Str) -> Bool {
   1 <= text.size <= 64 and text.bytes.all(byte => byte is 'a'..='z' | '0'..='9' | '-' | '_')
 }
 
-// `last_number` is that of its latest upload, which may have been pruned since.
-pub data System { key_hash: Text, last_number: Count = 0 }
+// `last_number` is that of its latest upload, which may have been pruned since. `undone` has the
+// numbers that restores have undone. They're kept here, and not on each backup, so that finishing a
+// restore is one small change however many it undoes.
+pub data System { key_hash: Text, last_number: Count = 0, undone: List<Span> = [] }
+
+// The numbers above `after`, up to and including `through`.
+pub data Span { after: Int, through: Int }
 
 pub data SystemIndexes { key_hash: store.Index<Text> }
 
@@ -35,7 +42,10 @@ pub data Backup {
 
 // An open restore has the highest number that each system's backup may have. Its set is worked out
 // from those each time, so that it follows marks.
-pub type Restore = open(at_most: Map<Text, Int>) | canceled
+pub type Restore = open(at_most: Map<Text, Int>) | canceled | finished(Restored)
+
+// It's saved, since pruning may remove the backups that it came from.
+pub data Restored { members: List<BackupId>, resend: List<Resend> }
 
 pub type State {
   pub systems: store.Table<Text, System, store.InMemory, SystemIndexes> = store.Table(),  // by name
@@ -47,33 +57,35 @@ pub State is store.Tables
 
 pub const database = saved_state.Database<State>.new()
 
-// Whether none of these counts is lower than in the system's latest sound backup. A damaged one
-// doesn't bind it, since its counts may be wrong, or from before a restore.
+pub fn State.is_undone(self, system: Str, number: Int) -> Bool {
+  claim result == @has_undone(system, number)
+
+  @systems.read(system, row => row.undone.any(span => span.after < number <= span.through)) == true
+}
+
+// Whether none of these counts is lower than in the system's latest sound backup. No other binds
+// it, since a damaged one's counts may be wrong, and an undone one's are from another history.
 pub fn State.counts_carry_on(self, system: Str, counts: Counts) -> Bool {
   claim if @counts_never_shrink() { result == @has_none_higher(system, counts) }
 
   for row in @backups.all().under(system).reversed() {
     invariant every number: Int {
-      if @backups.row((system, number)) is some(backup) and not backup.is_damaged {
-        _rest.rows_left().has((system, number))
-      }
+      if @has_sound(system, number) { _rest.rows_left().has((system, number)) }
     }
 
-    if row.value().is_damaged { continue }
+    if row.value().is_damaged or @is_undone(system, row.key().1) { continue }
 
     // This is the latest sound backup, so no other has a higher count.
     spec latest = row.key().1
     prove @backups.row((system, latest)) is some(backup) and identical(backup, row.value())
     prove every number: Int {
-      if @backups.row((system, number)) is some(backup) and not backup.is_damaged {
-        number <= latest
-      }
+      if @has_sound(system, number) { number <= latest }
     }
 
     prove every number: Int {
       if @counts_never_shrink()
           and @backups.row((system, number)) is some(backup)
-          and not backup.is_damaged {
+          and @has_sound(system, number) {
         backup.counts.is_within(row.value().counts)
       }
     }
@@ -102,10 +114,22 @@ pub fn State.is_in_use(self, name: Str) -> Bool {
   false
 }
 
+pub spec fn State.has_undone(self, system: Str, number: Int) -> Bool {
+  @systems.row(system) is some(row)
+    and any span in row.undone { span.after < number and number <= span.through }
+}
+
+// It's stored, and is neither marked damaged nor undone.
+pub spec fn State.has_sound(self, system: Str, number: Int) -> Bool {
+  Int.min_value() <= number <= Int.max_value()
+    and @backups.row((system, number))?.is_damaged == false
+    and not @has_undone(system, number)
+}
+
 // No sound backup of the system has a count that's higher than in these.
 pub spec fn State.has_none_higher(self, system: Str, counts: Counts) -> Bool {
   every number: Int {
-    if @backups.row((system, number)) is some(row) and not row.is_damaged {
+    if @backups.row((system, number)) is some(row) and @has_sound(system, number) {
       row.counts.is_within(counts)
     }
   }
@@ -116,9 +140,9 @@ pub spec fn State.counts_never_shrink(self) -> Bool {
   every system: Text, earlier: Int, later: Int {
     if earlier < later
         and @backups.row((system, earlier)) is some(first)
-        and not first.is_damaged
+        and @has_sound(system, earlier)
         and @backups.row((system, later)) is some(second)
-        and not second.is_damaged {
+        and @has_sound(system, later) {
       first.counts.is_within(second.counts)
     }
   }
@@ -207,7 +231,7 @@ pub State is saved_state.Stored {
     in_turn = restores.all_changes(before.restores, (number, was, now) => match (was, now) {
       (none, some(:open(_))) =>
         before.open_restore() is none and number == before.restores.size() + 1
-      (some(:open(_)), some(:canceled)) => true
+      (some(:open(_)), some(:canceled | :finished(_))) => true
       else => was == now
     })
 
