@@ -76,6 +76,9 @@ pub spec fn BackupView.describes(
 // backup would seem to agree with anything.
 data CountLists is http.Query { sent: Text, received: Text }
 
+// The last restore that had finished when the backup was taken.
+data Taken is http.Query { restore: Count = 0 }
+
 fn CountLists.parse(self) -> Counts {
   claim succeeds == @are_well_formed()
   claim if succeeds { @spell(result) }
@@ -99,14 +102,20 @@ fn upload(
   request: Request,
   name: Str,
   query: CountLists,
+  taken: Taken,
 ) {
   // A system's own request is taken up, and nobody else's is.
   claim if access.is_system(caller, name) and query.are_well_formed() { attachments.receive called }
   claim before attachments.receive { access.is_system(caller, name) and query.are_well_formed() }
 
-  // It's judged and stored under that system's name, with the counts that the request gave.
-  claim before check_upload(_, system, given) { system == name and query.spell(given) }
-  claim before accept(_, system, given, _, _) { system == name and query.spell(given) }
+  // It's judged and stored under that system's name, with the counts and the restore that it gave.
+  claim before check_upload(_, system, given, restore) {
+    system == name and query.spell(given) and restore == taken.restore
+  }
+
+  claim before accept(_, system, given, restore, _, _) {
+    system == name and query.spell(given) and restore == taken.restore
+  }
 
   access.check_is_system(caller, name)
   counts = query.parse()
@@ -121,28 +130,34 @@ fn upload(
     (state, _) => {
       claim if fails { check_upload failed _ }
 
-      check_upload(state, name, counts)
+      check_upload(state, name, counts, taken.restore)
       name
     },
     (state, tx, file) => {
       claim if fails {
         accept failed _
       } else {
-        accept.calls.size == 1 and any accept(_, _, _, stored, _) returned reply {
+        accept.calls.size == 1 and any accept(_, _, _, _, stored, _) returned reply {
           identical(stored, file) and identical(reply, result)
         }
       }
 
-      accept(edit state, name, counts, file, tx.now)
+      accept(edit state, name, counts, taken.restore, file, tx.now)
     },
   )
 }
 
-pub fn check_upload(state: State, name: Str, counts: Counts) {
-  claim if state.counts_never_shrink() { succeeds == may_upload(state, name, counts) }
+pub fn check_upload(state: State, name: Str, counts: Counts, restore: Count) {
+  claim if state.counts_never_shrink() { succeeds == may_upload(state, name, counts, restore) }
 
   if counts.peers().any(peer => peer == name or not state.systems.has(peer)) {
     fail error.bad_request("counts must be for other registered systems", code: "unknown_peer")
+  }
+
+  // This doesn't say which is right, since a backup from an undone history could be retried with
+  // it.
+  if restore != state.last_finished {
+    fail error.conflict("that isn't the last finished restore", code: "wrong_restore")
   }
 
   if not state.counts_carry_on(name, counts) {
@@ -159,6 +174,7 @@ pub fn accept(
   edit state: State,
   name: Str,
   counts: Counts,
+  restore: Count,
   file: attachments.File,
   now: Moment,
 ) -> Response {
@@ -167,7 +183,7 @@ pub fn accept(
     succeeds
       == (file.blob.size > 0
         and (old state).systems.row(name) is not none
-        and may_upload(old state, name, counts))
+        and may_upload(old state, name, counts, restore))
   }
 
   // It's stored as it was sent, the reply says so, and no other backup changes.
@@ -179,6 +195,7 @@ pub fn accept(
       and state.backups.row((name, system.last_number)) is some(row)
       and identical(row.counts.value, counts)
       and identical(row.file, file)
+      and row.restore == restore
       and not row.is_damaged
       and result.status == 201
       and shows(result, state, name, system.last_number, row)
@@ -189,25 +206,26 @@ pub fn accept(
     fail error.bad_request("the backup is empty", code: "empty_backup")
   }
 
-  check_upload(state, name, counts)
+  check_upload(state, name, counts, restore)
 
   var system = error.found(state.systems.get(name))
   system.last_number += 1
   number = system.last_number
   state.systems.put(name, system)
 
-  backup = Backup { counts: Frozen.of(counts), file, uploaded_at: now }
+  backup = Backup { counts: Frozen.of(counts), file, uploaded_at: now, restore }
   state.backups.insert((name, number), backup)
   http.json_of(201, view(state, name, number, backup))
 }
 
 // From NOTES.md, with its limit written out.
-spec fn may_upload(state: State, name: Str, counts: Counts) -> Bool {
+spec fn may_upload(state: State, name: Str, counts: Counts, restore: Int) -> Bool {
   (every peer: Text {
     if counts.sent.has(peer) or counts.received.has(peer) {
       peer != name and state.systems.row(peer) is not none
     }
   })
+    and restore == state.last_finished
     and state.has_none_higher(name, counts)
     and state.backups.count_in(:under(name)) < 2_000
 }

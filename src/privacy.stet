@@ -5,7 +5,7 @@ import server/attachments
 import server/http { Response }
 import server/store
 import ./backups
-import ./counts { Counts }
+import ./counts { Count, Counts }
 import ./state { Backup, State }
 
 type Outcome = passed | replied(Response) | refused(error.Error)
@@ -17,6 +17,7 @@ pub fn upload_reveals_no_backup(
   take others: store.Table<(Text, Int), Backup>,
   name: Str,
   counts: Counts,
+  restore: Count,
   file: attachments.File,
   now: Moment,
 ) -> ProofOnly<Bool> fails nothing {
@@ -24,8 +25,12 @@ pub fn upload_reveals_no_backup(
 
   original = copy state
   state.backups = others
-  before = (early_outcome(original, name, counts), outcome(original, name, counts, file, now))
-  after = (early_outcome(state, name, counts), outcome(state, name, counts, file, now))
+  before = (
+    early_outcome(original, name, counts, restore),
+    outcome(original, name, counts, restore, file, now),
+  )
+  after =
+    (early_outcome(state, name, counts, restore), outcome(state, name, counts, restore, file, now))
   proof_only(if may_look_alike(original, state, name, counts) { identical(before, after) })
 }
 
@@ -40,8 +45,8 @@ spec fn may_look_alike(one: State, other: State, name: Str, counts: Counts) -> B
 }
 
 // Before the body is read.
-fn early_outcome(state: State, name: Str, counts: Counts) -> Outcome {
-  backups.check_upload(state, name, counts) catch refusal { return :refused(refusal) }
+fn early_outcome(state: State, name: Str, counts: Counts, restore: Count) -> Outcome {
+  backups.check_upload(state, name, counts, restore) catch refusal { return :refused(refusal) }
   :passed
 }
 
@@ -49,13 +54,14 @@ fn outcome(
   state: State,
   name: Str,
   counts: Counts,
+  restore: Count,
   file: attachments.File,
   now: Moment,
 ) -> Outcome {
   var draft = copy state
 
   // allow(lost-edit): it's a dry run, of which only the reply is compared
-  reply = backups.accept(edit draft, name, counts, file, now) catch refusal {
+  reply = backups.accept(edit draft, name, counts, restore, file, now) catch refusal {
     return :refused(refusal)
   }
 

@@ -137,6 +137,7 @@ fn finish(edit state: State, number: Int, named: Named) -> Response {
   for id in ids { undo_after(edit state, id) }
 
   state.restores.put(number, :finished(Restored { members: ids, resend: resend.ranges(members) }))
+  state.last_finished = number
   view(state, number)
 }
 

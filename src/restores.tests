@@ -1,9 +1,9 @@
 import tasks
-import server/scenarios { Reply, kill, power_loss, start }
+import server/scenarios { Reply, kill, power_loss, start, stored_rows, wait }
 import ./main
 import ./scene {
   cancel_restore, chosen, finish_restore, mark_damaged, named_in, open_restore, refusal, register,
-  set_up_orders, show_restore, staff, staff_setting, undone, upload,
+  set_up_orders, show_restore, staff, staff_setting, undone, upload, upload_since, resent,
 }
 
 with scenarios
@@ -256,6 +256,91 @@ test "whatever fails, a restore is finished all at once or not at all" {
     } else {
       expect shown.text_at("status") == "open" and lost == ["", ""]
       expect reply.end is not :status(200)
+    }
+  })
+}
+
+test "after a restore, the set never takes a backup that remembers different orders" {
+  with_server(() => {
+    (purchasing, stockroom) = scene.set_up_restored()
+    expect upload_since(1, purchasing, "stockroom:13", "").int_at("number") == 2
+    expect chosen() == "purchasing 2, stockroom 1"
+    expect resent(staff().get("/recovery-set")) == "5 to 13"
+
+    late = upload(stockroom, "", "purchasing:12")
+    expect refusal(late) == "409 wrong_restore" and not late.body.contains("1")
+    for number in [0, 2] {
+      expect upload_since(number, stockroom, "", "purchasing:12").body == late.body
+    }
+
+    expect upload_since(-1, stockroom, "", "purchasing:12").status() == 400
+
+    expect refusal(upload(stockroom, "", "purchasing:3")) == "409 wrong_restore"
+    expect refusal(upload_since(1, stockroom, "", "purchasing:3")) == "409 counts_went_back"
+
+    accepted = upload_since(1, stockroom, "", "purchasing:11")
+    expect accepted.int_at("number") == 3 and accepted.json_at("undone") == "false"
+    expect chosen() == "purchasing 2, stockroom 3"
+    expect resent(staff().get("/recovery-set")) == "12 to 13"
+  })
+}
+
+test "an upload that's under way when a second restore finishes is refused" {
+  with_server(() => {
+    (purchasing, _) = scene.set_up_carried_on()
+    opened = open_restore(`{"at_most":{"purchasing":1}}`)
+    expect opened.int_at("number") == 2 and members(opened) == "purchasing 1, stockroom 1"
+    expect named_in(opened, "stepped_over") == "purchasing 2, stockroom 3"
+
+    (slow, _) = tasks.all(
+      () => upload_since(1, purchasing.with_slow_body(10s), "stockroom:14", ""),
+      () => {
+        wait(2s)
+        expect finish_restore(2, `{"purchasing":1,"stockroom":1}`).status() == 200
+      },
+    )
+
+    expect refusal(slow) == "409 wrong_restore" and stored_rows("backups").size == 5
+
+    kill()
+    start([])
+    expect undone("purchasing") == "purchasing 2"
+    expect undone("stockroom") == "stockroom 2, stockroom 3"
+    expect upload_since(2, purchasing, "stockroom:10", "").int_at("number") == 3
+  })
+}
+
+test "uploads go by the last finished restore, and not by one that's open or canceled" {
+  with_server(() => {
+    (purchasing, _) = scene.set_up_restored()
+    expect open_restore().int_at("number") == 2
+    expect refusal(upload_since(2, purchasing, "stockroom:10", "")) == "409 wrong_restore"
+    expect upload_since(1, purchasing, "stockroom:10", "").status() == 201
+    expect cancel_restore(2).status() == 200
+    expect refusal(upload_since(2, purchasing, "stockroom:10", "")) == "409 wrong_restore"
+
+    payroll = register("payroll")
+    expect refusal(upload(payroll, "", "")) == "409 wrong_restore"
+    expect upload_since(1, payroll, "", "").status() == 201
+  })
+}
+
+test "an upload that arrives with the finish is either undone or refused" {
+  with_server(() => {
+    (purchasing, _) = set_up_orders()
+    expect open_restore().status() == 201
+    (uploaded, finished) = simulate(only: [], () => {
+      tasks.all(
+        () => upload(purchasing, "stockroom:40", ""),
+        () => finish_restore(1, `{"purchasing":3,"stockroom":7}`),
+      )
+    })
+
+    expect finished.status() == 200 and chosen() == "purchasing 3, stockroom 7"
+    if uploaded.status() == 201 {
+      expect undone("purchasing") == "purchasing 4"
+    } else {
+      expect refusal(uploaded) == "409 wrong_restore" and undone("purchasing") == ""
     }
   })
 }

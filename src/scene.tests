@@ -27,6 +27,18 @@ pub fn upload(client: TestClient, sent: Str, received: Str, contents: [u8] = "co
   client.call_with_bytes("POST", path, contents)
 }
 
+// The same, for a backup that was taken when this restore was the last to have finished.
+pub fn upload_since(
+  restore: Int,
+  client: TestClient,
+  sent: Str,
+  received: Str,
+  contents: [u8] = "contents",
+) -> Reply {
+  path = "/systems/{client.name}/backups?sent={sent}&received={received}&restore={restore}"
+  client.call_with_bytes("POST", path, contents)
+}
+
 // Gives three systems two backups each, and returns purchasing's client. The stockroom's newest has
 // orders that purchasing's never sent, and payroll's newest has what the stockroom sent after
 // those.
@@ -113,6 +125,22 @@ pub fn set_up_restored() -> (TestClient, TestClient) {
   }
 
   expect open_restore().status() == 201
-  expect finish_restore(1, `{"purchasing":1,"stockroom":1}`).status() == 200
+  expect resent(finish_restore(1, `{"purchasing":1,"stockroom":1}`)) == "5 to 10"
   (purchasing, stockroom)
+}
+
+// After that, purchasing's 2 has sent 13, and the stockroom's 3 has received 11.
+pub fn set_up_carried_on() -> (TestClient, TestClient) {
+  (purchasing, stockroom) = set_up_restored()
+  expect upload_since(1, purchasing, "stockroom:13", "").int_at("number") == 2
+  expect upload_since(1, stockroom, "", "purchasing:11").int_at("number") == 3
+  (purchasing, stockroom)
+}
+
+// The reply's only range, which is from purchasing to the stockroom.
+pub fn resent(reply: Reply) -> Text {
+  expect reply.int_at("resend.size") == 1
+  expect reply.text_at("resend.0.from") == "purchasing"
+  expect reply.text_at("resend.0.to") == "stockroom"
+  "{reply.int_at("resend.0.first")} to {reply.int_at("resend.0.last")}"
 }

@@ -38,6 +38,7 @@ pub data Backup {
   file: attachments.File,
   uploaded_at: Moment,
   is_damaged: Bool = false,
+  restore: Count = 0,  // the last that had finished when the backup was taken
 }
 
 // An open restore has the highest number that each system's backup may have. Its set is worked out
@@ -51,6 +52,7 @@ pub type State {
   pub systems: store.Table<Text, System, store.InMemory, SystemIndexes> = store.Table(),  // by name
   pub backups: store.Table<(Text, Int), Backup> = store.Table(),  // by system and number
   pub restores: store.Table<Int, Restore> = store.Table(),  // by number, from 1
+  pub last_finished: Count = 0,  // that restore's number, or 0 for none
 }
 
 pub State is store.Tables
@@ -192,7 +194,7 @@ pub State is saved_state.Stored {
 
   fn rules(before: State, after: State, edit tx: Tx) {
     // A new table won't compile until it's listed here.
-    State { systems, backups, restores } = after
+    State { systems, backups, restores, last_finished } = after
 
     same_keys = systems.all_changes(before.systems, (_, was, now) => was?.key_hash == now?.key_hash)
     tx.guard_rule("only staff give out or revoke keys", same_keys or tx.role == staff_role)
@@ -218,6 +220,12 @@ pub State is saved_state.Stored {
     })
 
     tx.guard_rule("a new backup has the next number, and no lower count", in_order)
+
+    up_to_date = backups.all_changes(before.backups, (_, was, now) => {
+      was is not none or now?.restore == last_finished
+    })
+
+    tx.guard_rule("a new backup was taken since the last finished restore", up_to_date)
 
     only_marked = backups.all_changes(before.backups, (_, was, now) => {
       old_backup = was else return true

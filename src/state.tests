@@ -132,3 +132,12 @@ test "no backup is removed while a restore is open" {
   expect broken_from(open, "staff", state => state.backups.remove(("b", 1))) == rule
   expect broken_from(canceled, "staff", state => state.backups.remove(("b", 1))) == ""
 }
+
+test "a new backup was taken since the last finished restore" {
+  rule = "a new backup was taken since the last finished restore"
+  restored = State { ..example(), last_finished: 1 }
+  (current, other) =
+    (Backup { ..sending(5), restore: 1 }, Backup { ..sending(5), restore: each(0, 2) })
+  expect broken_from(restored, "a", state => add(edit state, "a", 2, current)) == ""
+  expect broken_from(restored, "a", state => add(edit state, "a", 2, other)) == rule
+}
