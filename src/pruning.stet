@@ -28,7 +28,9 @@ pub fn add_routes(edit router: http.Router<Text>) {
 // How many backups may turn out to be damaged, with recovery no worse off for the pruning.
 type Keep = Int where it >= 0
 
-data Policy is Json { keep_older: Keep }
+// With `undone`, the undone backups are treated as damaged. Without it, they stay unless marked.
+data Policy is Json { keep_older: Keep, undone: Bool = false }
+
 data Pruned is Json { removed: List<BackupId>, more: Bool }
 
 // It has the fields of any other error, and says which backup.
@@ -45,7 +47,7 @@ fn inspect_and_prune(
   request: Request,
   policy: Policy,
 ) -> Response {
-  claim before reply_for(_, _, keep) { keep == policy.keep_older }
+  claim before reply_for(_, _, given) { given == policy }
 
   // Each time around opens a backup that was there at the start and hadn't been opened yet.
   var files = Inspection(database.state())
@@ -58,7 +60,7 @@ fn inspect_and_prune(
         if reply is some(sent) { succeeds and identical(result, sent) } else { fails }
       }
 
-      reply_for(edit state, files, policy.keep_older) else {
+      reply_for(edit state, files, policy) else {
         tx.rollback()
         fail error.conflict(code: "set_moved")
       }
@@ -69,13 +71,13 @@ fn inspect_and_prune(
 }
 
 // It's none if the set has moved on to a backup whose file has yet to be opened.
-fn reply_for(edit state: State, files: Inspection, keep: Keep) -> Response? {
+fn reply_for(edit state: State, files: Inspection, policy: Policy) -> Response? {
   spec current = current_set.of(old state).members()
   spec is_free = (old state).open_restore() is none
 
   // It prunes by the current set, just when no restore is open and every member's file is readable.
-  claim before prune(_, given, kept, limit) {
-    identical(given, current) and kept == keep and limit == 1_000
+  claim before prune(_, given, asked, limit) {
+    identical(given, current) and asked == policy and limit == 1_000
   }
 
   claim if is_free and are_readable(files, current) {
@@ -117,7 +119,7 @@ fn reply_for(edit state: State, files: Inspection, keep: Keep) -> Response? {
     }
   }
 
-  http.json_of(200, prune(edit state, members, keep, batch_size))
+  http.json_of(200, prune(edit state, members, policy, batch_size))
 }
 
 fn refusal(member: Member) -> Response {
@@ -131,8 +133,9 @@ fn refusal(member: Member) -> Response {
   }))
 }
 
-fn prune(edit state: State, members: [Member], keep: Keep, limit: Size) -> Pruned {
+fn prune(edit state: State, members: [Member], policy: Policy, limit: Size) -> Pruned {
   proved require are_members(state, members)
+  spec keep = policy.keep_older
   spec last_step = fallback.of(old state, members, keep)
   claim every member in members { current_set.is_sound(state, member.system, member.backup) }
 
@@ -153,9 +156,12 @@ fn prune(edit state: State, members: [Member], keep: Keep, limit: Size) -> Prune
     }
   }
 
-  // A sound backup goes only if its system's member is newer.
+  // A sound backup goes only if its system's member is newer, and an undone one only if it's marked
+  // or staff asked.
   claim every system: Text, number: Int {
-    if state.backups.row((system, number)) is none { may_go(old state, members, system, number) }
+    if state.backups.row((system, number)) is none {
+      may_go(old state, members, policy, system, number)
+    }
   }
 
   // It only removes backups, and leaves the rest as they were.
@@ -165,32 +171,32 @@ fn prune(edit state: State, members: [Member], keep: Keep, limit: Size) -> Prune
       or identical(state.backups.row(key), (old state).backups.row(key))
   }
 
-  // It lists just what it removed, and removes only what `keep` lets go.
+  // It lists just what it removed, and removes only what the policy lets go.
   claim every id: BackupId {
     result.removed.has(id) == (is_stored(old state, id) and not is_stored(state, id))
   }
 
-  claim every id in result.removed { is_unneeded(old state, members, last_step, keep, id) }
+  claim every id in result.removed { is_unneeded(old state, members, last_step, policy, id) }
 
   // It removes all of those, or else a full batch, and then says that there's more.
   claim result.more == any id: BackupId {
-    is_unneeded(old state, members, last_step, keep, id) and is_stored(state, id)
+    is_unneeded(old state, members, last_step, policy, id) and is_stored(state, id)
   }
 
   claim has_no_repeats(result.removed)
   claim result.removed.size <= limit and (result.removed.size == limit or not result.more)
 
-  earliest = fallback.of(state, members, keep)
-  var unneeded = damaged(state, keep)
+  earliest = fallback.of(state, members, policy.keep_older)
+  var unneeded = scrap(state, policy)
   for at, member in members {
     invariant every id in unneeded { not is_member(members, id) }
     invariant every id: BackupId {
-      unneeded.has(id) == is_unneeded(state, members[..at], earliest, keep, id)
+      unneeded.has(id) == is_unneeded(state, members[..at], earliest, policy, id)
     }
 
     invariant has_no_repeats(unneeded)
 
-    unneeded.append(outdated(state, member, keep, earliest[at].backup.number))
+    unneeded.append(outdated(state, member, policy.keep_older, earliest[at].backup.number))
   }
 
   more = unneeded.size > limit
@@ -199,44 +205,55 @@ fn prune(edit state: State, members: [Member], keep: Keep, limit: Size) -> Prune
 
   // The first that was cut off is still there to be removed.
   prove if more {
-    is_unneeded(state, members, earliest, keep, all[limit]) and not unneeded.has(all[limit])
+    is_unneeded(state, members, earliest, policy, all[limit]) and not unneeded.has(all[limit])
   }
 
   for id in unneeded { state.backups.remove((id.system, id.number)) }
 
-  proof sets_remain(old state, state, members, earliest, keep)
-  proof a_backup_remains(old state, state, members, earliest, keep)
+  proof sets_remain(old state, state, members, earliest, policy)
+  proof a_backup_remains(old state, state, members, earliest, policy)
   Pruned { removed: unneeded, more }
 }
 
-// The damaged backups, apart from any that's kept as a last resort.
-fn damaged(state: State, keep: Keep) -> List<BackupId> {
-  claim every id: BackupId { result.has(id) == is_scrap(state, keep, id) }
+// The backups that count as damaged, apart from any that's kept as a last resort.
+fn scrap(state: State, policy: Policy) -> List<BackupId> {
+  claim every id: BackupId { result.has(id) == is_scrap(state, policy, id) }
   claim has_no_repeats(result)
 
   var found = List<BackupId>()
   for row in state.backups.all() {
     invariant every id: BackupId {
       found.has(id)
-        == (is_scrap(state, keep, id) and not _rest.rows_left().has((id.system, id.number)))
+        == (is_scrap(state, policy, id) and not _rest.rows_left().has((id.system, id.number)))
     }
 
-    if not row.value().is_damaged { continue }
-    backup = BackupId { system: row.key().0, number: row.key().1 }
-    if keep == 0 or has_better(state, backup) { found.push(backup) }
+    (system, number) = row.key()
+    if not (row.value().is_damaged or (policy.undone and state.is_undone(system, number))) {
+      continue
+    }
+
+    backup = BackupId { system, number }
+    if policy.keep_older == 0 or has_better(state, policy, backup) { found.push(backup) }
   }
 
   found
 }
 
-// Whether its system has a newer backup, or a sound one.
-fn has_better(state: State, id: BackupId) -> Bool {
-  claim result == not is_last_resort(state, id)
+// Whether its system has a newer backup that counts as damaged, or any sound one.
+fn has_better(state: State, policy: Policy, id: BackupId) -> Bool {
+  claim result == not is_last_resort(state, policy, id)
 
-  // From the newest, so that only one of each system's backups gets past the first row.
-  for row in state.backups.all().under(id.system).reversed() {
+  // Each stops at the next, so only one of each system's backups gets to the second loop.
+  for row in state.backups.all().under(id.system).after((id.system, id.number)) {
     prove is_stored(state, BackupId { system: id.system, number: row.key().1 })
-    if row.key().1 > id.number or not row.value().is_damaged { return true }
+    if policy.undone or row.value().is_damaged or not state.is_undone(id.system, row.key().1) {
+      return true
+    }
+  }
+
+  for row in state.backups.all().under(id.system) {
+    prove is_stored(state, BackupId { system: id.system, number: row.key().1 })
+    if not row.value().is_damaged and not state.is_undone(id.system, row.key().1) { return true }
   }
 
   false
@@ -288,33 +305,36 @@ spec fn are_members(state: State, members: [Member]) -> Bool {
   }
 }
 
-spec fn may_go(state: State, members: [Member], system: Str, number: Int) -> Bool {
+spec fn may_go(state: State, members: [Member], policy: Policy, system: Str, number: Int) -> Bool {
   row = state.backups.row((system, number)) else return true
-  row.is_damaged
-    or any member in members { member.system == system and number < member.backup.number }
+  if row.is_damaged { return true }
+  if state.has_undone(system, number) { return policy.undone }
+  any member in members { member.system == system and number < member.backup.number }
 }
 
 spec fn is_unneeded(
   state: State,
   members: [Member],
   earliest: [Member],
-  keep: Int,
+  policy: Policy,
   id: BackupId,
 ) -> Bool {
-  is_scrap(state, keep, id) or any at in 0..min(members.size, earliest.size) {
-    is_outdated(state, members[at], keep, earliest[at].backup.number, id)
+  is_scrap(state, policy, id) or any at in 0..min(members.size, earliest.size) {
+    is_outdated(state, members[at], policy.keep_older, earliest[at].backup.number, id)
   }
 }
 
-spec fn is_scrap(state: State, keep: Int, id: BackupId) -> Bool {
-  is_damaged(state, id) and not (keep >= 1 and is_last_resort(state, id))
+spec fn is_scrap(state: State, policy: Policy, id: BackupId) -> Bool {
+  counts_as_damaged(state, policy, id)
+    and not (policy.keep_older >= 1 and is_last_resort(state, policy, id))
 }
 
-// All of its system's backups are damaged, and none is newer.
-spec fn is_last_resort(state: State, id: BackupId) -> Bool {
+// Its system has no sound backup, and no newer one that counts as damaged.
+spec fn is_last_resort(state: State, policy: Policy, id: BackupId) -> Bool {
   every other: BackupId {
     if other.system == id.system and is_stored(state, other) {
-      is_damaged(state, other) and other.number <= id.number
+      not state.has_sound(other.system, other.number)
+        and (other.number <= id.number or not counts_as_damaged(state, policy, other))
     }
   }
 }
@@ -323,7 +343,7 @@ spec fn is_last_resort(state: State, id: BackupId) -> Bool {
 // and the member.
 spec fn is_outdated(state: State, member: Member, keep: Int, earliest: Int, id: BackupId) -> Bool {
   id.system == member.system
-    and is_sound(state, id.system, id.number)
+    and state.has_sound(id.system, id.number)
     and id.number < min(member.backup.number, earliest)
     and sound_between(state, member, id.number) >= keep
 }
@@ -333,20 +353,16 @@ spec fn sound_between(state: State, member: Member, after: Int) -> Int {
 
   if after + 1 >= member.backup.number { return 0 }
   sound_between(state, member, after + 1)
-    + if is_sound(state, member.system, after + 1) { 1 } else { 0 }
+    + if state.has_sound(member.system, after + 1) { 1 } else { 0 }
 }
 
 spec fn is_stored(state: State, id: BackupId) -> Bool {
   state.backups.row((id.system, id.number)) is not none
 }
 
-spec fn is_damaged(state: State, id: BackupId) -> Bool {
-  state.backups.row((id.system, id.number))?.is_damaged == true
-}
-
-spec fn is_sound(state: State, system: Str, number: Int) -> Bool {
-  Int.min_value() <= number <= Int.max_value()
-    and state.backups.row((system, number))?.is_damaged == false
+spec fn counts_as_damaged(state: State, policy: Policy, id: BackupId) -> Bool {
+  state.backups.row((id.system, id.number)) is some(row)
+    and (row.is_damaged or (policy.undone and state.has_undone(id.system, id.number)))
 }
 
 spec fn has_no_repeats(ids: [BackupId]) -> Bool {

@@ -118,6 +118,47 @@ test "a system with nothing but damaged backups keeps its newest, until it has a
   })
 }
 
+fn removed_with_undone(keep: Int) -> Text { named_in(scene.prune_undone(keep), "removed") }
+
+test "an undone backup stays until staff ask, and its restore goes on showing what it was"
+    with scenarios {
+  with_server(() => {
+    _ = scene.set_up_carried_on()
+    expect removed_by_pruning(1) == ""
+    expect removed_by_pruning(0) == "purchasing 1, stockroom 1"
+    expect staff().get("/systems/stockroom/backups/2").body == "received 12"
+
+    restore = scene.show_restore(1)
+    expect named_in(restore, "members") == "purchasing 1, stockroom 1"
+    expect scene.resent(restore) == "5 to 10"
+    expect removed_with_undone(0) == "stockroom 2"
+  })
+}
+
+test "an undone backup goes once it's marked, however many are kept" with scenarios {
+  with_server(() => {
+    _ = scene.set_up_carried_on()
+    expect mark_damaged("stockroom", 2).status() == 200
+    expect removed_by_pruning(9) == "stockroom 2"
+  })
+}
+
+test "a system with only damaged and undone backups keeps the newest that could go" with scenarios {
+  with_server(() => {
+    payroll = register("payroll")
+    for _ in 1..=3 { expect upload(payroll, "", "").status() == 201 }
+    expect scene.open_restore(`{"at_most":{"payroll":1}}`).status() == 201
+    expect scene.finish_restore(1, `{"payroll":1}`).status() == 200
+    expect mark_damaged("payroll", 1).status() == 200
+    expect scene.refusal(staff().get("/recovery-set")) == "409 no_recovery_set"
+    expect removed_by_pruning(1) == ""
+
+    reply = scene.prune_undone(1)
+    expect named_in(reply, "removed") == "payroll 1, payroll 2" and reply.json_at("more") == "false"
+    expect scene.undone("payroll") == "payroll 3"
+  })
+}
+
 test "only staff prune, and they have to say how much to keep" with scenarios {
   with_server(() => {
     expect set_up_hospital().post("/prune", `{"keep_older":0}`).status() == 403
@@ -154,7 +195,7 @@ test "whatever fails while pruning, the set can still be downloaded" with scenar
 
 fn prune_batch(edit state: State, keep: Keep, limit: Size) -> Pruned {
   members = current_set.of(state).members()
-  prune(edit state, members, keep, limit)
+  prune(edit state, members, Policy { keep_older: keep }, limit)
 }
 
 test "pruning in batches ends where pruning at once does" {

@@ -94,6 +94,10 @@ pub fn prune(keep: Int) -> Reply {
   staff().post("/prune", json.object().put("keep_older", keep).finish())
 }
 
+pub fn prune_undone(keep: Int) -> Reply {
+  staff().post("/prune", json.object().put("keep_older", keep).put("undone", true).finish())
+}
+
 pub fn open_restore(body: Str = `{}`) -> Reply { staff().post("/restores", body) }
 
 pub fn show_restore(number: Int) -> Reply { staff().get("/restores/{number}") }

@@ -4,10 +4,10 @@ part of pruning
 // `older` is the sound backups before the member, in order.
 spec fn lists_older(state: State, member: Member, older: [Candidate]) -> Bool {
   (every backup in older {
-    backup.number < member.backup.number and is_sound(state, member.system, backup.number)
+    backup.number < member.backup.number and state.has_sound(member.system, backup.number)
   })
     and (every number: Int {
-      if number < member.backup.number and is_sound(state, member.system, number) {
+      if number < member.backup.number and state.has_sound(member.system, number) {
         any backup in older { backup.number == number }
       }
     })
@@ -35,7 +35,7 @@ proof fn count_is_position(
       member,
       older,
       after + 1,
-      if is_sound(state, member.system, after + 1) { next + 1 } else { next },
+      if state.has_sound(member.system, after + 1) { next + 1 } else { next },
     )
   }
 }
@@ -46,11 +46,11 @@ spec fn is_pruned(
   after: State,
   members: [Member],
   earliest: [Member],
-  keep: Int,
+  policy: Policy,
 ) -> Bool {
   identical(after.systems, before.systems) and every id: BackupId {
     identical(after.backups.row((id.system, id.number)), before.backups.row((id.system, id.number)))
-      or (is_unneeded(before, members, earliest, keep, id) and not is_stored(after, id))
+      or (is_unneeded(before, members, earliest, policy, id) and not is_stored(after, id))
   }
 }
 
@@ -60,9 +60,9 @@ proof fn sets_remain(
   after: State,
   members: [Member],
   earliest: [Member],
-  keep: Int,
+  policy: Policy,
 ) {
-  require is_pruned(before, after, members, earliest, keep)
+  require is_pruned(before, after, members, earliest, policy)
   require members.is_empty()
     or (current_set.is_recovery_set(before, members)
       and current_set.is_recovery_set(before, earliest))
@@ -75,7 +75,7 @@ proof fn sets_remain(
     if current_set.is_recovery_set(before, set)
         and (members.is_empty() or is_no_newer(earliest, set)) {
       prove every member in set {
-        not is_unneeded(before, members, earliest, keep, BackupId {
+        not is_unneeded(before, members, earliest, policy, BackupId {
           system: member.system,
           number: member.backup.number,
         })
@@ -90,16 +90,16 @@ proof fn a_backup_remains(
   after: State,
   members: [Member],
   earliest: [Member],
-  keep: Int,
+  policy: Policy,
 ) {
-  require is_pruned(before, after, members, earliest, keep)
+  require is_pruned(before, after, members, earliest, policy)
   require every member in members { current_set.is_sound(after, member.system, member.backup) }
   claim every id: BackupId {
-    if keep > 0 and is_stored(before, id) {
+    if policy.keep_older > 0 and is_stored(before, id) {
       any left: BackupId { left.system == id.system and is_stored(after, left) }
     }
   } by {
-    if keep > 0 and is_stored(before, id) {
+    if policy.keep_older > 0 and is_stored(before, id) {
       has_newest(before, id, Int.max_value())
       prove every member in members {
         is_stored(after, BackupId { system: member.system, number: member.backup.number })
