@@ -1,16 +1,22 @@
-// Runs the real server beside a model that's written from SPEC.md, and calls none of the server's
-// code. Three systems exchange numbered messages, and the model tries every combination of backups.
+// Runs the real server beside a model that's written from SPEC.md and NOTES.md, and calls none of
+// the server's code. Three systems exchange numbered messages, and the model tries every
+// combination of backups.
+import json
 import random
 import server/scenarios { Reply, TestClient, kill, start }
 import ./main
-import ./scene { chosen, mark_damaged, named_in, prune, register, staff, staff_setting, upload }
+import ./scene {
+  chosen, mark_damaged, named_in, prune, refusal, register, staff, staff_setting, upload,
+}
 
 const names = ["a", "b", "c"]
 
 // Both are indexed by the other system's position in `names`.
 data Tally { sent: [Int; 3] = [0; 3], received: [Int; 3] = [0; 3] }
 
-data Saved { number: Int, tally: Tally, is_damaged: Bool = false }
+data Saved { number: Int, tally: Tally, is_damaged: Bool = false, is_undone: Bool = false }
+
+fn Saved.is_sound(self) -> Bool { not @is_damaged and not @is_undone }
 
 data Site { client: TestClient, live: Tally = Tally {}, saved: List<Saved> = [], uploads: Int = 0 }
 
@@ -20,7 +26,7 @@ fn consistent_sets(sites: [Site]) -> List<[Saved; 3]> {
     for b in sites[1].saved {
       for c in sites[2].saved {
         set = [a, b, c]
-        if set.all(saved => not saved.is_damaged) and has_no_orphans(set) { sets.push(set) }
+        if set.all(saved => saved.is_sound()) and has_no_orphans(set) { sets.push(set) }
       }
     }
   }
@@ -65,7 +71,7 @@ fn step_back(sites: [Site], from: [Saved]) -> List<Saved> {
 // For each system, the sound backups that no message rules out. One is ruled out if it has received
 // more than all of those that a sender has left. This stops short of a system's oldest.
 fn not_ruled_out(sites: [Site]) -> List<List<Saved>> {
-  var left = sites.map(site => site.saved.filter(saved => not saved.is_damaged))
+  var left = sites.map(site => site.saved.filter(saved => saved.is_sound()))
   for _ in 0..sites.sum(site => site.saved.size) {
     for to in 0..3 {
       for from in 0..3 {
@@ -83,8 +89,8 @@ fn is_ahead(left: [List<Saved>], to: Int, at: Int, from: Int) -> Bool {
 
 fn expect_right_system_named(sites: [Site], report: Reply) {
   named = position_of(report.text_at("system"))
-  if sites.any(site => site.saved.all(saved => saved.is_damaged)) {
-    expect sites[named].saved.all(saved => saved.is_damaged)
+  if sites.any(site => site.saved.all(saved => not saved.is_sound())) {
+    expect sites[named].saved.all(saved => not saved.is_sound())
   } else {
     expect is_ahead(not_ruled_out(sites), named, 0, position_of(report.text_at("sender")))
   }
@@ -99,6 +105,10 @@ fn expect_report_to_match(sites: [Site]) {
     return expect_right_system_named(sites, report)
   }
 
+  expect_set(sites, best, report)
+}
+
+fn expect_set(sites: [Site], best: [Saved], report: Reply) {
   expect named_in(report, "members") == "a {best[0].number}, b {best[1].number}, c {best[2].number}"
 
   for at, saved in best {
@@ -109,14 +119,17 @@ fn expect_report_to_match(sites: [Site]) {
   var newer = List<Text>()
   for at, site in sites {
     for saved in site.saved {
-      if saved.number > best[at].number and not saved.is_damaged {
+      if saved.number > best[at].number and saved.is_sound() {
         newer.push("{names[at]} {saved.number}")
       }
     }
   }
 
   expect named_in(report, "stepped_over") == newer.join(", ")
+  expect_ranges(best, report)
+}
 
+fn expect_ranges(best: [Saved], report: Reply) {
   var in_flight = List<Text>(), resent = List<Text>()
   for from in 0..3 {
     for to in 0..3 {
@@ -149,12 +162,25 @@ fn listed(counts: [Int]) -> Text {
 
 fn contents_of(system: Str, number: Int) -> Text { "backup {number} of {system}" }
 
-fn back_up(edit site: Site) {
+fn back_up(edit site: Site, restore: Int = 0) {
   site.uploads += 1
   contents = contents_of(site.client.name, site.uploads)
-  reply = upload(site.client, listed(site.live.sent), listed(site.live.received), contents)
+  (sent, received) = (listed(site.live.sent), listed(site.live.received))
+  reply = if restore == 0 {
+    upload(site.client, sent, received, contents)
+  } else {
+    scene.upload_since(restore, site.client, sent, received, contents)
+  }
+
   expect reply.int_at("number") == site.uploads
   site.saved.push(Saved { number: site.uploads, tally: site.live })
+}
+
+fn mark_any(edit site: Site, edit rng: random.Rng) {
+  if site.saved.is_empty() { return }
+  edit saved = site.saved[rng.below(site.saved.size)]
+  saved.is_damaged = true
+  expect mark_damaged(site.client.name, saved.number).status() == 200
 }
 
 fn exchange_messages(edit sites: List<Site>, edit rng: random.Rng) {
@@ -168,25 +194,26 @@ fn exchange_messages(edit sites: List<Site>, edit rng: random.Rng) {
   }
 }
 
-fn prune_both(edit sites: List<Site>, keep: Int) {
+fn prune_both(edit sites: List<Site>, keep: Int, undone: Bool = false) {
   best = best_set(sites)
   var last_step = copy best
   for _ in 0..keep { last_step = last_step.map(set => step_back(sites, set)) }
 
-  reply = prune(keep)
+  reply = if undone { scene.prune_undone(keep) } else { prune(keep) }
   expect reply.status() == 200 and reply.json_at("more") == "false"
   var removed = List<Text>()
   for at in 0..3 {
     stored = copy sites[at].saved
-    sites[at].saved.retain(saved => not saved.is_damaged)
-    if keep >= 1 and sites[at].saved.is_empty() and stored.last() is some(newest) {
-      sites[at].saved.push(newest)
-    }
+    var sound = stored.filter(saved => saved.is_sound())
+    var damaged = stored.filter(saved => saved.is_damaged or (undone and saved.is_undone))
+    if keep >= 1 and sound.is_empty() { _ = damaged.pop() }
+    sites[at].saved.retain(saved => not damaged.has(saved))
 
     if best is some(set) and last_step is some(earliest) {
-      while sites[at].saved.count(saved => saved.number < set[at].number) > keep
-          and sites[at].saved[0].number < earliest[at].number {
-        _ = sites[at].saved.remove(0)
+      while sound.count(saved => saved.number < set[at].number) > keep
+          and sound[0].number < earliest[at].number {
+        oldest = sound.remove(0)
+        sites[at].saved.retain(saved => saved != oldest)
       }
     }
 
@@ -212,11 +239,7 @@ test "the server agrees with the model after every step" with scenarios {
       at = rng.below(3)
       match rng.below(20) {
         0..=14 => back_up(edit sites[at])
-        15 | 16 => if not sites[at].saved.is_empty() {
-          edit saved = sites[at].saved[rng.below(sites[at].saved.size)]
-          saved.is_damaged = true
-          expect mark_damaged(names[at], saved.number).status() == 200
-        }
+        15 | 16 => mark_any(edit sites[at], edit rng)
         17 | 18 => prune_both(edit sites, rng.below(3))
         else => {
           kill()
@@ -225,6 +248,128 @@ test "the server agrees with the model after every step" with scenarios {
       }
 
       expect_report_to_match(sites)
+    }
+  })
+}
+
+// `held` is the open restore's set, which is none if it has run out of them.
+data Restores {
+  count: Int = 0,
+  is_open: Bool = false,
+  held: List<Saved>? = none,
+  last_finished: Int = 0,
+  finished: List<(Int, List<Saved>)> = [],
+}
+
+fn newest_up_to(sites: [Site], limits: [Int]) -> List<Saved>? {
+  var sets = consistent_sets(sites)
+  for at, limit in limits { sets.retain(set => set[at].number <= limit) }
+  newest_of(sets)
+}
+
+fn Restores.open(edit self, sites: [Site], edit rng: random.Rng) {
+  var limits = List.filled(3, Int.max_value()), at_most = Map<Text, Int>()
+  for at, site in sites {
+    if rng.below(3) > 0 { continue }
+    limits[at] = max(site.uploads + 1 - rng.below(4), 1)
+    at_most[names[at]] = limits[at]
+  }
+
+  reply = scene.open_restore("\{\"at_most\":{json.encode(at_most)}}")
+  best = newest_up_to(sites, limits) else {
+    expect refusal(reply) == "409 no_recovery_set"
+    return
+  }
+
+  @count += 1
+  expect reply.int_at("number") == @count
+  expect_set(sites, best, reply)
+  @is_open = true
+  @held = best
+}
+
+// The systems go back to their members, and carry on from there with different messages.
+fn Restores.finish(edit self, edit sites: List<Site>) {
+  held = @held else {
+    expect refusal(scene.finish_restore(@count, `{}`)) == "409 no_recovery_set"
+    return
+  }
+
+  members = json.encode(Map.of_pairs(List.filled_by(3, at => (Text(names[at]), held[at].number))))
+  expect scene.finish_restore(@count, members).status() == 200
+  for at, member in held {
+    edit site = sites[at]
+
+    // A backup that was taken just before is still on its way.
+    late = scene.upload_since(
+      @last_finished,
+      site.client,
+      listed(site.live.sent),
+      listed(site.live.received),
+    )
+    expect refusal(late) == "409 wrong_restore"
+
+    site.live = member.tally
+    for edit saved in site.saved {
+      if saved.number > member.number { saved.is_undone = true }
+    }
+  }
+
+  @finished.push((@count, held))
+  @last_finished = @count
+  @is_open = false
+}
+
+fn Restores.expect_to_match(edit self, sites: [Site]) {
+  for at, site in sites {
+    undone = site.saved.filter(saved => saved.is_undone)
+    expect scene.undone(names[at]) == undone.map(saved => "{names[at]} {saved.number}").join(", ")
+  }
+
+  if not @is_open { return }
+
+  // A mark moves it to the newest consistent set that's no newer for any system.
+  if @held is some(held) { @held = newest_up_to(sites, held.map(saved => saved.number)) }
+  match @held {
+    some(held) => expect_set(sites, held, scene.show_restore(@count))
+    none => expect refusal(scene.show_restore(@count)) == "409 no_recovery_set"
+  }
+}
+
+test "the server agrees with the model through restores" with scenarios {
+  set_time_limit(5m)
+  var rng = random.new(each(0..24))
+  scenarios.run(main.main, settings: [staff_setting], () => {
+    var sites = names.map(name => Site { client: register(name) }), restores = Restores {}
+    for edit site in sites { back_up(edit site) }
+    for _ in 0..60 {
+      exchange_messages(edit sites, edit rng)
+      at = rng.below(3)
+      match (rng.below(20), restores.is_open) {
+        (0..=10, _) => back_up(edit sites[at], restores.last_finished)
+        (11 | 12, _) => mark_any(edit sites[at], edit rng)
+        (13..=15, false) => restores.open(sites, edit rng)
+        (16..=18, false) => prune_both(edit sites, rng.below(3), undone: rng.below(2) == 0)
+        (13..=16, true) => restores.finish(edit sites)
+        (17, true) => {
+          expect scene.cancel_restore(restores.count).status() == 200
+          restores.is_open = false
+        }
+        (18, true) => expect refusal(prune(0)) == "409 restore_open"
+        else => {
+          kill()
+          start([])
+        }
+      }
+
+      expect_report_to_match(sites)
+      restores.expect_to_match(sites)
+    }
+
+    for (number, set) in restores.finished {
+      shown = scene.show_restore(number)
+      expect named_in(shown, "members") == "a {set[0].number}, b {set[1].number}, c {set[2].number}"
+      expect_ranges(set, shown)
     }
   })
 }
