@@ -1,4 +1,5 @@
 // Scenes about who may call, and about the list of systems.
+import json
 import tasks
 import server/access_test { Customer }
 import server/request_search
@@ -94,9 +95,10 @@ test "a system can't list or manage the systems" {
 // Takes a pair of systems through each route, for the search to replay with changes.
 fn set_up_pair(name: Str) -> Customer {
   (sender, receiver) = (register("{name}-a"), register("{name}-b"))
+  since = staff().get("/restores").int_at("restores.size")  // Each set-up ends with a finish.
   for count in 1..=3 {
-    _ = upload(sender, "{receiver.name}:{count}", "")
-    _ = upload(receiver, "", "{sender.name}:{count}")
+    _ = scene.upload_since(since, sender, "{receiver.name}:{count}", "")
+    _ = scene.upload_since(since, receiver, "", "{sender.name}:{count}")
   }
 
   _ = scene.mark_damaged(sender.name, 3)
@@ -104,6 +106,15 @@ fn set_up_pair(name: Str) -> Customer {
   _ = register("{name}-c")
   _ = staff().post("/systems/{name}-c/key", "")
   _ = staff().delete("/systems/{name}-c")
+  _ = scene.cancel_restore(scene.open_restore().int_at("number"))
+
+  opened = scene.open_restore("\{\"at_most\":\{\"{sender.name}\":1}}")
+  var members = Map<Text, Int>()
+  for at in 0..opened.int_at("members.size") {
+    members[opened.text_at("members.{at}.system")] = opened.int_at("members.{at}.number")
+  }
+
+  _ = scene.finish_restore(opened.int_at("number"), json.encode(members))
   Customer { people: [staff(), sender, receiver] }
 }
 

@@ -40,11 +40,17 @@ fn probe(system: TestClient, peer: Str) {
   }
 
   _ = upload(system, "nobody:1", "")
+  _ = scene.upload_since(1, system, "{peer}:100", "{peer}:100")
   expect upload(system, "{peer}:0", "{peer}:0").status() == 409
   expect upload(system, "{peer}:100", "{peer}:100").status() == 201
 }
 
-type Secret = uploaded | counts | marked | pruned
+fn try_restoring(outsider: TestClient) {
+  _ = outsider.post("/restores", `{"at_most":{"a":1}}`)
+  _ = outsider.post("/restores/1/finish", `{"members":{"a":2,"b":1}}`)
+}
+
+type Secret = uploaded | counts | marked | pruned | restoring
 
 test "nobody but staff can tell anything about another system's backups" {
   set_time_limit(5m)
@@ -65,9 +71,11 @@ test "nobody but staff can tell anything about another system's backups" {
       )
       :marked => worlds.secretly(staff(), outsiders, () => mark_damaged("a", 2))
       :pruned => worlds.secretly(staff(), outsiders, () => prune(0))
+      :restoring => worlds.secretly(staff(), outsiders, () => scene.open_restore())
     }
 
     probe(b, "a")
+    for outsider in outsiders { try_restoring(outsider) }
   })
 }
 
@@ -83,5 +91,6 @@ test "a system's key doesn't reveal what its own earlier backups hold" {
     )
 
     probe(a, "b")
+    try_restoring(a)
   })
 }
