@@ -11,8 +11,9 @@ sys.path.insert(0, str(pathlib.Path(__file__).resolve().parent.parent / "test"))
 
 import domino
 import ladder
+import rollback
 from harness import LONGEST_NAMES
 
-for vault in [domino, ladder]:
+for vault in [domino, ladder, rollback]:
     vault.run(LONGEST_NAMES, depth=2000)
     shutil.rmtree("data")

@@ -55,9 +55,11 @@ class Client:
     def register(self, name):
         return Client(self.call("POST", "/systems", {"name": name}, 201)["key"], name)
 
-    def upload(self, sent, received, contents=b"contents", status=201):
+    def upload(self, sent, received, contents=b"contents", status=201, restore=None):
         lists = [",".join(f"{peer}:{n}" for peer, n in counts.items()) for counts in (sent, received)]
         path = f"/systems/{self.name}/backups?sent={lists[0]}&received={lists[1]}"
+        if restore is not None:
+            path += f"&restore={restore}"
         return self.call("POST", path, contents, status)
 
     def begin_upload(self, size):

@@ -4,9 +4,10 @@ import shutil
 
 import domino
 import ladder
+import rollback
 from harness import LONGEST_NAMES
 
-for vault in [domino, ladder]:
+for vault in [domino, ladder, rollback]:
     for names, depth in [(LONGEST_NAMES, 20), (LONGEST_NAMES[:2], 2000)]:
         vault.run(names, depth)
         shutil.rmtree("data")
