@@ -38,15 +38,36 @@ pub fn of(state: State) -> Verdict {
   histories = histories_of(state)
   proof counts_grow(state, histories)
   proof sets_are_choices(state, histories)
+  prove every history in histories {
+    if history.backups.size > 0 { state.has_sound(history.system, history.backups[0].number) }
+  }
 
   verdict_on(state, histories, recovery.newest_consistent(histories))
 }
 
 // The newest set in which no system's backup has a higher number than `at_most` gives that system.
 pub fn within(state: State, at_most: Map<Text, Int>) -> Verdict {
+  claim if result is :found(members) { is_recovery_set(state, members) and fits(members, at_most) }
+  claim every other: List<Member> {
+    if state.counts_never_shrink() and is_recovery_set(state, other) and fits(other, at_most) {
+      result is :found(members)
+        and members.size == other.size
+        and every at in 0..other.size { other[at].backup.number <= members[at].backup.number }
+    }
+  }
+
   histories = histories_of(state)
+  proof counts_grow(state, histories)
+  proof sets_are_choices(state, histories)
+
   var limit = List<Size>()
-  for history in histories {
+  for done, history in histories {
+    invariant limit.size == done and every at in 0..done {
+      limit[at] < histories[at].backups.size and every position, backup in histories[at].backups {
+        (position <= limit[at]) == is_allowed(at_most, histories[at].system, backup.number)
+      }
+    }
+
     highest = at_most.get(history.system) else return :no_backup(history.system)
     newest = history.backups.find_last_where(backup => backup.number <= highest)
     limit.push(newest else return :no_backup(history.system))
@@ -56,6 +77,9 @@ pub fn within(state: State, at_most: Map<Text, Int>) -> Verdict {
 }
 
 fn verdict_on(state: State, histories: [History], outcome: recovery.Outcome) -> Verdict {
+  proved require are_histories_of(state, histories)
+  proved require if outcome is :found(choice) { recovery.is_choice(histories, choice) }
+
   match outcome {
     :found(choice) => {
       members = members_at(histories, choice)
@@ -137,6 +161,14 @@ pub spec fn is_recovery_set(state: State, members: [Member]) -> Bool {
             <= (sender.backup.counts.sent.get(receiver.system) else 0)
       }
     }
+}
+
+pub spec fn fits(members: [Member], at_most: Map<Text, Int>) -> Bool {
+  every member in members { is_allowed(at_most, member.system, member.backup.number) }
+}
+
+pub spec fn is_allowed(at_most: Map<Text, Int>, system: Str, number: Int) -> Bool {
+  at_most.get(system) is some(highest) and number <= highest
 }
 
 // It's stored with these counts, and is neither marked damaged nor undone.

@@ -53,6 +53,8 @@ fn reply_for(state: State) -> Response {
 }
 
 pub fn why_none(verdict: Verdict) -> Response {
+  claim says_why_none(result, verdict)
+
   match verdict {
     :found(_) => panic("there's a set")
     :no_backup(system) => no_set("{system} has no usable backup", system, none)
@@ -114,7 +116,7 @@ fn newer_than(state: State, member: Member) -> List<BackupId> {
   found
 }
 
-spec fn is_report_on(report: Report, state: State, members: [Member]) -> Bool {
+pub spec fn is_report_on(report: Report, state: State, members: [Member]) -> Bool {
   report.members.size == members.size
     and (every at, member in members {
       state.backups.row((member.system, member.backup.number)) is some(row)
@@ -126,6 +128,14 @@ spec fn is_report_on(report: Report, state: State, members: [Member]) -> Bool {
     and every id: BackupId {
       report.stepped_over.has(id) == is_stepped_over(state, members, id)
     }
+}
+
+pub spec fn says_why_none(reply: Response, verdict: Verdict) -> Bool {
+  match verdict {
+    :found(_) => false
+    :no_backup(system) => is_no_set(reply, system, none)
+    :ran_out(system, sender) => is_no_set(reply, system, sender)
+  }
 }
 
 spec fn is_no_set(reply: Response, system: Str, sender: Text?) -> Bool {

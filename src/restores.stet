@@ -1,14 +1,15 @@
 // The routes with which staff hold a set while they restore it, and then say how that ended.
 import error
-import format
 import json { Json }
 import server/http { Request, Response, Staff }
 import server/verbs { Verbs }
-import ./backups { BackupId }
+import ./backups { BackupId, BackupView }
 import ./current_set
+import ./fallback
+import ./recovery { Member }
 import ./report { Report }
 import ./resend { Resend }
-import ./state { database, Restore, Restored, Span, State }
+import ./state { database, is_after, Restore, Restored, Span, State }
 
 pub fn add_routes(edit router: http.Router<Text>) {
   // These search for a set, as pruning and /recovery-set do, and need the same allowances.
@@ -27,7 +28,14 @@ type Status = open | canceled | finished
 
 data Summary is Json { number: Int, status: Status }
 data RestoreList is Json { restores: List<Summary> }
-data OpenView is Json { number: Int, status: Status, report: format.Flat<Report> }
+
+data OpenView is Json {
+  number: Int,
+  status: Status,
+  members: List<BackupView>,
+  resend: List<Resend>,
+  stepped_over: List<BackupId>,
+}
 
 data FinishedView is Json {
   number: Int,
@@ -50,22 +58,57 @@ fn handle_open(caller: Staff<Text>, request: Request, limits: Limits) -> Respons
 }
 
 fn open(edit state: State, limits: Limits) -> Response {
+  claim identical(state, State { ..old state, restores: state.restores })
+  claim if fails or result.status != 201 { identical(state, old state) }
+
+  // It's refused only for an unknown system, another restore, or having no set.
+  claim succeeds == every system: Text {
+    if limits.at_most.has(system) { state.systems.row(system) is not none }
+  }
+
+  claim if succeeds {
+    match (old state).open_restore() {
+      some(other) => says_still_open(result, other)
+      none => any at_most: Map<Text, Int> {
+        are_limits_at(old state, limits, at_most)
+          and shows_open(result, old state, (old state).restores.size() + 1, at_most, 201)
+          and if result.status == 201 {
+            state.restores.row(state.restores.size()) is some(:open(saved))
+              and identical(saved, at_most)
+          }
+      }
+    }
+  }
+
   if limits.at_most.any((system, _) => not state.systems.has(system)) {
     fail error.bad_request("limits must be for registered systems", code: "unknown_system")
   }
 
   if state.open_restore() is some(number) { return still_open(number) }
 
-  // Every system gets a limit, which keeps later uploads out.
-  var at_most = Map<Text, Int>()
-  for (name, system) in state.systems.all().to_list() {
-    at_most[name] = min(system.last_number, limits.at_most.get(name) else system.last_number)
-  }
-
+  at_most = limits_now(state, limits)
   number = state.restores.size() + 1
   reply = show_open(state, number, at_most, 201)
   if reply.status == 201 { state.restores.insert(number, :open(at_most)) }
   reply
+}
+
+// Every system gets a limit, which keeps later uploads out.
+fn limits_now(state: State, limits: Limits) -> Map<Text, Int> {
+  claim are_limits_at(state, limits, result)
+
+  var at_most = Map<Text, Int>()
+  for row in state.systems.all() {
+    invariant every name: Text {
+      at_most.get(name)
+        == if _rest.rows_left().has(name) { none } else { limit_at(state, limits, name) }
+    }
+
+    (name, last) = (row.key(), row.value().last_number)
+    at_most[name] = min(last, limits.at_most.get(name) else last)
+  }
+
+  at_most
 }
 
 pub fn still_open(number: Int) -> Response {
@@ -80,6 +123,13 @@ fn show(_: Staff<Text>, request: Request, number: Int) -> Response {
 }
 
 fn view(state: State, number: Int) -> Response {
+  claim match state.restores.row(number) {
+    some(:open(at_most)) => succeeds and shows_open(result, state, number, at_most, 200)
+    some(:canceled) => succeeds and result.status == 200
+    some(:finished(restored)) => succeeds and shows_finished(result, number, restored)
+    none => fails
+  }
+
   match error.found(state.restores.get(number)) {
     :open(at_most) => show_open(state, number, at_most, 200)
     :canceled => http.json_of(200, Summary { number, status: :canceled })
@@ -90,10 +140,12 @@ fn view(state: State, number: Int) -> Response {
 }
 
 fn show_open(state: State, number: Int, at_most: Map<Text, Int>, status: http.Success) -> Response {
+  claim shows_open(result, state, number, at_most, status)
+
   verdict = current_set.within(state, at_most)
-  :found(members) = verdict else return report.why_none(verdict)
-  set = format.Flat(report.report_on(state, members))
-  http.json_of(status, OpenView { number, status: :open, report: set })
+  :found(set) = verdict else return report.why_none(verdict)
+  Report { members, resend, stepped_over } = report.report_on(state, set)
+  http.json_of(status, OpenView { number, status: :open, members, resend, stepped_over })
 }
 
 // The newest come first.
@@ -117,6 +169,11 @@ fn handle_cancel(caller: Staff<Text>, request: Request, number: Int) -> Response
 }
 
 fn cancel(edit state: State, number: Int) -> Response {
+  claim succeeds == ((old state).restores.row(number) is some(:open(_)))
+  claim if succeeds { state.restores.row(number) is some(:canceled) }
+  claim state.restores.differs_only_at(old state.restores, number)
+  claim identical(state, State { ..old state, restores: state.restores })
+
   _ = limits_if_open(state, number)
   state.restores.put(number, :canceled)
   view(state, number)
@@ -127,25 +184,51 @@ fn handle_finish(caller: Staff<Text>, request: Request, number: Int, named: Name
 }
 
 fn finish(edit state: State, number: Int, named: Named) -> Response {
+  claim identical(state.backups, old state.backups)
+
+  // It finishes just when it's open and staff name its set. Otherwise nothing changes.
+  claim if (old state).restores.row(number) is some(:open(at_most))
+      and current_set.within(old state, at_most) is :found(set)
+      and names_just(named, set) {
+    succeeds
+      and has_finished(old state, state, number, set)
+      and state.restores.row(number) is some(:finished(restored))
+      and shows_finished(result, number, restored)
+  } else {
+    (fails or result.status == 409) and identical(state, old state)
+  }
+
   verdict = current_set.within(state, limits_if_open(state, number))
   :found(members) = verdict else return report.why_none(verdict)
   ids = members.map(member => BackupId { system: member.system, number: member.backup.number })
-  if named.members.size != ids.size or ids.any(id => named.members.get(id.system) != id.number) {
+  if not are_named(ids, named) {
     fail error.conflict("those aren't the restore's members", code: "set_changed")
   }
 
-  for id in ids { undo_after(edit state, id) }
+  undo_after(edit state, ids)
 
   state.restores.put(number, :finished(Restored { members: ids, resend: resend.ranges(members) }))
   state.last_finished = number
   view(state, number)
 }
 
-fn undo_after(edit state: State, member: BackupId) {
-  var system = state.systems.get(member.system) else panic("a member's system is registered")
-  if system.last_number <= member.number { return }
-  system.undone.push(Span { after: member.number, through: system.last_number })
-  state.systems.put(member.system, system)
+fn are_named(ids: [BackupId], named: Named) -> Bool {
+  ids.all(id => named.members.get(id.system) == id.number)
+    and named.members.all((system, _) => ids.any(id => id.system == system))
+}
+
+fn undo_after(edit state: State, members: [BackupId]) {
+  claim identical(state, State { ..old state, systems: state.systems })
+  claim undoes_after(old state, state, members)
+
+  for done, member in members {
+    invariant undoes_after(old state, state, members[..done])
+
+    var system = state.systems.get(member.system) else panic("a member's system is registered")
+    if system.last_number <= member.number { continue }
+    system.undone.push(Span { after: member.number, through: system.last_number })
+    state.systems.put(member.system, system)
+  }
 }
 
 fn limits_if_open(state: State, number: Int) -> Map<Text, Int> {
@@ -154,8 +237,106 @@ fn limits_if_open(state: State, number: Int) -> Map<Text, Int> {
   at_most
 }
 
+// `State.rules` shows that every change keeps the history, and that no system comes or goes while a
+// restore is open.
+pub proof fn set_never_gets_newer(
+  before: State,
+  after: State,
+  number: Int,
+  at_most: Map<Text, Int>,
+) {
+  require before.is_valid(), after.keeps_history_of(before)
+  require before.restores.row(number) is some(:open(saved)) and identical(saved, at_most)
+  require after.systems.entries().map(entry => entry.0)
+    == before.systems.entries().map(entry => entry.0)
+  claim if current_set.within(after, at_most) is :found(later) {
+    current_set.within(before, at_most) is :found(earlier) and fallback.is_no_newer(later, earlier)
+  }
+
+  if current_set.within(after, at_most) is :found(later) {
+    prove current_set.is_recovery_set(before, later)
+  }
+}
+
 pub spec fn says_still_open(reply: Response, number: Int) -> Bool {
   reply.status == 409 and reply.bytes() is some(body) and any sent: StillOpen {
     json.spells(body, sent) and sent.error == "restore_open" and sent.number == number
   }
+}
+
+// They allow just the backups that are there now, and that staff's limits allow.
+spec fn are_limits_at(state: State, limits: Limits, at_most: Map<Text, Int>) -> Bool {
+  every name: Text { at_most.get(name) == limit_at(state, limits, name) }
+}
+
+spec fn limit_at(state: State, limits: Limits, name: Str) -> Int? {
+  last = (try state.systems.row(name)).last_number
+  if limits.at_most.get(name) is some(limit) and limit < last { Int(limit) } else { Int(last) }
+}
+
+spec fn shows_open(
+  reply: Response,
+  state: State,
+  number: Int,
+  at_most: Map<Text, Int>,
+  status: Int,
+) -> Bool {
+  verdict = current_set.within(state, at_most)
+  :found(members) = verdict else return report.says_why_none(reply, verdict)
+  reply.status == status and reply.bytes() is some(body) and any sent: OpenView {
+    json.spells(body, sent)
+      and sent.number == number
+      and sent.status is :open
+      and report.is_report_on(
+        Report { members: sent.members, resend: sent.resend, stepped_over: sent.stepped_over },
+        state,
+        members,
+      )
+  }
+}
+
+spec fn shows_finished(reply: Response, number: Int, restored: Restored) -> Bool {
+  reply.status == 200 and reply.bytes() is some(body) and any sent: FinishedView {
+    json.spells(body, sent)
+      and sent.number == number
+      and sent.status is :finished
+      and sent.members == restored.members
+      and sent.resend == restored.resend
+  }
+}
+
+spec fn names_just(named: Named, set: [Member]) -> Bool {
+  (every member in set { named.members.get(member.system) == member.backup.number })
+    and every system, _ in named.members {
+      any member in set { member.system == system }
+    }
+}
+
+// The set and its ranges are on record, and every backup that's newer than its member is undone.
+spec fn has_finished(before: State, after: State, number: Int, set: [Member]) -> Bool {
+  after.last_finished == number
+    and after.restores.row(number) is some(:finished(restored))
+    and restored.members.size == set.size
+    and (every at, member in set {
+      restored.members[at].system == member.system
+        and restored.members[at].number == member.backup.number
+    })
+    and resend.covers_every_gap(restored.resend, set)
+    and resend.has_only_gaps(restored.resend, set)
+    and resend.has_distinct_pairs(restored.resend)
+    and undoes_after(before, after, restored.members)
+}
+
+// Each number that's been used since a system's member is undone, and nothing else about it
+// changes.
+spec fn undoes_after(before: State, after: State, members: [BackupId]) -> Bool {
+  (every name: Text {
+    after.systems.row(name)?.key_hash == before.systems.row(name)?.key_hash
+      and after.last_number_of(name) == before.last_number_of(name)
+  })
+    and every name: Text, number: Int {
+      after.has_undone(name, number)
+        == (before.has_undone(name, number)
+          or (is_after(members, name, number) and number <= before.last_number_of(name)))
+    }
 }

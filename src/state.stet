@@ -100,6 +100,12 @@ pub fn State.counts_carry_on(self, system: Str, counts: Counts) -> Bool {
 
 // Only the latest restore can be open, since none opens until the one before has ended.
 pub fn State.open_restore(self) -> Int? {
+  claim every number: Int {
+    if @is_valid() {
+      (result == number) == (@restores.row(number) is some(:open(_)))
+    }
+  }
+
   latest = @restores.size()
   if @restores.read(latest, restore => restore is :open(_)) == true { latest } else { none }
 }
@@ -152,29 +158,87 @@ pub spec fn State.counts_never_shrink(self) -> Bool {
 
 // True of a new vault, and after every change.
 pub spec fn State.is_valid(self) -> Bool {
-  @counts_never_shrink() and every name: Text, number: Int {
-    if @backups.row((name, number)) is not none {
-      @systems.row(name) is some(system) and 1 <= number <= system.last_number
+  @counts_never_shrink()
+    and @has_restores_in_order()
+    and @has_no_lost_history()
+    and every name: Text, number: Int {
+      if @backups.row((name, number)) is not none or @has_undone(name, number) {
+        @systems.row(name) is some(system) and 1 <= number <= system.last_number
+      }
+    }
+}
+
+// Only the latest can be open, its limits let no later upload in, and `last_finished` is what it
+// says.
+spec fn State.has_restores_in_order(self) -> Bool {
+  (@last_finished == 0 or @restores.row(@last_finished) is some(:finished(_)))
+    and every number: Int {
+      if @restores.row(number) is some(restore) {
+        1 <= number <= @restores.size() and match restore {
+          :open(at_most) => number == @restores.size() and every name: Text {
+            if at_most.get(name) is some(highest) { highest <= @last_number_of(name) }
+          }
+          :canceled => true
+          :finished(_) => number <= @last_finished
+        }
+      }
+    }
+}
+
+// A backup is from a history that a restore undid if it came after that restore's member, and was
+// taken before the restore finished. None of those is sound, so none is in any set.
+spec fn State.has_no_lost_history(self) -> Bool {
+  every restore: Int, system: Text, number: Int {
+    if @restores.row(restore) is some(:finished(restored))
+        and is_after(restored.members, system, number)
+        and @backups.row((system, number)) is some(backup)
+        and backup.restore < restore {
+      @has_undone(system, number)
     }
   }
 }
 
+pub spec fn is_after(members: [BackupId], system: Str, number: Int) -> Bool {
+  any member in members { member.system == system and member.number < number }
+}
+
 // A stored backup keeps its file, its counts and any mark, and a number that's been used, even by a
-// backup that was pruned, is never given to another.
-spec fn State.keeps_history_of(self, before: State) -> Bool {
+// backup that was pruned, is never given to another. What's undone stays undone.
+pub spec fn State.keeps_history_of(self, before: State) -> Bool {
   (every name: Text, number: Int {
     if @backups.row((name, number)) is some(now) {
       match before.backups.row((name, number)) {
         some(was) => identical(now.file, was.file)
           and identical(now.counts, was.counts)
+          and now.restore == was.restore
           and (now.is_damaged or not was.is_damaged)
         none => number > before.last_number_of(name)
       }
     }
-  }) and every name: Text { @last_number_of(name) >= before.last_number_of(name) }
+  })
+    and (every name: Text { @last_number_of(name) >= before.last_number_of(name) })
+    and every name: Text, number: Int {
+      if before.has_undone(name, number) { @has_undone(name, number) }
+    }
 }
 
-spec fn State.last_number_of(self, name: Str) -> Int { @systems.row(name)?.last_number else 0 }
+// A restore that has ended stays as it is, an open one keeps its limits, and only finishing one
+// undoes a backup.
+spec fn State.keeps_restores_of(self, before: State) -> Bool {
+  (every number: Int {
+    if before.restores.row(number) is some(was) {
+      @restores.row(number) is some(now)
+        and (identical(now, was) or (was is :open(_) and now is not :open(_)))
+    }
+  })
+    and every name: Text, number: Int {
+      if @last_finished == before.last_finished {
+        @has_undone(name, number) == before.has_undone(name, number)
+      }
+    }
+}
+
+pub spec fn State.last_number_of(self, name: Str) -> Int { @systems.row(name)?.last_number else 0 }
 
 pub proof fn new_state_is_valid() { claim State {}.is_valid() }
 
@@ -268,6 +332,7 @@ pub State is saved_state.Stored {
     if not tx.skips_proof {
       proved require if before.is_valid() { after.is_valid() }
       proved require if before.is_valid() { after.keeps_history_of(before) }
+      proved require if before.is_valid() { after.keeps_restores_of(before) }
     }
   }
 }
