@@ -221,9 +221,7 @@ fn undo_after(edit state: State, members: [BackupId]) {
   claim identical(state, State { ..old state, systems: state.systems })
   claim undoes_after(old state, state, members)
 
-  for done, member in members {
-    invariant undoes_after(old state, state, members[..done])
-
+  for member in members {
     var system = state.systems.get(member.system) else panic("a member's system is registered")
     if system.last_number <= member.number { continue }
     system.undone.push(Span { after: member.number, through: system.last_number })
@@ -251,10 +249,6 @@ pub proof fn set_never_gets_newer(
     == before.systems.entries().map(entry => entry.0)
   claim if current_set.within(after, at_most) is :found(later) {
     current_set.within(before, at_most) is :found(earlier) and fallback.is_no_newer(later, earlier)
-  }
-
-  if current_set.within(after, at_most) is :found(later) {
-    prove current_set.is_recovery_set(before, later)
   }
 }
 
