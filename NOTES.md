@@ -28,9 +28,9 @@ None.
 ## Other rules
 - "Newest" means the last to be accepted, so a system should send one backup at a time. A slow or
   repeated upload of Monday's that lands after Friday's, with the same counts, is the newest. Numbers
-  start at 1 and aren't used again.
+  start at 1 and aren't used again. Limits and undoing go by numbers too, so restoring that Monday's
+  wouldn't undo Friday's.
 - A system compares the reply's `sha256` with its own. A `Content-Digest` header is ignored.
-- A sound backup is one that's neither marked damaged nor undone.
 - The vault only knows of a restore that staff open and finish. After any other, or one that they
   cancel, a backup from the lost history can get into a later set with no warning.
 - An upload's `restore` is checked when it begins, as well as when it ends. One that names a restore

@@ -49,23 +49,54 @@ is done once.
 | `GET /systems` | Lists the systems, and how many backups each has |
 | `POST /systems/NAME/key` | Replaces its key |
 | `DELETE /systems/NAME` | Removes one that has never uploaded, and that no backup names |
-| `POST /systems/NAME/backups?sent=…&received=…` | Stores the body as its next backup. Each list is like `stockroom:12,payroll:3`, or empty. Counts are running totals, and one that's left out is 0 |
-| `GET /systems/NAME/backups?limit=…&from=…` | Lists its backups, newest first. Pass a page's `next` as `from` |
+| `POST /systems/NAME/backups?sent=…&received=…` | Stores the body as its next backup. Each list is like `stockroom:12,payroll:3`, or empty. Counts are running totals, and one that's left out is 0. After a restore, add `&restore=N`, the last that had finished when the backup was taken. Unless that's the last finished one, it's 409 `wrong_restore` |
+| `GET /systems/NAME/backups?limit=…&from=…` | Lists its backups, newest first, and whether each is `damaged` or `undone`. Pass a page's `next` as `from` |
 | `GET /systems/NAME/backups/NUMBER` | Downloads one |
 | `POST /systems/NAME/backups/NUMBER/damaged` | Marks it damaged, for good |
 | `GET /recovery-set` | Gives the `members`, the ranges to `resend`, and the newer backups that were `stepped_over`. If there's no set, it's 409 `no_recovery_set`, with the `system` that ran out of backups |
-| `POST /prune` `{"keep_older"}` | Removes the damaged and older backups that `keep_older` doesn't keep (see Pruning). It lists up to 1,000 as `removed`, so repeat it while `more` is true. If a member's file is bad, it's 409 `member_unreadable`, with that `system` and `number` |
+| `POST /restores` `{"at_most"}` | Opens a restore, on the newest set in which no named system's backup has a higher number. The limits are optional. It gives the restore's `number` and `status`, and its set as `/recovery-set` does. Until it ends, pruning, registering and opening another get 409 `restore_open`, with its `number` |
+| `GET /restores` | Lists the `restores`, newest first, with each one's `number` and `status` |
+| `GET /restores/N` | Shows one. If it's open and marks have left it no set, it's 409 `no_recovery_set`. A finished one has its `resend`, and each member's `system` and `number` |
+| `POST /restores/N/finish` `{"members"}` | Undoes every backup that's newer than its system's member. It's 409 `set_changed` unless `members` is exactly its set, and 409 `not_open` if it has ended |
+| `POST /restores/N/cancel` | Ends it, and changes nothing else. It's 409 `not_open` if it has ended |
+| `POST /prune` `{"keep_older", "undone"}` | Removes the damaged and older backups that `keep_older` doesn't keep (see Pruning). It lists up to 1,000 as `removed`, so repeat it while `more` is true. If a member's file is bad, it's 409 `member_unreadable`, with that `system` and `number` |
 
 ## Recovering
-1. Stop the systems, their uploads and any scheduled pruning, and get `/recovery-set`.
+1. Stop the systems, and open a restore with `POST /restores`. Send `{}` for the newest set. To go back
+   to before an infection, give limits, such as `{"at_most": {"stockroom": 3}}`. The vault holds that
+   set, so uploads that are still on their way don't move it, and pruning is refused.
 2. Fetch each member's `download`, and compare its `sha256`. If one won't restore, or the server's log
-   says that its file is damaged or missing, mark it damaged and get the set again. A mark is for
-   good, so don't go by a 503 or a broken download alone. A busy server can cause those too.
-3. Restore every member, and resend each range. Messages from one system to another are numbered from
-   1, and a range includes both ends.
-4. **Mark each `stepped_over` backup damaged before the systems start again.** It belongs to a history
-   that the restore undid, and could otherwise get into a later set. The next pruning deletes
-   these, so first download any that you want to keep.
+   says that its file is damaged or missing, mark it damaged and get `/restores/N` again. Other systems
+   may have stepped back too. A mark is for good, so don't go by a 503 or a broken download alone. A
+   busy server can cause those too. If no set is left, cancel the restore, and open one with other
+   limits.
+3. Restore every member.
+4. **Finish the restore before the systems start again,** naming the backups that you restored, as in
+   `{"members": {"purchasing": 2, "stockroom": 4}}`. If that gets `set_changed`, they aren't its set, as
+   when a member has been marked, so go back to step 2. Finishing undoes every newer backup, for good.
+5. Set each system to add `restore=N` to the backups that it takes from now on, and start it. **Never
+   add it to a backup that was taken earlier.** That one gets `wrong_restore`, and mustn't be sent again
+   with the new number, since the vault would take its word. So record the number with each backup as
+   it's taken.
+6. Resend each range. Messages from one system to another are numbered from 1, and a range includes both
+   ends. `/restores/N` goes on showing them.
+
+The undone backups are your record of the lost work, and can still be downloaded. They count toward a
+system's quota and its 2,000 backups, so once you're done with them, prune with `"undone": true`.
+
+Here is a restore of the example above, after which purchasing backs up again:
+
+    call "$STAFF" /restores --json '{}'
+    call "$STAFF" /restores/1/finish --json '{"members": {"purchasing": 1, "stockroom": 1}}'
+    call "$PURCHASING" '/systems/purchasing/backups?sent=stockroom:13&received=&restore=1' --data-binary Thursday
+
+## A drill
+1. Leave the systems running, and open a restore. Their uploads go on as usual, with the same `restore`
+   as before, and `/recovery-set` follows them.
+2. Download the members, and restore them to spare machines that can't reach the live systems or the
+   vault. Mark any that turns out to be damaged. That mark is real, and outlasts the drill.
+3. **Cancel the restore, and don't finish it.** Finishing would undo the newer backups, and refuse the
+   live systems' uploads. Don't leave it open either, since nothing is pruned until it ends.
 
 ## Pruning
 **Set `keep_older` to the number of damaged backups that you want to be ready for.** After pruning
@@ -74,11 +105,14 @@ backup can leave no set at all. There's no need to allow for systems that back u
 
 Pruning takes K steps back from the current set. In a step, each system takes an older backup if any
 consistent set has one for it, and the rest stay. The step ends at the newest consistent set that does
-so. Pruning keeps each system's backup at the end of the last step, and all its undamaged ones after
-that. It also keeps the last K undamaged ones before each member, even if they fit no set.
+so. Pruning keeps each system's backup at the end of the last step, and all its sound ones after that.
+A sound backup is one that's neither damaged nor undone. It also keeps the last K sound ones before each
+member, even if they fit no set.
 
-Damaged backups go. But with K of 1 or more, a system that has no undamaged backup keeps its newest
+Damaged backups go. But with K of 1 or more, a system that has no sound backup keeps its newest
 damaged one, which may be worth salvaging. That one doesn't make `more` true.
+
+An undone backup stays unless it's also marked. With `"undone": true`, they're all treated as damaged.
 
 **That can take much more disk than K + 1 backups each.** If the stockroom backs up hourly and hears
 from purchasing, which backs up daily, each step takes it back about 24. So `keep_older` 3 keeps 4 of
@@ -98,21 +132,36 @@ by it.** A download checks them all.
 The proofs take the store's tables and the server library on trust, and cover the calls that return.
 
 **The set**
-- A set has one stored, undamaged backup for every system, and none has received more from another
-  than that other has sent.
+- A set has one stored backup for every system, which is neither damaged nor undone, and none has
+  received more from another than that other has sent.
 - If any such set exists, one is found, and no other has a newer backup for any system. That rests on
-  counts never shrinking among a system's undamaged backups, which is proved of every route.
+  counts never shrinking among a system's sound backups, which is proved of every route.
 - The JSON from `/recovery-set` has just that set's members, each with its stored counts, size, hash
   and download path. Its ranges cover just the messages that were sent and not received, each once.
-  `stepped_over` has every undamaged backup that's newer than its system's member, and no other.
-- If there's no set, the reply is 409. The `system` that it names has no undamaged backup, or else
+  `stepped_over` has every sound backup that's newer than its system's member, and no other.
+- If there's no set, the reply is 409. The `system` that it names has no sound backup, or else
   each one has received more than the `sender` had sent, once that had stepped back only where a
   message forced it to. The wording of `message` isn't checked.
 
+**Restores**
+- A restore opens just when its limits name registered systems, no other is open, and some set fits.
+- While it's open, its reply has the newest set that its limits allow among the backups there at its
+  opening, with the same promises as above for the members, the ranges and `stepped_over`. If there's
+  none, the reply is 409. Which `system` that names is only tested.
+- While it's open, no route changes its limits or removes a backup, and its set never gets newer for
+  any system. That last rests on the list of systems staying the same, which is checked on every change.
+- It finishes just when it's open and the request names exactly its set. That undoes each backup that's
+  newer than its system's member, and no other, and records the members and their exact ranges.
+  Otherwise nothing changes. Canceling changes only that restore.
+- Only finishing undoes a backup. No route brings one back, or changes a restore that has ended.
+- Every stored backup that's newer than a finished restore's member, and whose upload gave an earlier
+  `restore`, is undone. So it's in no set.
+
 **Uploads, downloads and marks**
 - The vault's own checks accept a system's upload just when both lists are well formed and name only
-  other registered systems, the body isn't empty, no count is lower than in one of its undamaged
-  backups, and it has under 2,000. The library may still refuse it, as for its quota or a full disk.
+  other registered systems, the body isn't empty, its `restore` is the last finished one, no count is
+  lower than in one of its sound backups, and it has under 2,000. The library may still refuse it, as
+  for its quota or a full disk.
 - It's stored under that system's name and next number, with the counts in the request's two lists
   and the file that the library received. The reply shows what was stored.
 - A download hands the library the file of the backup that was asked for. Marking a backup marks that
@@ -124,15 +173,17 @@ The proofs take the store's tables and the server library on trust, and cover th
 - Whichever `keep_older` backups or fewer are marked afterwards, any set that they would have left
   without the pruning is still there, or a newer one is. So the newest set is the same.
 - The steps back are the ones described under Pruning, and stop early only if no system can go back.
-- It removes each undamaged backup that's older than its system's backup at the end of the last step,
-  and has at least `keep_older` undamaged ones between it and the member. It removes the damaged ones
-  too, except, with `keep_older` 1 or more, the newest of a system that has no undamaged one. It removes
+- It removes each sound backup that's older than its system's backup at the end of the last step,
+  and has at least `keep_older` sound ones between it and the member. It removes the damaged ones
+  too, except, with `keep_older` 1 or more, the newest of a system that has no sound one. It removes
   all of those, or else 1,000, and nothing else. `removed` lists just what went, and `more` is true
   just when some are left.
+- An undone backup counts as damaged there just when it's marked, or the request has `"undone": true`.
+  Otherwise it stays.
 - With `keep_older` 1 or more, a system that had a backup still has one.
-- It goes ahead just when every current member's file was found readable. Otherwise nothing changes,
-  and a 409 `member_unreadable` names the set's first member that wasn't. Finding out whether a file is
-  readable is only tested.
+- It goes ahead just when no restore is open and every current member's file was found readable.
+  Otherwise nothing changes, and a 409 names the open restore, or else the set's first member that
+  wasn't. Finding out whether a file is readable is only tested.
 - No route removes a member of the current set.
 
 **Who may read**
@@ -143,7 +194,8 @@ The proofs take the store's tables and the server library on trust, and cover th
   refusals.
 
 Checked on every change, which is refused otherwise: only a system adds its own backups; only staff
-mark or remove them, or manage keys; and a system that's in use isn't removed.
+mark or remove them, manage keys, or open and end restores; a system that's in use isn't removed; and
+no system comes or goes while a restore is open.
 
 Only tested:
 - That a token or a key signs in the right caller, and that a path or a query reaches its handler.
@@ -152,20 +204,26 @@ Only tested:
   fails if its file has changed or gone (src/disk_damage.tests).
 - That pruning notices a member's file that's missing, can't be opened or has the wrong length, even if
   the set moves meanwhile, and names the first by system name (src/disk_damage.tests,
-  test/large_backup.py). That steady uploads don't keep it waiting (test/busy_pruning.py).
+  test/large_backup.py). That steady uploads don't keep it waiting (test/busy_pruning.py). The check of
+  a file leans on the order in which Stet's library reads a file (src/stored_file.stet), so run those
+  tests after upgrading Stet.
+- That a restore finishes all at once or not at all, through crashes and disk faults, and when it meets
+  an upload or a mark (src/restores.tests). That it finishes on the fullest vault, and outlasts a kill
+  there (slow/full_vault.py).
 - That no reply of the running server tells an outsider about a system's backups (src/privacy.tests,
   which finds the routes by itself).
 - That one system can't crowd out the others or staff (src/crowding.tests, test/crowding.py).
-- Which error a refusal gives, the lists of systems and backups, the order of `stepped_over` and
-  `removed`, quotas, the size limit and idempotency keys.
+- Which error a refusal gives, the lists of systems, backups and restores, the order of `stepped_over`
+  and `removed`, quotas, the size limit and idempotency keys.
 
 src/model.tests compares the running server with a model that tries every combination. The vault
-takes each system's word for its counts, and never looks inside a backup.
+takes each system's word for its counts and its `restore`, and never looks inside a backup.
 
 ## Limits
 50 systems, 2,000 backups each, and 1 TiB for one backup. On four cores, the fullest vault
 (slow/full_vault.py) took 1.5 GB of memory, and stepping all 100,000 backups back takes about a second.
 A pruning request there took up to 2.5 s, whatever `keep_older` was, and uploads wait for most of that.
+Opening, showing or finishing a restore there took under half a second, even to undo 99,950 backups.
 The largest backup tried was 16 GB, which streamed through in under 30 MB of memory.
 
 Let it open at least 8,192 files (`ulimit -Hn`), since 50 busy systems can hold 1,000 for uploads
