@@ -326,13 +326,17 @@ test "uploads go by the last finished restore, and not by one that's open or can
 }
 
 test "an upload that arrives with the finish is either undone or refused" {
+  head_start = each(0ms, 1ms, 10ms, 1s)
   with_server(() => {
     (purchasing, _) = set_up_orders()
     expect open_restore().status() == 201
     (uploaded, finished) = simulate(only: [], () => {
       tasks.all(
         () => upload(purchasing, "stockroom:40", ""),
-        () => finish_restore(1, `{"purchasing":3,"stockroom":7}`),
+        () => {
+          wait(head_start)
+          finish_restore(1, `{"purchasing":3,"stockroom":7}`)
+        },
       )
     })
 
