@@ -1,11 +1,16 @@
 # Notes
 
 ## Open questions about the spec
-None.
+- **What if an awaiting system has already exchanged messages?** The ticket says that the others get
+  their set without it. But it has no backup, so it would come back having sent and received nothing,
+  and rules 1 and 5 still apply. So a backup that has received from it is stepped over, even if that
+  leaves no set, and all that a member has sent it is to be resent. To avoid that, have a new system
+  back up before it sends anything.
 
 ## Rules that must always hold
 1. In a recovery set, no system remembers a message that another never sent.
-2. Every system gets its newest backup that allows such a set, and if there is a set, we are given it.
+2. Every system that isn't awaiting gets its newest backup that allows such a set, and if there is a
+   set, we are given it.
 3. A backup that was marked damaged, or that a restore undid, is never in a recovery set again.
 4. Pruning never removes a member of the current set, and removes nothing while a member's file is
    missing, can't be opened or has the wrong length.
@@ -24,6 +29,9 @@ None.
     backups there at its opening, and has exact ranges to resend.
 14. Finishing a restore undoes every backup that's newer than its system's member, all at once and for
     good, even on the fullest vault or in a crash.
+15. Registering a system never takes the set away, or changes its members.
+16. In every set that we're shown, each system that was registered at the time is in exactly one of
+    `members` and `awaiting`.
 
 ## Other rules
 - "Newest" means the last to be accepted, so a system should send one backup at a time. A slow or
@@ -38,12 +46,17 @@ None.
 - A system that's registered after a restore has finished gives that restore's number too.
 - A canceled restore shows only its `number` and `status`, and a finished one has no `stepped_over`.
 - A bad request gets its 400 ahead of `restore_open` or `wrong_restore`. `restore_open` comes ahead of
-  any other 409. Finishing gets `not_open` first, then `no_recovery_set`, and then `set_changed`.
+  any other 409 but `in_use`. Finishing gets `not_open` first, then `no_recovery_set`, and then
+  `set_changed`.
 - An open restore never times out, and neither opening nor finishing one looks at the members' files.
 - Sound backups that are newer than the set are never thinned out. So if a system stops backing up,
   those that go on hearing from it fill up, and their uploads are refused until it backs up again.
-- A set needs every registered system, so there's none from when a system is registered until its
-  first upload. A system can't be removed once it has uploaded, or while another's backup names it.
+- A system is awaiting until its first upload is accepted, and never again. From then on
+  `/recovery-set` needs it, even if that leaves no set.
+- A system that's awaiting when a restore opens stays so in that restore. What it uploads meanwhile is
+  stepped over, and finishing undoes it (rule 11). There's then no set until it uploads again.
+- A system can't be removed once it has uploaded, or while another's backup names it (409 `in_use`).
+  Any other gets 409 `restore_open` while a restore is open.
 - A system can only upload its own backups, and staff do everything else. Whoever has a system's key
   can work out that system's latest counts, from which uploads get `counts_went_back`, but no other's.
   They can find the last finished restore's number in the same way, by trying each.
@@ -62,7 +75,7 @@ None.
 - Pruning gets 412 if it's sent with an `If-Match` or `If-None-Match` that a member's download would
   refuse. If its client hangs up before the removal is saved, it may remove nothing.
 - While there's no set, pruning removes only damaged backups, and undone ones if it's asked to. With
-  no systems, the set is empty.
+  no systems, or only awaiting ones, the set has no members.
 - Nothing is pruned unless staff ask. At 2,000 backups an upload gets 409 `too_many_backups`, and over
   the quota, 403 `over_quota`.
 - Reading `/recovery-set` doesn't reserve it, as opening a restore does. If uploads move the set on,
