@@ -1,10 +1,11 @@
 // The recovery set of the stored backups. It's worked out each time and never saved, so it can't be
 // out of date.
+import ./backups { BackupId }
 import ./recovery { Candidate, History, Member }
 import ./state { State }
 
 pub type Verdict =
-  | found(List<Member>)  // in the order of the systems' names
+  | found(List<Member>)  // every system, even one that's awaiting, in the order of their names
   | no_backup(system: Text)
   | ran_out(receiver: Text, sender: Text)
 
@@ -14,6 +15,16 @@ pub fn Verdict.members(self) -> List<Member> {
   claim if self is :found(members) { identical(result, members) } else { result.is_empty() }
 
   if self is :found(members) { members } else { [] }
+}
+
+// The set's backups, of which an awaiting system has none.
+pub fn backups_in(set: [Member]) -> List<BackupId> {
+  stored = set.filter(member => not member.is_awaiting())
+  stored.map(member => BackupId { system: member.system, number: member.backup.number })
+}
+
+pub fn awaiting_in(set: [Member]) -> List<Text> {
+  set.filter(member => member.is_awaiting()).map(member => member.system)
 }
 
 pub fn of(state: State) -> Verdict {
@@ -69,7 +80,7 @@ pub fn within(state: State, at_most: Map<Text, Int>) -> Verdict {
     }
 
     highest = at_most.get(history.system) else return :no_backup(history.system)
-    newest = history.backups.find_last_where(backup => backup.number <= highest)
+    newest = history.backups.find_last_where(backup => 1 <= backup.number <= highest)
     limit.push(newest else return :no_backup(history.system))
   }
 
@@ -103,7 +114,13 @@ pub fn members_at(histories: [History], choice: [Size]) -> List<Member> {
 pub fn histories_of(state: State) -> List<History> {
   claim are_histories_of(state, result)
 
-  state.systems.all().keys().map(system => history_of(state, system))
+  state.systems.all().to_list().map(((system, row)) => {
+    if row.last_number == 0 {
+      History { system, backups: [Candidate.blank()] }
+    } else {
+      history_of(state, system)
+    }
+  })
 }
 
 // The system's sound backups.

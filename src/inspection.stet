@@ -29,6 +29,8 @@ pub fn Inspection.open_members(edit self, request: Request, edit out: http.Strea
 }
 
 pub fn Inspection.finding(self, member: Member) -> Finding {
+  if member.is_awaiting() { return :readable }  // It has no file to lose.
+
   if @opened.get(BackupId { system: member.system, number: member.backup.number }) is some(read) {
     return if read { :readable } else { :unreadable }
   }
@@ -40,10 +42,8 @@ pub fn Inspection.finding(self, member: Member) -> Finding {
 }
 
 fn files_of_members(state: State) -> List<(BackupId, attachments.File)> {
-  current_set.of(state).members().map(member => {
-    id = BackupId { system: member.system, number: member.backup.number }
-    (id, backups.file_of(state, id.system, id.number))
-  })
+  ids = current_set.backups_in(current_set.of(state).members())
+  ids.map(id => (id, backups.file_of(state, id.system, id.number)))
 }
 
 fn is_readable(

@@ -20,11 +20,18 @@ fn Saved.is_sound(self) -> Bool { not @is_damaged and not @is_undone }
 
 data Site { client: TestClient, live: Tally = Tally {}, saved: List<Saved> = [], uploads: Int = 0 }
 
+// A system that has never uploaded is awaiting, and could only start again from nothing.
+const nothing = Saved { number: 0, tally: Tally {} }
+
+fn Site.choices(self) -> List<Saved> {
+  if @uploads == 0 { [nothing] } else { @saved }
+}
+
 fn consistent_sets(sites: [Site]) -> List<[Saved; 3]> {
   var sets = List<[Saved; 3]>()
-  for a in sites[0].saved {
-    for b in sites[1].saved {
-      for c in sites[2].saved {
+  for a in sites[0].choices() {
+    for b in sites[1].choices() {
+      for c in sites[2].choices() {
         set = [a, b, c]
         if set.all(saved => saved.is_sound()) and has_no_orphans(set) { sets.push(set) }
       }
@@ -71,7 +78,7 @@ fn step_back(sites: [Site], from: [Saved]) -> List<Saved> {
 // For each system, the sound backups that no message rules out. One is ruled out if it has received
 // more than all of those that a sender has left. This stops short of a system's oldest.
 fn not_ruled_out(sites: [Site]) -> List<List<Saved>> {
-  var left = sites.map(site => site.saved.filter(saved => saved.is_sound()))
+  var left = sites.map(site => site.choices().filter(saved => saved.is_sound()))
   for _ in 0..sites.sum(site => site.saved.size) {
     for to in 0..3 {
       for from in 0..3 {
@@ -89,8 +96,8 @@ fn is_ahead(left: [List<Saved>], to: Int, at: Int, from: Int) -> Bool {
 
 fn expect_right_system_named(sites: [Site], report: Reply) {
   named = position_of(report.text_at("system"))
-  if sites.any(site => site.saved.all(saved => not saved.is_sound())) {
-    expect sites[named].saved.all(saved => not saved.is_sound())
+  if sites.any(site => site.choices().all(saved => not saved.is_sound())) {
+    expect sites[named].choices().all(saved => not saved.is_sound())
   } else {
     expect is_ahead(not_ruled_out(sites), named, 0, position_of(report.text_at("sender")))
   }
@@ -106,14 +113,26 @@ fn expect_report_to_match(sites: [Site]) {
   }
 
   expect_set(sites, best, report)
+  expect report.json_at("awaiting") == json.encode(awaiting_in(best))
+}
+
+fn members_of(set: [Saved]) -> List<(Text, Int)> {
+  List.filled_by(3, at => (Text(names[at]), set[at].number)).filter(member => member.1 > 0)
+}
+
+fn awaiting_in(set: [Saved]) -> List<Text> {
+  names.filter(name => set[position_of(name)] == nothing).map(name => Text(name))
+}
+
+fn expect_systems(set: [Saved], report: Reply) {
+  expect scene.names_in(report, "members")
+    == members_of(set).map(((name, number)) => "{name} {number}")
 }
 
 fn expect_set(sites: [Site], best: [Saved], report: Reply) {
-  expect named_in(report, "members") == "a {best[0].number}, b {best[1].number}, c {best[2].number}"
-
-  for at, saved in best {
-    download = staff().get(report.text_at("members.{at}.download"))
-    expect download.body == contents_of(names[at], saved.number)
+  expect_systems(best, report)
+  for at, (name, number) in members_of(best) {
+    expect staff().get(report.text_at("members.{at}.download")).body == contents_of(name, number)
   }
 
   var newer = List<Text>()

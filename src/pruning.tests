@@ -200,7 +200,7 @@ fn prune_batch(edit state: State, keep: Keep, limit: Size) -> Pruned {
 
 test "pruning in batches ends where pruning at once does" {
   var state = State {}
-  state.systems.insert("a", System { key_hash: "a" })
+  state.systems.insert("a", System { key_hash: "a", last_number: 6 })
   for number in 1..=6 { state.backups.insert(("a", number), backup_with(Counts {})) }
   expect prune_batch(edit state, 1, limit: 2).more and state.backups.size() == 4
   expect not prune_batch(edit state, 1, limit: 2).more
@@ -210,7 +210,7 @@ test "pruning in batches ends where pruning at once does" {
 test "a damaged backup that's kept as a last resort isn't more to remove" {
   var state = State {}
   for name in ["a", "b"] {
-    state.systems.insert(name, System { key_hash: name })
+    state.systems.insert(name, System { key_hash: name, last_number: 3 })
     for number in 1..=3 {
       state.backups.insert((name, number), Backup { ..backup_with(Counts {}), is_damaged: true })
     }
@@ -235,9 +235,10 @@ fn vault_after(uploads: [Upload]) -> State {
   var state = State {}
   for site, name in names {
     var counts = Counts {}
-    state.systems.insert(name, System { key_hash: name })
+    own = uploads.filter(each => each.site == site)
+    state.systems.insert(name, System { key_hash: name, last_number: own.size + 1 })
     state.backups.insert((name, 1), backup_with(counts))
-    for at, next in uploads.filter(each => each.site == site) {
+    for at, next in own {
       for other, peer in names.filter(each => each != name) {
         counts.sent[peer] = counts.sent_to(peer) + next.sent[other]
         counts.received[peer] = counts.received_from(peer) + next.received[other]

@@ -11,7 +11,14 @@ pub data Candidate { number: Int, counts: Frozen<Counts> }
 // One system's candidates, from oldest to newest.
 pub data History { system: Text, backups: List<Candidate> }
 
+// One system's place in a set.
 pub data Member { system: Text, backup: Candidate }
+
+// A system that awaits its first backup would come back having sent and received nothing. This
+// stands for that, so the others have to agree with it as with any backup. Real ones start at 1.
+pub fn Candidate.blank() -> Candidate { Candidate { number: 0, counts: Frozen.of(Counts {}) } }
+
+pub fn Member.is_awaiting(self) -> Bool { @backup.number == 0 }
 
 pub type Outcome =
   | found(List<Size>)

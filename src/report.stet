@@ -18,6 +18,7 @@ pub fn add_routes(edit router: http.Router<Text>) {
 // restore undoes them.
 pub data Report is Json {
   members: List<BackupView>,
+  awaiting: List<Text>,
   resend: List<Resend>,
   stepped_over: List<BackupId>,
 }
@@ -75,13 +76,14 @@ pub fn report_on(state: State, members: [Member]) -> Report {
   proved require current_set.is_recovery_set(state, members)
   claim is_report_on(result, state, members)
 
-  views = members.map(member => {
-    row = state.backups.get((member.system, member.backup.number)) else panic("a member is stored")
-    backups.view(state, member.system, member.backup.number, row)
+  views = current_set.backups_in(members).map(id => {
+    row = state.backups.get((id.system, id.number)) else panic("a member is stored")
+    backups.view(state, id.system, id.number, row)
   })
 
   Report {
     members: views,
+    awaiting: current_set.awaiting_in(members),
     resend: resend.ranges(members),
     stepped_over: stepped_over(state, members),
   }

@@ -34,6 +34,7 @@ test "when there's no set, the reply says which system is in the way" {
   with_server(() => {
     (a, b) = (register("a"), register("b"))
     expect upload(a, "b:1", "").status() == 201
+    expect upload(b, "", "").status() == 201 and mark_damaged("b", 1).status() == 200
     missing = staff().get("/recovery-set")
     expect refusal(missing) == "409 no_recovery_set" and missing.text_at("system") == "b"
 

@@ -144,7 +144,7 @@ fn show_open(state: State, number: Int, at_most: Map<Text, Int>, status: http.Su
 
   verdict = current_set.within(state, at_most)
   :found(set) = verdict else return report.why_none(verdict)
-  Report { members, resend, stepped_over } = report.report_on(state, set)
+  Report { members, resend, stepped_over, .. } = report.report_on(state, set)
   http.json_of(status, OpenView { number, status: :open, members, resend, stepped_over })
 }
 
@@ -282,7 +282,12 @@ spec fn shows_open(
       and sent.number == number
       and sent.status is :open
       and report.is_report_on(
-        Report { members: sent.members, resend: sent.resend, stepped_over: sent.stepped_over },
+        Report {
+          members: sent.members,
+          awaiting: [],
+          resend: sent.resend,
+          stepped_over: sent.stepped_over,
+        },
         state,
         members,
       )

@@ -323,8 +323,8 @@ pub State is saved_state.Stored {
       kept_backups = tx.keeps_rule("no backup is removed while a restore is open", is_free)
       proved require kept_backups
 
-      members = current_set.of(before).members()
-      set_remains = members.all(member => backups.has((member.system, member.backup.number)))
+      members = current_set.backups_in(current_set.of(before).members())
+      set_remains = members.all(member => backups.has((member.system, member.number)))
       kept_set = tx.keeps_rule("no member of the current set is removed", set_remains)
       proved require kept_set
     }

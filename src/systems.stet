@@ -64,7 +64,7 @@ fn replace_key(caller: Staff<Text>, request: Request, name: SystemName) -> Respo
   })
 }
 
-// A system that was registered by mistake never uploads, so there'd be no set until it's removed.
+// A system that was registered by mistake never uploads, so it's awaiting until it's removed.
 fn remove(caller: Staff<Text>, request: Request, name: Str) -> Response {
   database.write(request, caller, (state, _) => {
     claim identical(state.backups, old state.backups)

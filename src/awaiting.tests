@@ -1,0 +1,113 @@
+// Scenes about systems that are registered, and have yet to upload.
+import server/scenarios { Reply, TestClient, kill, start }
+import ./main
+import ./scene {
+  chosen, mark_damaged, named_in, prune, refusal, register, resent, staff, staff_setting, upload,
+}
+
+with scenarios
+
+fn with_server(steps: fn()) { scenarios.run(main.main, settings: [staff_setting], steps) }
+
+fn report() -> Reply { staff().get("/recovery-set") }
+
+fn awaiting() -> Text { report().json_at("awaiting") }
+
+// Purchasing has sent 10, and the stockroom's backups have received 4 and 12. Returns their
+// clients.
+fn set_up_pair() -> (TestClient, TestClient) {
+  (purchasing, stockroom) = (register("purchasing"), register("stockroom"))
+  expect upload(purchasing, "stockroom:10", "").status() == 201
+  for received in [4, 12] {
+    expect upload(stockroom, "", "purchasing:{received}").status() == 201
+  }
+
+  (purchasing, stockroom)
+}
+
+test "registering a system adds it to awaiting, and changes nothing else in the set" {
+  with_server(() => {
+    _ = set_up_pair()
+    before = report()
+    expect named_in(before, "members") == "purchasing 1, stockroom 1"
+      and resent(before) == "5 to 10"
+    expect named_in(before, "stepped_over") == "stockroom 2" and before.json_at("awaiting") == "[]"
+
+    _ = (register("payroll"), register("lab"))
+    expected = before.body.replace(`"awaiting":[]`, `"awaiting":["lab","payroll"]`)
+    expect report().body == expected
+
+    kill()
+    start([])
+    expect report().body == expected
+  })
+}
+
+test "a system is awaiting until an upload is accepted, and never again" {
+  with_server(() => {
+    _ = set_up_pair()
+    (payroll, _) = (register("payroll"), register("lab"))
+    expect refusal(upload(payroll, "", "", "")) == "400 empty_backup"
+    expect awaiting() == `["lab","payroll"]`
+
+    expect upload(payroll, "", "").status() == 201
+    expect chosen() == "payroll 1, purchasing 1, stockroom 1" and awaiting() == `["lab"]`
+    expect staff().delete("/systems/lab").status() == 204 and awaiting() == "[]"
+
+    expect mark_damaged("payroll", 1).status() == 200
+    marked = report()
+    expect refusal(marked) == "409 no_recovery_set" and marked.text_at("system") == "payroll"
+    expect named_in(prune(0), "removed") == "payroll 1"
+    expect report().status() == 409 and report().body == marked.body
+  })
+}
+
+test "if every system is awaiting, the set has no members" {
+  with_server(() => {
+    _ = register("lab")
+    expect report().status() == 200
+    expect report().body == `{"members":[],"awaiting":["lab"],"resend":[],"stepped_over":[]}`
+    expect prune(0).body == `{"removed":[],"more":false}`
+  })
+}
+
+test "pruning goes by the set while a system is awaiting" {
+  with_server(() => {
+    (purchasing, stockroom) = (register("purchasing"), register("stockroom"))
+    for count in [10, 20, 30] {
+      expect upload(purchasing, "stockroom:{count}", "").status() == 201
+      expect upload(stockroom, "", "purchasing:{count}").status() == 201
+    }
+
+    _ = register("lab")
+    expect named_in(prune(1), "removed") == "purchasing 1, stockroom 1"
+    expect chosen() == "purchasing 3, stockroom 3" and awaiting() == `["lab"]`
+  })
+}
+
+test "no member remembers a message from an awaiting system, and all that it was sent is resent" {
+  with_server(() => {
+    (lab, stockroom) = (register("lab"), register("stockroom"))
+    expect upload(stockroom, "lab:5", "lab:0").status() == 201
+    expect upload(stockroom, "lab:7", "lab:3").status() == 201
+    expect chosen() == "stockroom 1" and named_in(report(), "stepped_over") == "stockroom 2"
+    expect report().json_at("resend") == `[{"from":"stockroom","to":"lab","first":1,"last":5}]`
+    expect named_in(prune(0), "removed") == ""
+
+    expect mark_damaged("stockroom", 1).status() == 200
+    refused = report()
+    expect refusal(refused) == "409 no_recovery_set"
+    expect refused.text_at("system") == "stockroom" and refused.text_at("sender") == "lab"
+
+    expect upload(lab, "stockroom:3", "stockroom:7").status() == 201
+    expect chosen() == "lab 1, stockroom 2" and report().json_at("resend") == "[]"
+  })
+}
+
+test "a first backup is needed even if it leaves no set" {
+  with_server(() => {
+    _ = set_up_pair()
+    expect upload(register("lab"), "", "purchasing:1").status() == 201
+    expect refusal(report()) == "409 no_recovery_set" and report().text_at("system") == "lab"
+  })
+}
