@@ -1,8 +1,10 @@
 // Scenes about systems that are registered, and have yet to upload.
-import server/scenarios { Reply, TestClient, kill, start }
+import tasks
+import server/scenarios { Reply, TestClient, kill, start, wait }
 import ./main
 import ./scene {
-  chosen, mark_damaged, named_in, prune, refusal, register, resent, staff, staff_setting, upload,
+  cancel_restore, chosen, finish_restore, mark_damaged, named_in, open_restore, prune, refusal,
+  register, resent, show_restore, staff, staff_setting, undone, upload, upload_since,
 }
 
 with scenarios
@@ -109,5 +111,103 @@ test "a first backup is needed even if it leaves no set" {
     _ = set_up_pair()
     expect upload(register("lab"), "", "purchasing:1").status() == 201
     expect refusal(report()) == "409 no_recovery_set" and report().text_at("system") == "lab"
+  })
+}
+
+const pair = `{"purchasing":1,"stockroom":1}`
+
+test "a restore opens and finishes without the awaiting systems, and goes on showing them" {
+  with_server(() => {
+    _ = set_up_pair()
+    (_, lab) = (register("payroll"), register("lab"))
+    opened = open_restore(`{"at_most":{"lab":1}}`)
+    expect opened.int_at("number") == 1
+      and named_in(opened, "members") == "purchasing 1, stockroom 1"
+    expect opened.json_at("awaiting") == `["lab","payroll"]`
+
+    for named in [
+      `{"purchasing":1,"stockroom":1,"lab":1}`,
+      `{"purchasing":1,"stockroom":1,"lab":0}`,
+    ] {
+      expect refusal(finish_restore(1, named)) == "409 set_changed"
+    }
+
+    finished = finish_restore(1, pair)
+    expect finished.status() == 200 and undone("stockroom") == "stockroom 2"
+    expect named_in(finished, "members") == "purchasing 1, stockroom 1"
+    expect finished.json_at("awaiting") == `["lab","payroll"]`
+
+    expect refusal(upload(lab, "", "")) == "409 wrong_restore" and awaiting() == `["lab","payroll"]`
+    expect upload_since(1, lab, "", "").status() == 201
+    expect chosen() == "lab 1, purchasing 1, stockroom 1" and awaiting() == `["payroll"]`
+    expect show_restore(1).body == finished.body
+
+    expect staff().delete("/systems/payroll").status() == 204
+    kill()
+    start([])
+    expect show_restore(1).body == finished.body
+  })
+}
+
+test "a first backup doesn't get into an open restore, and finishing undoes it" {
+  body = each(`{}`, `{"at_most":{"lab":1}}`)
+  with_server(() => {
+    (purchasing, _) = set_up_pair()
+    lab = register("lab")
+    expect open_restore(body).status() == 201
+    expect upload(purchasing, "stockroom:10,lab:2", "").status() == 201
+    expect upload(lab, "", "purchasing:2").status() == 201
+    expect chosen() == "lab 1, purchasing 2, stockroom 1" and awaiting() == "[]"
+
+    shown = show_restore(1)
+    expect named_in(shown, "members") == "purchasing 1, stockroom 1"
+    expect shown.json_at("awaiting") == `["lab"]`
+    expect named_in(shown, "stepped_over") == "lab 1, purchasing 2, stockroom 2"
+    expect finish_restore(1, pair).json_at("awaiting") == `["lab"]` and undone("lab") == "lab 1"
+
+    // These aren't the two messages that the lab's backup remembers.
+    expect upload_since(1, purchasing, "stockroom:10,lab:2", "").status() == 201
+    expect refusal(report()) == "409 no_recovery_set" and report().text_at("system") == "lab"
+    expect upload_since(1, lab, "", "").status() == 201
+    expect chosen() == "lab 2, purchasing 3, stockroom 1"
+  })
+}
+
+test "a drill leaves a first backup alone, and no system is removed until it ends" {
+  with_server(() => {
+    (lab, _) = (register("lab"), register("typo"))
+    opened = open_restore()
+    expect opened.json_at("members") == "[]" and opened.json_at("awaiting") == `["lab","typo"]`
+    refused = staff().delete("/systems/typo")
+    expect refusal(refused) == "409 restore_open" and refused.int_at("number") == 1
+
+    expect upload(lab, "", "").status() == 201 and cancel_restore(1).status() == 200
+    expect staff().delete("/systems/typo").status() == 204
+    expect chosen() == "lab 1" and awaiting() == "[]"
+  })
+}
+
+test "a first backup that arrives with the finish is either undone or refused" {
+  head_start = each(0ms, 1ms, 10ms, 1s)
+  with_server(() => {
+    _ = set_up_pair()
+    lab = register("lab")
+    expect open_restore().status() == 201
+    (uploaded, finished) = simulate(only: [], () => {
+      tasks.all(
+        () => upload(lab, "", ""),
+        () => {
+          wait(head_start)
+          finish_restore(1, pair)
+        },
+      )
+    })
+
+    expect finished.status() == 200 and finished.json_at("awaiting") == `["lab"]`
+    if uploaded.status() == 201 {
+      expect undone("lab") == "lab 1" and refusal(report()) == "409 no_recovery_set"
+    } else {
+      expect refusal(uploaded) == "409 wrong_restore" and awaiting() == `["lab"]`
+    }
   })
 }

@@ -67,7 +67,7 @@ pub fn within(state: State, at_most: Map<Text, Int>) -> Verdict {
     }
   }
 
-  histories = histories_of(state)
+  histories = histories_of(state, at_most)
   proof counts_grow(state, histories)
   proof sets_are_choices(state, histories)
 
@@ -80,7 +80,7 @@ pub fn within(state: State, at_most: Map<Text, Int>) -> Verdict {
     }
 
     highest = at_most.get(history.system) else return :no_backup(history.system)
-    newest = history.backups.find_last_where(backup => 1 <= backup.number <= highest)
+    newest = history.backups.find_last_where(backup => backup.number <= highest)
     limit.push(newest else return :no_backup(history.system))
   }
 
@@ -111,11 +111,13 @@ pub fn members_at(histories: [History], choice: [Size]) -> List<Member> {
   })
 }
 
-pub fn histories_of(state: State) -> List<History> {
+// A system is awaiting if it has never uploaded, or a restore's limits say that it hadn't then.
+pub fn histories_of(state: State, at_most: Map<Text, Int> = Map()) -> List<History> {
   claim are_histories_of(state, result)
 
   state.systems.all().to_list().map(((system, row)) => {
-    if row.last_number == 0 {
+    highest = at_most.get(system) else row.last_number
+    if highest == 0 {
       History { system, backups: [Candidate.blank()] }
     } else {
       history_of(state, system)

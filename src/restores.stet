@@ -9,7 +9,7 @@ import ./fallback
 import ./recovery { Member }
 import ./report { Report }
 import ./resend { Resend }
-import ./state { database, is_after, Restore, Restored, Span, State }
+import ./state { database, Restore, Restored, Span, State }
 
 pub fn add_routes(edit router: http.Router<Text>) {
   // These search for a set, as pruning and /recovery-set do, and need the same allowances.
@@ -33,6 +33,7 @@ data OpenView is Json {
   number: Int,
   status: Status,
   members: List<BackupView>,
+  awaiting: List<Text>,
   resend: List<Resend>,
   stepped_over: List<BackupId>,
 }
@@ -41,6 +42,7 @@ data FinishedView is Json {
   number: Int,
   status: Status,
   members: List<BackupId>,
+  awaiting: List<Text>,
   resend: List<Resend>,
 }
 
@@ -133,8 +135,8 @@ fn view(state: State, number: Int) -> Response {
   match error.found(state.restores.get(number)) {
     :open(at_most) => show_open(state, number, at_most, 200)
     :canceled => http.json_of(200, Summary { number, status: :canceled })
-    :finished(Restored { members, resend }) => {
-      http.json_of(200, FinishedView { number, status: :finished, members, resend })
+    :finished(Restored { members, resend, awaiting }) => {
+      http.json_of(200, FinishedView { number, status: :finished, members, awaiting, resend })
     }
   }
 }
@@ -144,8 +146,8 @@ fn show_open(state: State, number: Int, at_most: Map<Text, Int>, status: http.Su
 
   verdict = current_set.within(state, at_most)
   :found(set) = verdict else return report.why_none(verdict)
-  Report { members, resend, stepped_over, .. } = report.report_on(state, set)
-  http.json_of(status, OpenView { number, status: :open, members, resend, stepped_over })
+  Report { members, awaiting, resend, stepped_over } = report.report_on(state, set)
+  http.json_of(status, OpenView { number, status: :open, members, awaiting, resend, stepped_over })
 }
 
 // The newest come first.
@@ -188,10 +190,10 @@ fn finish(edit state: State, number: Int, named: Named) -> Response {
 
   // It finishes just when it's open and staff name its set. Otherwise nothing changes.
   claim if (old state).restores.row(number) is some(:open(at_most))
-      and current_set.within(old state, at_most) is :found(set)
-      and names_just(named, set) {
+      and current_set.within(old state, at_most) is :found(held)
+      and names_just(named, held) {
     succeeds
-      and has_finished(old state, state, number, set)
+      and has_finished(old state, state, number, held)
       and state.restores.row(number) is some(:finished(restored))
       and shows_finished(result, number, restored)
   } else {
@@ -199,15 +201,16 @@ fn finish(edit state: State, number: Int, named: Named) -> Response {
   }
 
   verdict = current_set.within(state, limits_if_open(state, number))
-  :found(members) = verdict else return report.why_none(verdict)
-  ids = members.map(member => BackupId { system: member.system, number: member.backup.number })
-  if not are_named(ids, named) {
+  :found(set) = verdict else return report.why_none(verdict)
+  members = current_set.backups_in(set)
+  if not are_named(members, named) {
     fail error.conflict("those aren't the restore's members", code: "set_changed")
   }
 
-  undo_after(edit state, ids)
+  undo_after(edit state, set)
 
-  state.restores.put(number, :finished(Restored { members: ids, resend: resend.ranges(members) }))
+  awaiting = current_set.awaiting_in(set)
+  state.restores.put(number, :finished(Restored { members, resend: resend.ranges(set), awaiting }))
   state.last_finished = number
   view(state, number)
 }
@@ -217,14 +220,16 @@ fn are_named(ids: [BackupId], named: Named) -> Bool {
     and named.members.all((system, _) => ids.any(id => id.system == system))
 }
 
-fn undo_after(edit state: State, members: [BackupId]) {
+// That takes in all that an awaiting system has uploaded since the restore opened, which may
+// remember messages that the restore undoes.
+fn undo_after(edit state: State, members: [Member]) {
   claim identical(state, State { ..old state, systems: state.systems })
   claim undoes_after(old state, state, members)
 
   for member in members {
     var system = state.systems.get(member.system) else panic("a member's system is registered")
-    if system.last_number <= member.number { continue }
-    system.undone.push(Span { after: member.number, through: system.last_number })
+    if system.last_number <= member.backup.number { continue }
+    system.undone.push(Span { after: member.backup.number, through: system.last_number })
     state.systems.put(member.system, system)
   }
 }
@@ -284,7 +289,7 @@ spec fn shows_open(
       and report.is_report_on(
         Report {
           members: sent.members,
-          awaiting: [],
+          awaiting: sent.awaiting,
           resend: sent.resend,
           stepped_over: sent.stepped_over,
         },
@@ -300,6 +305,7 @@ spec fn shows_finished(reply: Response, number: Int, restored: Restored) -> Bool
       and sent.number == number
       and sent.status is :finished
       and sent.members == restored.members
+      and sent.awaiting == restored.awaiting
       and sent.resend == restored.resend
   }
 }
@@ -323,12 +329,12 @@ spec fn has_finished(before: State, after: State, number: Int, set: [Member]) ->
     and resend.covers_every_gap(restored.resend, set)
     and resend.has_only_gaps(restored.resend, set)
     and resend.has_distinct_pairs(restored.resend)
-    and undoes_after(before, after, restored.members)
+    and undoes_after(before, after, set)
 }
 
 // Each number that's been used since a system's member is undone, and nothing else about it
 // changes.
-spec fn undoes_after(before: State, after: State, members: [BackupId]) -> Bool {
+spec fn undoes_after(before: State, after: State, members: [Member]) -> Bool {
   (every name: Text {
     after.systems.row(name)?.key_hash == before.systems.row(name)?.key_hash
       and after.last_number_of(name) == before.last_number_of(name)
@@ -336,6 +342,7 @@ spec fn undoes_after(before: State, after: State, members: [BackupId]) -> Bool {
     and every name: Text, number: Int {
       after.has_undone(name, number)
         == (before.has_undone(name, number)
-          or (is_after(members, name, number) and number <= before.last_number_of(name)))
+          or ((any member in members { member.system == name and member.backup.number < number })
+            and number <= before.last_number_of(name)))
     }
 }

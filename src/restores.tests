@@ -24,7 +24,7 @@ test "a drill holds its set while uploads go on, and changes nothing once it's c
     opened = open_restore()
     expect opened.status() == 201 and opened.int_at("number") == 1
     expect opened.text_at("status") == "open" and members(opened) == "purchasing 3, stockroom 7"
-    for field in ["members", "resend", "stepped_over"] {
+    for field in ["members", "awaiting", "resend", "stepped_over"] {
       expect opened.json_at(field) == staff().get("/recovery-set").json_at(field)
     }
 
@@ -157,7 +157,7 @@ test "a restore that has run out of sets is still open, and can be canceled" {
   })
 }
 
-test "a new vault has no restores, and none opens until every system has a backup" {
+test "a new vault has no restores, and none opens while there's no set" {
   with_server(() => {
     expect listed() == "[]"
     for number in [-1, 0, 1] {
@@ -165,7 +165,8 @@ test "a new vault has no restores, and none opens until every system has a backu
       expect finish_restore(number, `{}`).status() == 404
     }
 
-    _ = register("payroll")
+    expect upload(register("payroll"), "", "").status() == 201
+    expect mark_damaged("payroll", 1).status() == 200
     expect refusal(open_restore()) == "409 no_recovery_set" and listed() == "[]"
   })
 }
@@ -195,13 +196,19 @@ test "of two restores, a pruning and a registration at once, none spoils another
     }) else panic("there were four requests")
 
     if first.status() == 201 or second.status() == 201 {
-      for reply in [if first.status() == 201 { second } else { first }, pruned, registered] {
+      for reply in [if first.status() == 201 { second } else { first }, pruned] {
         expect_blocked_by(1, reply)
       }
 
       expect members(show_restore(1)) == "purchasing 2, stockroom 4"
+      if registered.status() == 201 {
+        expect show_restore(1).json_at("awaiting") == `["payroll"]`
+      } else {
+        expect_blocked_by(1, registered)
+        expect show_restore(1).json_at("awaiting") == "[]"
+      }
     } else {
-      // Pruning took the earlier set away, or the new system has no backup.
+      // Pruning took the earlier set away.
       expect refusal(first) == "409 no_recovery_set" and refusal(second) == "409 no_recovery_set"
       expect pruned.status() == 200 and registered.status() == 201
     }

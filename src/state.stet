@@ -41,12 +41,12 @@ pub data Backup {
   restore: Count = 0,  // the last that had finished when the backup was taken
 }
 
-// An open restore has the highest number that each system's backup may have. Its set is worked out
-// from those each time, so that it follows marks.
+// An open restore has the highest number that each system's backup may have, which is 0 for one
+// that was awaiting. Its set is worked out from those each time, so that it follows marks.
 pub type Restore = open(at_most: Map<Text, Int>) | canceled | finished(Restored)
 
 // It's saved, since pruning may remove the backups that it came from.
-pub data Restored { members: List<BackupId>, resend: List<Resend> }
+pub data Restored { members: List<BackupId>, resend: List<Resend>, awaiting: List<Text> = [] }
 
 pub type State {
   pub systems: store.Table<Text, System, store.InMemory, SystemIndexes> = store.Table(),  // by name

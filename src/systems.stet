@@ -34,7 +34,7 @@ fn register(caller: Staff<Text>, request: Request, new: Named) -> Response {
   database.write(request, caller, (state, _) => {
     claim identical(state.backups, old state.backups)
 
-    // An open restore's set would have no backup for it.
+    // An open restore has no limit for it.
     if state.open_restore() is some(number) { return restores.still_open(number) }
 
     if state.systems.has(new.name) {
@@ -73,6 +73,9 @@ fn remove(caller: Staff<Text>, request: Request, name: Str) -> Response {
     if state.is_in_use(name) {
       fail error.conflict("it has uploaded, or another system's backup names it", code: "in_use")
     }
+
+    // An open restore lists it as awaiting.
+    if state.open_restore() is some(number) { return restores.still_open(number) }
 
     state.systems.remove(name)
     http.empty(204)
