@@ -106,7 +106,10 @@ fn set_up_pair(name: Str) -> Customer {
   _ = register("{name}-c")
   _ = staff().post("/systems/{name}-c/key", "")
   _ = staff().delete("/systems/{name}-c")
-  _ = scene.cancel_restore(scene.open_restore().int_at("number"))
+  _ = register("{name}-d")  // This one stays awaiting.
+  drill = scene.open_restore().int_at("number")
+  _ = staff().delete("/systems/{name}-d")
+  _ = scene.cancel_restore(drill)
 
   opened = scene.open_restore("\{\"at_most\":\{\"{sender.name}\":1}}")
   var members = Map<Text, Int>()

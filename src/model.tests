@@ -113,18 +113,15 @@ fn expect_report_to_match(sites: [Site]) {
   }
 
   expect_set(sites, best, report)
-  expect report.json_at("awaiting") == json.encode(awaiting_in(best))
 }
 
 fn members_of(set: [Saved]) -> List<(Text, Int)> {
   List.filled_by(3, at => (Text(names[at]), set[at].number)).filter(member => member.1 > 0)
 }
 
-fn awaiting_in(set: [Saved]) -> List<Text> {
-  names.filter(name => set[position_of(name)] == nothing).map(name => Text(name))
-}
-
 fn expect_systems(set: [Saved], report: Reply) {
+  awaiting = names.filter(name => set[position_of(name)] == nothing).map(name => Text(name))
+  expect report.json_at("awaiting") == json.encode(awaiting)
   expect scene.names_in(report, "members")
     == members_of(set).map(((name, number)) => "{name} {number}")
 }
@@ -281,7 +278,13 @@ data Restores {
 }
 
 fn newest_up_to(sites: [Site], limits: [Int]) -> List<Saved>? {
-  var sets = consistent_sets(sites)
+  // A system that was held with no backup stays so, whatever it has uploaded since.
+  var then = copy sites
+  for at, limit in limits {
+    if limit == 0 { then[at].uploads = 0 }
+  }
+
+  var sets = consistent_sets(then)
   for at, limit in limits { sets.retain(set => set[at].number <= limit) }
   newest_of(sets)
 }
@@ -314,7 +317,7 @@ fn Restores.finish(edit self, edit sites: List<Site>) {
     return
   }
 
-  members = json.encode(Map.of_pairs(List.filled_by(3, at => (Text(names[at]), held[at].number))))
+  members = json.encode(Map.of_pairs(members_of(held)))
   expect scene.finish_restore(@count, members).status() == 200
   for at, member in held {
     edit site = sites[at]
@@ -358,13 +361,18 @@ fn Restores.expect_to_match(edit self, sites: [Site]) {
 test "the server agrees with the model through restores" with scenarios {
   set_time_limit(5m)
   var rng = random.new(each(0..24))
+  is_b_late = each(false, true)
   scenarios.run(main.main, settings: [staff_setting], () => {
     var sites = names.map(name => Site { client: register(name) }), restores = Restores {}
-    for edit site in sites { back_up(edit site) }
-    for _ in 0..60 {
+    for at, edit site in sites {
+      if not (is_b_late and at == 1) { back_up(edit site) }
+    }
+
+    for step in 0..60 {
       exchange_messages(edit sites, edit rng)
       at = rng.below(3)
       match (rng.below(20), restores.is_open) {
+        (0..=10, _) if is_b_late and at == 1 and step < 25 => {}
         (0..=10, _) => back_up(edit sites[at], restores.last_finished)
         (11 | 12, _) => mark_any(edit sites[at], edit rng)
         (13..=15, false) => restores.open(sites, edit rng)
@@ -387,7 +395,7 @@ test "the server agrees with the model through restores" with scenarios {
 
     for (number, set) in restores.finished {
       shown = scene.show_restore(number)
-      expect named_in(shown, "members") == "a {set[0].number}, b {set[1].number}, c {set[2].number}"
+      expect_systems(set, shown)
       expect_ranges(set, shown)
     }
   })
