@@ -19,11 +19,15 @@ pub fn Verdict.members(self) -> List<Member> {
 
 // The set's backups, of which an awaiting system has none.
 pub fn backups_in(set: [Member]) -> List<BackupId> {
+  claim are_backups_in(result, set)
+
   stored = set.filter(member => not member.is_awaiting())
   stored.map(member => BackupId { system: member.system, number: member.backup.number })
 }
 
 pub fn awaiting_in(set: [Member]) -> List<Text> {
+  claim are_awaiting_in(result, set)
+
   set.filter(member => member.is_awaiting()).map(member => member.system)
 }
 
@@ -39,7 +43,7 @@ pub fn of(state: State) -> Verdict {
 
   // If there's no set, the system that's named has no sound backup, or has run out of them.
   claim if result is :no_backup(system) {
-    state.systems.row(system) is not none and not has_sound_backup(state, system)
+    state.last_number_of(system) > 0 and not has_sound_backup(state, system)
   }
 
   claim if result is :ran_out(receiver, sender) and state.counts_never_shrink() {
@@ -47,10 +51,12 @@ pub fn of(state: State) -> Verdict {
   }
 
   histories = histories_of(state)
-  proof counts_grow(state, histories)
-  proof sets_are_choices(state, histories)
+  proof counts_grow(state, histories, Map())
+  proof sets_are_choices(state, histories, Map())
   prove every history in histories {
-    if history.backups.size > 0 { state.has_sound(history.system, history.backups[0].number) }
+    if history.backups.size > 0 and not is_awaiting(state, history.system, Map()) {
+      state.has_sound(history.system, history.backups[0].number)
+    }
   }
 
   verdict_on(state, histories, recovery.newest_consistent(histories))
@@ -58,9 +64,12 @@ pub fn of(state: State) -> Verdict {
 
 // The newest set in which no system's backup has a higher number than `at_most` gives that system.
 pub fn within(state: State, at_most: Map<Text, Int>) -> Verdict {
-  claim if result is :found(members) { is_recovery_set(state, members) and fits(members, at_most) }
+  claim if result is :found(members) {
+    is_set_at(state, members, at_most) and fits(members, at_most)
+  }
+
   claim every other: List<Member> {
-    if state.counts_never_shrink() and is_recovery_set(state, other) and fits(other, at_most) {
+    if state.counts_never_shrink() and is_set_at(state, other, at_most) and fits(other, at_most) {
       result is :found(members)
         and members.size == other.size
         and every at in 0..other.size { other[at].backup.number <= members[at].backup.number }
@@ -68,8 +77,8 @@ pub fn within(state: State, at_most: Map<Text, Int>) -> Verdict {
   }
 
   histories = histories_of(state, at_most)
-  proof counts_grow(state, histories)
-  proof sets_are_choices(state, histories)
+  proof counts_grow(state, histories, at_most)
+  proof sets_are_choices(state, histories, at_most)
 
   var limit = List<Size>()
   for done, history in histories {
@@ -84,17 +93,22 @@ pub fn within(state: State, at_most: Map<Text, Int>) -> Verdict {
     limit.push(newest else return :no_backup(history.system))
   }
 
-  verdict_on(state, histories, recovery.newest_within(histories, limit))
+  verdict_on(state, histories, recovery.newest_within(histories, limit), at_most)
 }
 
-fn verdict_on(state: State, histories: [History], outcome: recovery.Outcome) -> Verdict {
-  proved require are_histories_of(state, histories)
+fn verdict_on(
+  state: State,
+  histories: [History],
+  outcome: recovery.Outcome,
+  at_most: Map<Text, Int> = Map(),
+) -> Verdict {
+  proved require are_histories_at(state, histories, at_most)
   proved require if outcome is :found(choice) { recovery.is_choice(histories, choice) }
 
   match outcome {
     :found(choice) => {
       members = members_at(histories, choice)
-      proof set_is_choice(state, histories, choice, members)
+      proof set_is_choice(state, histories, choice, members, at_most)
       :found(members)
     }
     :no_backup(system) => :no_backup(histories[system].system)
@@ -113,7 +127,7 @@ pub fn members_at(histories: [History], choice: [Size]) -> List<Member> {
 
 // A system is awaiting if it has never uploaded, or a restore's limits say that it hadn't then.
 pub fn histories_of(state: State, at_most: Map<Text, Int> = Map()) -> List<History> {
-  claim are_histories_of(state, result)
+  claim are_histories_at(state, result, at_most)
 
   state.systems.all().to_list().map(((system, row)) => {
     highest = at_most.get(system) else row.last_number
@@ -169,10 +183,15 @@ pub fn history_of(state: State, system: Str) -> History {
   History { system, backups }
 }
 
-// One sound backup for each system, and none has received more from another than that has sent.
 pub spec fn is_recovery_set(state: State, members: [Member]) -> Bool {
+  is_set_at(state, members, Map())
+}
+
+// One backup for each system, and none has received more from another than that has sent. Here and
+// below, `at_most` only says who is awaiting. It's a restore's limits, or else empty.
+pub spec fn is_set_at(state: State, members: [Member], at_most: Map<Text, Int>) -> Bool {
   members.map(member => member.system) == state.systems.entries().map(entry => entry.0)
-    and (every member in members { is_sound(state, member.system, member.backup) })
+    and (every member in members { is_candidate(state, member.system, member.backup, at_most) })
     and every receiver in members {
       every sender in members {
         receiver.system == sender.system
@@ -188,6 +207,35 @@ pub spec fn fits(members: [Member], at_most: Map<Text, Int>) -> Bool {
 
 pub spec fn is_allowed(at_most: Map<Text, Int>, system: Str, number: Int) -> Bool {
   at_most.get(system) is some(highest) and number <= highest
+}
+
+pub spec fn is_awaiting(state: State, system: Str, at_most: Map<Text, Int>) -> Bool {
+  (at_most.get(system) else state.last_number_of(system)) == 0
+}
+
+pub spec fn is_candidate(
+  state: State,
+  system: Str,
+  backup: Candidate,
+  at_most: Map<Text, Int>,
+) -> Bool {
+  if is_awaiting(state, system, at_most) {
+    identical(backup, Candidate.blank())
+  } else {
+    is_sound(state, system, backup)
+  }
+}
+
+// Both lists keep the set's order.
+pub spec fn are_backups_in(ids: [BackupId], set: [Member]) -> Bool {
+  stored = set.filter(member => member.backup.number != 0)
+  ids.size == stored.size and every at, member in stored {
+    ids[at].system == member.system and ids[at].number == member.backup.number
+  }
+}
+
+pub spec fn are_awaiting_in(names: [Text], set: [Member]) -> Bool {
+  names == set.filter(member => member.backup.number == 0).map(member => member.system)
 }
 
 // It's stored with these counts, and is neither marked damaged nor undone.
@@ -211,14 +259,22 @@ spec fn has_run_out(histories: [History], receiver: Str, sender: Str) -> Bool {
   }
 }
 
-// Each system's sound backups, in order.
 pub spec fn are_histories_of(state: State, histories: [History]) -> Bool {
+  are_histories_at(state, histories, Map())
+}
+
+// Each system's sound backups in order, or just the blank one if it's awaiting.
+spec fn are_histories_at(state: State, histories: [History], at_most: Map<Text, Int>) -> Bool {
   histories.map(history => history.system) == state.systems.entries().map(entry => entry.0)
     and every history in histories {
-      (every backup in history.backups { is_sound(state, history.system, backup) })
-        and (every number: Int {
-          if state.has_sound(history.system, number) {
-            any backup in history.backups { backup.number == number }
+      (every backup in history.backups { is_candidate(state, history.system, backup, at_most) })
+        and (if is_awaiting(state, history.system, at_most) {
+          history.backups.size == 1
+        } else {
+          every number: Int {
+            if state.has_sound(history.system, number) {
+              any backup in history.backups { backup.number == number }
+            }
           }
         })
         and every later in 0..history.backups.size {
@@ -240,29 +296,35 @@ pub spec fn is_at(histories: [History], choice: [Size], members: [Member]) -> Bo
     }
 }
 
-pub proof fn counts_grow(state: State, histories: [History]) {
-  require are_histories_of(state, histories)
+pub proof fn counts_grow(state: State, histories: [History], at_most: Map<Text, Int>) {
+  require are_histories_at(state, histories, at_most)
   claim if state.counts_never_shrink() { recovery.receipts_never_shrink(histories) }
   claim if state.counts_never_shrink() { recovery.sends_never_shrink(histories) }
 }
 
-pub proof fn sets_are_choices(state: State, histories: [History]) {
-  require are_histories_of(state, histories)
+pub proof fn sets_are_choices(state: State, histories: [History], at_most: Map<Text, Int>) {
+  require are_histories_at(state, histories, at_most)
   claim every set: List<Member> {
-    if is_recovery_set(state, set) {
+    if is_set_at(state, set, at_most) {
       is_at(histories, positions(histories, set), set)
         and recovery.is_consistent(histories, positions(histories, set))
     }
   } by {
-    if is_recovery_set(state, set) {
-      set_is_choice(state, histories, positions(histories, set), set)
+    if is_set_at(state, set, at_most) {
+      set_is_choice(state, histories, positions(histories, set), set, at_most)
     }
   }
 }
 
-pub proof fn set_is_choice(state: State, histories: [History], choice: [Size], set: [Member]) {
-  require are_histories_of(state, histories), is_at(histories, choice, set)
-  claim is_recovery_set(state, set) == recovery.is_consistent(histories, choice)
+pub proof fn set_is_choice(
+  state: State,
+  histories: [History],
+  choice: [Size],
+  set: [Member],
+  at_most: Map<Text, Int>,
+) {
+  require are_histories_at(state, histories, at_most), is_at(histories, choice, set)
+  claim is_set_at(state, set, at_most) == recovery.is_consistent(histories, choice)
 
   has_distinct_systems(state, histories.map(history => history.system))
 }

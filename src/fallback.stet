@@ -31,8 +31,8 @@ pub fn of(state: State, members: [Member], steps: Int) -> List<Member> {
   histories = current_set.histories_of(state)
   oldest = recovery.oldest_consistent(histories) else panic("the members are a consistent set")
   var choice = positions_of(state, histories, members)
-  proof current_set.counts_grow(state, histories)
-  proof current_set.set_is_choice(state, histories, choice, members)
+  proof current_set.counts_grow(state, histories, Map())
+  proof current_set.set_is_choice(state, histories, choice, members, Map())
 
   // It takes one mark to force a system back from `members`, and another for each step.
   prove if has_set { takes_more_marks(state, members, 0) }

@@ -137,7 +137,9 @@ fn prune(edit state: State, members: [Member], policy: Policy, limit: Size) -> P
   proved require are_members(state, members)
   spec keep = policy.keep_older
   spec last_step = fallback.of(old state, members, keep)
-  claim every member in members { current_set.is_sound(state, member.system, member.backup) }
+  claim every member in members {
+    current_set.is_candidate(state, member.system, member.backup, Map())
+  }
 
   // Whichever `keep` backups or fewer are marked next, any set that they would have left is still
   // there, or else a newer one is. So the newest is the same as without this pruning.
@@ -189,7 +191,10 @@ fn prune(edit state: State, members: [Member], policy: Policy, limit: Size) -> P
   earliest = fallback.of(state, members, policy.keep_older)
   var unneeded = scrap(state, policy)
   for at, member in members {
-    invariant every id in unneeded { not is_member(members, id) }
+    invariant every id in unneeded {
+      current_set.is_awaiting(state, id.system, Map()) or not is_member(members, id)
+    }
+
     invariant every id: BackupId {
       unneeded.has(id) == is_unneeded(state, members[..at], earliest, policy, id)
     }

@@ -16,7 +16,11 @@ pub data Member { system: Text, backup: Candidate }
 
 // A system that awaits its first backup would come back having sent and received nothing. This
 // stands for that, so the others have to agree with it as with any backup. Real ones start at 1.
-pub fn Candidate.blank() -> Candidate { Candidate { number: 0, counts: Frozen.of(Counts {}) } }
+pub fn Candidate.blank() -> Candidate {
+  claim result.number == 0 and result.counts.sent.is_empty() and result.counts.received.is_empty()
+
+  Candidate { number: 0, counts: Frozen.of(Counts {}) }
+}
 
 pub fn Member.is_awaiting(self) -> Bool { @backup.number == 0 }
 

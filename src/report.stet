@@ -73,7 +73,7 @@ fn no_set(message: Str, system: Str, take sender: Text?) -> Response {
 }
 
 pub fn report_on(state: State, members: [Member]) -> Report {
-  proved require current_set.is_recovery_set(state, members)
+  proved require resend.has_distinct_systems(members)
   claim is_report_on(result, state, members)
 
   views = current_set.backups_in(members).map(id => {
@@ -119,8 +119,10 @@ fn newer_than(state: State, member: Member) -> List<BackupId> {
 }
 
 pub spec fn is_report_on(report: Report, state: State, members: [Member]) -> Bool {
-  report.members.size == members.size
-    and (every at, member in members {
+  stored = members.filter(member => member.backup.number != 0)
+  report.members.size == stored.size
+    and current_set.are_awaiting_in(report.awaiting, members)
+    and (every at, member in stored {
       state.backups.row((member.system, member.backup.number)) is some(row)
         and report.members[at].describes(state, member.system, member.backup.number, row)
     })

@@ -311,9 +311,11 @@ spec fn shows_finished(reply: Response, number: Int, restored: Restored) -> Bool
 }
 
 spec fn names_just(named: Named, set: [Member]) -> Bool {
-  (every member in set { named.members.get(member.system) == member.backup.number })
+  (every member in set {
+    member.backup.number == 0 or named.members.get(member.system) == member.backup.number
+  })
     and every system, _ in named.members {
-      any member in set { member.system == system }
+      any member in set { member.system == system and member.backup.number != 0 }
     }
 }
 
@@ -321,11 +323,8 @@ spec fn names_just(named: Named, set: [Member]) -> Bool {
 spec fn has_finished(before: State, after: State, number: Int, set: [Member]) -> Bool {
   after.last_finished == number
     and after.restores.row(number) is some(:finished(restored))
-    and restored.members.size == set.size
-    and (every at, member in set {
-      restored.members[at].system == member.system
-        and restored.members[at].number == member.backup.number
-    })
+    and current_set.are_backups_in(restored.members, set)
+    and current_set.are_awaiting_in(restored.awaiting, set)
     and resend.covers_every_gap(restored.resend, set)
     and resend.has_only_gaps(restored.resend, set)
     and resend.has_distinct_pairs(restored.resend)

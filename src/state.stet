@@ -185,12 +185,13 @@ spec fn State.has_restores_in_order(self) -> Bool {
     }
 }
 
-// A backup is from a history that a restore undid if it came after that restore's member, and was
-// taken before the restore finished. None of those is sound, so none is in any set.
+// A backup is from a history that a restore undid if it came after that restore's member, or its
+// system was awaiting there, and it was taken before the restore finished. None of those is sound,
+// so none is in any set.
 spec fn State.has_no_lost_history(self) -> Bool {
   every restore: Int, system: Text, number: Int {
     if @restores.row(restore) is some(:finished(restored))
-        and is_after(restored.members, system, number)
+        and (is_after(restored.members, system, number) or restored.awaiting.has(system))
         and @backups.row((system, number)) is some(backup)
         and backup.restore < restore {
       @has_undone(system, number)
@@ -198,7 +199,7 @@ spec fn State.has_no_lost_history(self) -> Bool {
   }
 }
 
-pub spec fn is_after(members: [BackupId], system: Str, number: Int) -> Bool {
+spec fn is_after(members: [BackupId], system: Str, number: Int) -> Bool {
   any member in members { member.system == system and member.number < number }
 }
 
@@ -323,8 +324,11 @@ pub State is saved_state.Stored {
       kept_backups = tx.keeps_rule("no backup is removed while a restore is open", is_free)
       proved require kept_backups
 
-      members = current_set.backups_in(current_set.of(before).members())
-      set_remains = members.all(member => backups.has((member.system, member.number)))
+      members = current_set.of(before).members()
+      set_remains = members.all(member => {
+        member.is_awaiting() or backups.has((member.system, member.backup.number))
+      })
+
       kept_set = tx.keeps_rule("no member of the current set is removed", set_remains)
       proved require kept_set
     }

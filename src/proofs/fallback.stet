@@ -47,7 +47,7 @@ proof fn is_oldest_set(state: State, histories: [History], oldest: [Size], floor
     if is_recovery_set(state, set) { is_no_newer(floor, set) }
   }
 
-  current_set.sets_are_choices(state, histories)
+  current_set.sets_are_choices(state, histories, Map())
 }
 
 proof fn is_one_step(
@@ -70,8 +70,8 @@ proof fn is_one_step(
   }
 
   if is_lowest(histories, oldest) and is_newest_below(histories, from, oldest, to) {
-    current_set.set_is_choice(state, histories, oldest, floor)
-    current_set.sets_are_choices(state, histories)
+    current_set.set_is_choice(state, histories, oldest, floor, Map())
+    current_set.sets_are_choices(state, histories, Map())
     is_oldest_set(state, histories, oldest, floor)
     same_order(state, histories, oldest, floor, from, from_set)
     prove every at in 0..from.size { can_go_back(state, from_set, at) == (oldest[at] < from[at]) }

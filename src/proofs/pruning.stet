@@ -75,16 +75,17 @@ proof fn sets_remain(
     if current_set.is_recovery_set(before, set)
         and (members.is_empty() or is_no_newer(earliest, set)) {
       prove every member in set {
-        not is_unneeded(before, members, earliest, policy, BackupId {
-          system: member.system,
-          number: member.backup.number,
-        })
+        current_set.is_awaiting(before, member.system, Map())
+          or not is_unneeded(before, members, earliest, policy, BackupId {
+            system: member.system,
+            number: member.backup.number,
+          })
       }
     }
   }
 }
 
-// A system keeps its member, or else any sound backup, or else its newest.
+// A system keeps a sound backup, or else its newest.
 proof fn a_backup_remains(
   before: State,
   after: State,
@@ -93,7 +94,6 @@ proof fn a_backup_remains(
   policy: Policy,
 ) {
   require is_pruned(before, after, members, earliest, policy)
-  require every member in members { current_set.is_sound(after, member.system, member.backup) }
   claim every id: BackupId {
     if policy.keep_older > 0 and is_stored(before, id) {
       any left: BackupId { left.system == id.system and is_stored(after, left) }
@@ -101,11 +101,56 @@ proof fn a_backup_remains(
   } by {
     if policy.keep_older > 0 and is_stored(before, id) {
       has_newest(before, id, Int.max_value())
-      prove every member in members {
-        is_stored(after, BackupId { system: member.system, number: member.backup.number })
+      prove every other: BackupId {
+        if other.system == id.system and before.has_sound(other.system, other.number) {
+          any left: BackupId { left.system == id.system and is_stored(after, left) }
+        }
+      } by {
+        a_sound_one_remains(before, after, members, earliest, policy, other)
       }
     }
   }
+}
+
+// A sound backup only goes if there's a newer one.
+proof fn a_sound_one_remains(
+  before: State,
+  after: State,
+  members: [Member],
+  earliest: [Member],
+  policy: Policy,
+  id: BackupId,
+) {
+  require is_pruned(before, after, members, earliest, policy)
+  require policy.keep_older > 0, before.has_sound(id.system, id.number)
+  decreases Int.max_value() - id.number
+  claim any left: BackupId { left.system == id.system and is_stored(after, left) }
+
+  if not is_stored(after, id) {
+    prove every member in members {
+      if member.system == id.system and sound_between(before, member, id.number) > 0 {
+        any left: BackupId { left.system == id.system and is_stored(after, left) }
+      }
+    } by {
+      a_sound_one_remains(before, after, members, earliest, policy, BackupId {
+        system: id.system,
+        number: next_sound(before, member, id.number),
+      })
+    }
+  }
+}
+
+spec fn next_sound(state: State, member: Member, after: Int) -> Int {
+  decreases max(member.backup.number - after, 0)
+  claim if sound_between(state, member, after) > 0 {
+    result > after and state.has_sound(member.system, result)
+  }
+
+  if after + 1 >= member.backup.number or state.has_sound(member.system, after + 1) {
+    return after + 1
+  }
+
+  next_sound(state, member, after + 1)
 }
 
 proof fn has_newest(state: State, id: BackupId, top: Int) {
