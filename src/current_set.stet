@@ -329,6 +329,13 @@ pub proof fn set_is_choice(
   has_distinct_systems(state, histories.map(history => history.system))
 }
 
+pub proof fn has_every_system(state: State, set: [Member], at_most: Map<Text, Int>) {
+  require is_set_at(state, set, at_most)
+  claim every name: Text {
+    (state.systems.row(name) is not none) == any member in set { member.system == name }
+  }
+}
+
 pub proof fn has_distinct_systems(state: State, names: [Text]) {
   require names == state.systems.entries().map(entry => entry.0)
   claim every j in 0..names.size {

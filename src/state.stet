@@ -113,6 +113,7 @@ pub fn State.open_restore(self) -> Int? {
 // Whether the system has ever uploaded, or a stored backup has a count for it.
 pub fn State.is_in_use(self, name: Str) -> Bool {
   claim if @systems.row(name) is some(system) and system.last_number > 0 { result }
+  claim if @has_count_from(name) { result }
 
   if @systems.get(name) is some(system) and system.last_number > 0 { return true }
   for row in @backups.all() {
@@ -125,6 +126,12 @@ pub fn State.is_in_use(self, name: Str) -> Bool {
 pub spec fn State.has_undone(self, system: Str, number: Int) -> Bool {
   @systems.row(system) is some(row)
     and any span in row.undone { span.after < number and number <= span.through }
+}
+
+pub spec fn State.has_count_from(self, sender: Str) -> Bool {
+  any key: (Text, Int) {
+    @backups.row(key) is some(row) and row.counts.received.has(sender)
+  }
 }
 
 // It's stored, and is neither marked damaged nor undone.
@@ -161,6 +168,9 @@ pub spec fn State.is_valid(self) -> Bool {
   @counts_never_shrink()
     and @has_restores_in_order()
     and @has_no_lost_history()
+    and (every sender: Text {
+      if @has_count_from(sender) { @systems.row(sender) is not none }
+    })
     and every name: Text, number: Int {
       if @backups.row((name, number)) is not none or @has_undone(name, number) {
         @systems.row(name) is some(system) and 1 <= number <= system.last_number

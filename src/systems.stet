@@ -1,12 +1,17 @@
 // The routes with which staff say which systems belong in a recovery set.
+part proofs/systems
+
 import codec
 import error
 import json { Json }
 import server/auth
 import server/http { Request, Response, Staff }
 import server/verbs { Verbs }
+import ./current_set { is_recovery_set }
+import ./fallback
+import ./recovery { Candidate, Member }
 import ./restores
-import ./state { database, max_systems, System, SystemName }
+import ./state { database, max_systems, State, System, SystemName }
 
 pub fn add_routes(edit router: http.Router<Text>) {
   router.read("GET /systems", list)
@@ -34,6 +39,11 @@ fn register(caller: Staff<Text>, request: Request, new: Named) -> Response {
   database.write(request, caller, (state, _) => {
     claim identical(state.backups, old state.backups)
 
+    // The set is still there, with the same backups.
+    claim if (old state).is_valid() and current_set.of(old state) is :found(was) {
+      current_set.of(state) is :found(now) and has_backups_of(now, was) and has_backups_of(was, now)
+    }
+
     // An open restore has no limit for it.
     if state.open_restore() is some(number) { return restores.still_open(number) }
 
@@ -46,6 +56,7 @@ fn register(caller: Staff<Text>, request: Request, new: Named) -> Response {
     }
 
     state.systems.insert(new.name, System { key_hash: codec.hex(key.hash) })
+    proof set_is_kept(old state, state, new.name)
     http.json_of(201, new).with_token("key", key)
   })
 }
@@ -80,4 +91,12 @@ fn remove(caller: Staff<Text>, request: Request, name: Str) -> Response {
     state.systems.remove(name)
     http.empty(204)
   })
+}
+
+spec fn has_backups_of(set: [Member], other: [Member]) -> Bool {
+  every theirs in other {
+    theirs.backup.number == 0 or any member in set {
+      member.system == theirs.system and member.backup.number == theirs.backup.number
+    }
+  }
 }
