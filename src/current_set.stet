@@ -349,3 +349,41 @@ pub spec fn positions(histories: [History], members: [Member]) -> [Size] {
     histories[at].backups.find_where(backup => backup.number == members[at].backup.number) else 0
   })
 }
+
+// Each registered system is in just one of the lists, and no other system is in either.
+pub spec fn lists_each_once(
+  state: State,
+  at_most: Map<Text, Int>,
+  members: [Text],
+  awaiting: [Text],
+) -> Bool {
+  every name: Text {
+    is_registered = state.systems.row(name) is not none
+    members.has(name) == (is_registered and not is_awaiting(state, name, at_most))
+      and awaiting.has(name) == (is_registered and is_awaiting(state, name, at_most))
+  }
+}
+
+// `members` and `awaiting` are as a finished restore records them, or as any reply shows them.
+pub proof fn each_system_is_listed_once(
+  state: State,
+  set: [Member],
+  at_most: Map<Text, Int>,
+  members: [Text],
+  awaiting: [Text],
+) {
+  require state.is_valid(), is_set_at(state, set, at_most)
+  require members == set.filter(member => member.backup.number != 0).map(member => member.system),
+    are_awaiting_in(awaiting, set)
+  claim lists_each_once(state, at_most, members, awaiting)
+
+  // No member remembers a message from a system that has no backup to have sent it.
+  claim every member in set {
+    every name in awaiting { member.backup.counts.received_from(name) == 0 }
+  }
+
+  has_every_system(state, set, at_most)
+  prove every member in set {
+    (member.backup.number == 0) == is_awaiting(state, member.system, at_most)
+  }
+}

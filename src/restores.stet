@@ -257,6 +257,35 @@ pub proof fn set_never_gets_newer(
   }
 }
 
+pub proof fn record_lists_each_system_once(
+  before: State,
+  after: State,
+  number: Int,
+  set: [Member],
+  at_most: Map<Text, Int>,
+) {
+  require before.is_valid(),
+    current_set.is_set_at(before, set, at_most),
+    has_finished(before, after, number, set)
+  claim after.restores.row(number) is some(:finished(restored))
+    and current_set.lists_each_once(
+      before,
+      at_most,
+      restored.members.map(member => member.system),
+      restored.awaiting,
+    )
+
+  if after.restores.row(number) is some(:finished(restored)) {
+    current_set.each_system_is_listed_once(
+      before,
+      set,
+      at_most,
+      restored.members.map(member => member.system),
+      restored.awaiting,
+    )
+  }
+}
+
 pub spec fn says_still_open(reply: Response, number: Int) -> Bool {
   reply.status == 409 and reply.bytes() is some(body) and any sent: StillOpen {
     json.spells(body, sent) and sent.error == "restore_open" and sent.number == number
