@@ -11,9 +11,10 @@ sys.path.insert(0, str(pathlib.Path(__file__).resolve().parent.parent / "test"))
 
 import domino
 import ladder
+import newcomer
 import rollback
 from harness import LONGEST_NAMES
 
-for vault in [domino, ladder, rollback]:
+for vault in [domino, ladder, newcomer, rollback]:
     vault.run(LONGEST_NAMES, depth=2000)
     shutil.rmtree("data")

@@ -4,10 +4,11 @@ import shutil
 
 import domino
 import ladder
+import newcomer
 import rollback
 from harness import LONGEST_NAMES
 
-for vault in [domino, ladder, rollback]:
+for vault in [domino, ladder, newcomer, rollback]:
     for names, depth in [(LONGEST_NAMES, 20), (LONGEST_NAMES[:2], 2000)]:
         vault.run(names, depth)
         shutil.rmtree("data")

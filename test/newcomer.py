@@ -1,0 +1,42 @@
+"""A full vault with one system that's awaiting, which all but the first backups have heard from."""
+from concurrent.futures import ThreadPoolExecutor
+
+from domino import BASE
+from harness import STAFF, Client, Server, timed
+
+
+def run(names, depth):
+    """Gives the others `depth` backups, and the newcomer as many while a restore is open."""
+    with Server():
+        *others, newcomer = [Client(STAFF).register(name) for name in names]
+        firsts = dict.fromkeys(names[:-1], 1)
+
+        def fill(system):
+            for step in range(depth):
+                sent = {peer: BASE + step for peer in names if peer != system.name}
+                system.upload(sent, {**sent, newcomer.name: step})
+
+        with ThreadPoolExecutor(len(others)) as pool:
+            timed("fill", lambda: list(pool.map(fill, others)))
+
+        def call(label, *request):
+            return timed(label, lambda: Client(STAFF).call(*request))
+
+        report = call("set", "GET", "/recovery-set")
+        assert {member["system"]: member["number"] for member in report["members"]} == firsts
+        assert report["awaiting"] == [newcomer.name]
+        assert report["resend"] == [
+            {"from": name, "to": newcomer.name, "first": 1, "last": BASE} for name in firsts
+        ]
+        assert call("prune", "POST", "/prune", {"keep_older": 1})["removed"] == []
+        opened = call("open", "POST", "/restores", {}, 201)
+        assert opened == {"number": 1, "status": "open", **report}
+
+        for _ in range(depth):
+            newcomer.upload({}, {})
+        shown = call("show", "GET", "/restores/1")
+        assert len(shown["stepped_over"]) == (depth - 1) * len(others) + depth
+
+        finished = call("finish", "POST", "/restores/1/finish", {"members": firsts})
+        assert finished["awaiting"] == [newcomer.name] and finished["resend"] == report["resend"]
+        assert call("set", "GET", "/recovery-set", None, 409)["system"] == newcomer.name
