@@ -27,8 +27,8 @@
 12. While a restore is open, its set never gets newer for any system, and no backup is removed.
 13. An open restore's set is consistent and undamaged, is the newest that its limits allow among the
     backups there at its opening, and has exact ranges to resend.
-14. Finishing a restore undoes every backup that's newer than its system's member, all at once and for
-    good, even on the fullest vault or in a crash.
+14. Finishing a restore undoes every backup that's newer than its system's member, or whose system is
+    in its `awaiting`, all at once and for good, even on the fullest vault or in a crash.
 15. Registering a system never takes the set away, or changes its members.
 16. In every set that we're shown, each system that was registered at the time is in exactly one of
     `members` and `awaiting`.
@@ -51,10 +51,7 @@
 - An open restore never times out, and neither opening nor finishing one looks at the members' files.
 - Sound backups that are newer than the set are never thinned out. So if a system stops backing up,
   those that go on hearing from it fill up, and their uploads are refused until it backs up again.
-- A system is awaiting until its first upload is accepted, and never again. From then on
-  `/recovery-set` needs it, even if that leaves no set.
-- A system that's awaiting when a restore opens stays so in that restore. What it uploads meanwhile is
-  stepped over, and finishing undoes it (rule 11). There's then no set until it uploads again.
+- A restore that finished before the vault had `awaiting` shows it as `[]`.
 - A system can't be removed once it has uploaded, or while another's backup names it (409 `in_use`).
   Any other gets 409 `restore_open` while a restore is open.
 - A system can only upload its own backups, and staff do everything else. Whoever has a system's key

@@ -48,16 +48,16 @@ is done once.
 | `POST /systems` `{"name"}` | Registers a system, and shows its `key` once |
 | `GET /systems` | Lists the systems, and how many backups each has |
 | `POST /systems/NAME/key` | Replaces its key |
-| `DELETE /systems/NAME` | Removes one that has never uploaded, and that no backup names |
+| `DELETE /systems/NAME` | Removes one that has never uploaded, and that no backup names, unless a restore is open |
 | `POST /systems/NAME/backups?sent=…&received=…` | Stores the body as its next backup. Each list is like `stockroom:12,payroll:3`, or empty. Counts are running totals, and one that's left out is 0. After a restore, add `&restore=N`, the last that had finished when the backup was taken. Unless that's the last finished one, it's 409 `wrong_restore` |
 | `GET /systems/NAME/backups?limit=…&from=…` | Lists its backups, newest first, and whether each is `damaged` or `undone`. Pass a page's `next` as `from` |
 | `GET /systems/NAME/backups/NUMBER` | Downloads one |
 | `POST /systems/NAME/backups/NUMBER/damaged` | Marks it damaged, for good |
-| `GET /recovery-set` | Gives the `members`, the ranges to `resend`, and the newer backups that were `stepped_over`. If there's no set, it's 409 `no_recovery_set`, with the `system` that ran out of backups |
-| `POST /restores` `{"at_most"}` | Opens a restore, on the newest set in which no named system's backup has a higher number. The limits are optional. It gives the restore's `number` and `status`, and its set as `/recovery-set` does. Until it ends, pruning, registering and opening another get 409 `restore_open`, with its `number` |
+| `GET /recovery-set` | Gives the `members`, the systems that are `awaiting` their first backup, the ranges to `resend`, and the newer backups that were `stepped_over`. If there's no set, it's 409 `no_recovery_set`, with the `system` that ran out of backups |
+| `POST /restores` `{"at_most"}` | Opens a restore, on the newest set in which no named system's backup has a higher number. The limits are optional. It gives the restore's `number` and `status`, and its set as `/recovery-set` does. Until it ends, pruning, registering, removing an unused system and opening another get 409 `restore_open`, with its `number` |
 | `GET /restores` | Lists the `restores`, newest first, with each one's `number` and `status` |
-| `GET /restores/N` | Shows one. If it's open and marks have left it no set, it's 409 `no_recovery_set`. A finished one has its `resend`, and each member's `system` and `number` |
-| `POST /restores/N/finish` `{"members"}` | Undoes every backup that's newer than its system's member. It's 409 `set_changed` unless `members` is exactly its set, and 409 `not_open` if it has ended |
+| `GET /restores/N` | Shows one. If it's open and marks have left it no set, it's 409 `no_recovery_set`. A finished one has its `resend` and `awaiting`, and each member's `system` and `number` |
+| `POST /restores/N/finish` `{"members"}` | Undoes every backup that's newer than its system's member, or whose system is in its `awaiting`. It's 409 `set_changed` unless `members` is exactly its members, and 409 `not_open` if it has ended |
 | `POST /restores/N/cancel` | Ends it, and changes nothing else. It's 409 `not_open` if it has ended |
 | `POST /prune` `{"keep_older", "undone"}` | Removes the damaged and older backups that `keep_older` doesn't keep (see Pruning). It lists up to 1,000 as `removed`, so repeat it while `more` is true. If a member's file is bad, it's 409 `member_unreadable`, with that `system` and `number` |
 
@@ -70,7 +70,7 @@ is done once.
    may have stepped back too. A mark is for good, so don't go by a 503 or a broken download alone. A
    busy server can cause those too. If no set is left, cancel the restore, and open one with other
    limits.
-3. Restore every member.
+3. Restore every member. A system in `awaiting` has nothing to restore (see Systems that are awaiting).
 4. **Finish the restore before the systems start again,** naming the backups that you restored, as in
    `{"members": {"purchasing": 2, "stockroom": 4}}`. If that gets `set_changed`, they aren't its set, as
    when a member has been marked, so go back to step 2. Finishing undoes every newer backup, for good.
@@ -89,6 +89,23 @@ Here is a restore of the example above, after which purchasing backs up again:
     call "$STAFF" /restores --json '{}'
     call "$STAFF" /restores/1/finish --json '{"members": {"purchasing": 1, "stockroom": 1}}'
     call "$PURCHASING" '/systems/purchasing/backups?sent=stockroom:13&received=&restore=1' --data-binary Thursday
+
+### Systems that are awaiting
+**A system in `awaiting` has no backup in the set, so the vault can't bring back any of its data.** It's
+registered, but had never had an upload accepted. The others get their set without it, and it isn't named
+when you finish. A limit for it has no effect.
+
+The set assumes that it starts again having sent and received nothing. So if it had exchanged any
+messages, set it up afresh, with its counts at 0. Either way, give it `restore=N` like the rest. All that
+the members had sent it is in `resend`, from message 1. A backup that has received from it is stepped
+over, since it remembers messages that the system won't have sent. If that goes for all of a system's
+backups, there's no set, and the 409 names the awaiting one as `sender`. **So have a new system back up
+before it sends anything,** and regularly from then on.
+
+From its first accepted upload, `/recovery-set` needs it like any other system, even if that backup is
+later marked, undone or pruned. A restore that's already open keeps it in `awaiting`, and lists its
+uploads as `stepped_over`. Finishing undoes those, and there's then no set until it backs up again. To
+restore from one of them, cancel the restore and open another.
 
 ## A drill
 1. Leave the systems running, and open a restore. Their uploads go on as usual, with the same `restore`
@@ -132,13 +149,17 @@ by it.** A download checks them all.
 The proofs take the store's tables and the server library on trust, and cover the calls that return.
 
 **The set**
-- A set has one stored backup for every system, which is neither damaged nor undone, and none has
-  received more from another than that other has sent.
+- A set has one stored backup for every system that isn't awaiting, which is neither damaged nor undone.
+  None has received more from another than that other has sent, or anything from an awaiting system.
+- Each registered system is in `awaiting` if it has never uploaded, and otherwise in `members`. None is
+  in both, and no route makes a system awaiting again.
+- Registering a system leaves a set that was there, with the same members.
 - If any such set exists, one is found, and no other has a newer backup for any system. That rests on
   counts never shrinking among a system's sound backups, which is proved of every route.
 - The JSON from `/recovery-set` has just that set's members, each with its stored counts, size, hash
-  and download path. Its ranges cover just the messages that were sent and not received, each once.
-  `stepped_over` has every sound backup that's newer than its system's member, and no other.
+  and download path. Its ranges cover just the messages that were sent and not received, each once, and
+  an awaiting system has received none. `stepped_over` has every sound backup that's newer than its
+  system's member, and no other.
 - If there's no set, the reply is 409. The `system` that it names has no sound backup, or else
   each one has received more than the `sender` had sent, once that had stepped back only where a
   message forced it to. The wording of `message` isn't checked.
@@ -146,16 +167,18 @@ The proofs take the store's tables and the server library on trust, and cover th
 **Restores**
 - A restore opens just when its limits name registered systems, no other is open, and some set fits.
 - While it's open, its reply has the newest set that its limits allow among the backups there at its
-  opening, with the same promises as above for the members, the ranges and `stepped_over`. If there's
-  none, the reply is 409. Which `system` that names is only tested.
+  opening, with the same promises as above for the members, the ranges and `stepped_over`. Its `awaiting`
+  is the systems that had never uploaded at its opening, whose sound backups are all stepped over. If
+  there's no set, the reply is 409. Which `system` that names is only tested.
 - While it's open, no route changes its limits or removes a backup, and its set never gets newer for
   any system. That last rests on the list of systems staying the same, which is checked on every change.
-- It finishes just when it's open and the request names exactly its set. That undoes each backup that's
-  newer than its system's member, and no other, and records the members and their exact ranges.
+- It finishes just when it's open and the request names exactly its members. That undoes each backup
+  that's newer than its system's member or whose system is in its `awaiting`, and no other. It records
+  the members, `awaiting` and the exact ranges, with each registered system in just one of those lists.
   Otherwise nothing changes. Canceling changes only that restore.
 - Only finishing undoes a backup. No route brings one back, or changes a restore that has ended.
-- Every stored backup that's newer than a finished restore's member, and whose upload gave an earlier
-  `restore`, is undone. So it's in no set.
+- Every stored backup that's newer than a finished restore's member, or whose system was awaiting there,
+  is undone if its upload gave an earlier `restore`. So it's in no set.
 
 **Uploads, downloads and marks**
 - The vault's own checks accept a system's upload just when both lists are well formed and name only
@@ -213,6 +236,7 @@ Only tested:
 - That no reply of the running server tells an outsider about a system's backups (src/privacy.tests,
   which finds the routes by itself).
 - That one system can't crowd out the others or staff (src/crowding.tests, test/crowding.py).
+- That a system stays awaiting when its upload is refused (src/awaiting.tests).
 - Which error a refusal gives, the lists of systems, backups and restores, the order of `stepped_over`
   and `removed`, quotas, the size limit and idempotency keys.
 

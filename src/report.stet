@@ -14,8 +14,8 @@ pub fn add_routes(edit router: http.Router<Text>) {
   router.with(http.Options { slow: :finish }, group => group.read("GET /recovery-set", show))
 }
 
-// `stepped_over` is the sound backups that are newer than their system's member. Finishing a
-// restore undoes them.
+// `stepped_over` is the sound backups that are newer than their system's member, or whose system is
+// awaiting in a restore. Finishing a restore undoes them.
 pub data Report is Json {
   members: List<BackupView>,
   awaiting: List<Text>,
