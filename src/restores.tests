@@ -184,12 +184,16 @@ test "pruning and registering go on once the restore has ended, and keys can be 
 }
 
 test "of two restores, a pruning and a registration at once, none spoils another" {
+  head_start = each(0ms, 1s)  // Pruning has files to open first, so it needs one to win.
   with_server(() => {
     _ = set_up_orders()
     earlier = `{"at_most":{"purchasing":2}}`
     [first, second, pruned, registered] = simulate(only: [], () => {
       tasks.map_index(4, at => match at {
-        0 | 1 => open_restore(earlier)
+        0 | 1 => {
+          wait(head_start)
+          open_restore(earlier)
+        }
         2 => scene.prune(0)
         else => scene.try_register("payroll")
       })
