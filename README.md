@@ -146,23 +146,28 @@ and reads only the first 64 KiB of a member's, so **bytes that were changed in p
 by it.** A download checks them all.
 
 ## What's proved, and what isn't
-The proofs take the store's tables and the server library on trust, and cover the calls that return.
+**The proofs are about the vault's records, and not the files on its disk.** A backup is sound if it's
+neither marked damaged nor undone, even if its file has changed or gone. So a set can have a member
+that won't download. The vault also takes each system's word for its counts and its `restore`, and
+never looks inside a backup.
+
+The proofs take Stet's store and server library on trust. They say that an answer is right, and not
+that a request can't time out or crash.
 
 **The set**
-- A set has one stored backup for every system that isn't awaiting, which is neither damaged nor undone.
-  None has received more from another than that other has sent, or anything from an awaiting system.
-- Each registered system is in `awaiting` if it has never uploaded, and otherwise in `members`. None is
-  in both, and no route makes a system awaiting again.
-- Registering a system leaves a set that was there, with the same members.
-- If any such set exists, one is found, and no other has a newer backup for any system. That rests on
-  counts never shrinking among a system's sound backups, which is proved of every route.
+- A set has one sound backup for every system that isn't awaiting. None has received more from another
+  than that other has sent, or anything from an awaiting system.
+- If any such set exists, one is found, and no other has a newer backup for any system.
+- Each registered system is in exactly one of `members` and `awaiting`. A new system is awaiting, and
+  once it has had an upload accepted, it never is again. That it stays awaiting until then is only tested.
+- Registering a system never takes the set away, or changes its members.
 - The JSON from `/recovery-set` has just that set's members, each with its stored counts, size, hash
   and download path. Its ranges cover just the messages that were sent and not received, each once, and
   an awaiting system has received none. `stepped_over` has every sound backup that's newer than its
   system's member, and no other.
-- If there's no set, the reply is 409. The `system` that it names has no sound backup, or else
-  each one has received more than the `sender` had sent, once that had stepped back only where a
-  message forced it to. The wording of `message` isn't checked.
+- If there's no set, the reply is 409, and names a `system` that really ran out. Either it has no sound
+  backup, or each one has received more than the `sender` had sent, in the backup that the sender was
+  forced back to. An awaiting sender counts as having sent nothing. The wording of `message` isn't checked.
 
 **Restores**
 - A restore opens just when its limits name registered systems, no other is open, and some set fits.
@@ -171,14 +176,14 @@ The proofs take the store's tables and the server library on trust, and cover th
   is the systems that had never uploaded at its opening, whose sound backups are all stepped over. If
   there's no set, the reply is 409. Which `system` that names is only tested.
 - While it's open, no route changes its limits or removes a backup, and its set never gets newer for
-  any system. That last rests on the list of systems staying the same, which is checked on every change.
+  any system. That relies on no system coming or going meanwhile, which is checked on every change.
 - It finishes just when it's open and the request names exactly its members. That undoes each backup
   that's newer than its system's member or whose system is in its `awaiting`, and no other. It records
   the members, `awaiting` and the exact ranges, with each registered system in just one of those lists.
   Otherwise nothing changes. Canceling changes only that restore.
 - Only finishing undoes a backup. No route brings one back, or changes a restore that has ended.
-- Every stored backup that's newer than a finished restore's member, or whose system was awaiting there,
-  is undone if its upload gave an earlier `restore`. So it's in no set.
+- A backup that's newer than a finished restore's member, or whose system was awaiting there, can be
+  in a set only if its upload said that it was taken after that restore.
 
 **Uploads, downloads and marks**
 - The vault's own checks accept a system's upload just when both lists are well formed and name only
@@ -193,20 +198,22 @@ The proofs take the store's tables and the server library on trust, and cover th
 - Registering a system, replacing its key or removing it leaves every backup as it was.
 
 **Pruning**
-- Whichever `keep_older` backups or fewer are marked afterwards, any set that they would have left
-  without the pruning is still there, or a newer one is. So the newest set is the same.
+- After pruning with `keep_older` K, marking any K backups or fewer gives the same newest set as
+  without the pruning. That doesn't go for a restore with limits, which may need a backup that was pruned.
 - The steps back are the ones described under Pruning, and stop early only if no system can go back.
 - It removes each sound backup that's older than its system's backup at the end of the last step,
   and has at least `keep_older` sound ones between it and the member. It removes the damaged ones
-  too, except, with `keep_older` 1 or more, the newest of a system that has no sound one. It removes
-  all of those, or else 1,000, and nothing else. `removed` lists just what went, and `more` is true
-  just when some are left.
+  too, except, with `keep_older` 1 or more, the newest of a system that has no sound one. One request
+  removes all of those, up to 1,000, and nothing else. `removed` lists just what went, and `more` is
+  true just when some are left.
 - An undone backup counts as damaged there just when it's marked, or the request has `"undone": true`.
   Otherwise it stays.
-- With `keep_older` 1 or more, a system that had a backup still has one.
+- With `keep_older` 1 or more, a system that had a backup still has one on record. That may be a damaged
+  one whose file has gone, while an older damaged one that could still be read is removed.
 - It goes ahead just when no restore is open and every current member's file was found readable.
   Otherwise nothing changes, and a 409 names the open restore, or else the set's first member that
-  wasn't. Finding out whether a file is readable is only tested.
+  wasn't. Finding out whether a file is readable is only tested, and one that was uploaded during the
+  request may be taken as readable without being opened.
 - No route removes a member of the current set.
 
 **Who may read**
@@ -221,7 +228,9 @@ mark or remove them, manage keys, or open and end restores; a system that's in u
 no system comes or goes while a restore is open.
 
 Only tested:
-- That a token or a key signs in the right caller, and that a path or a query reaches its handler.
+- That a token or a key signs in the right caller, and that a request's path, query and JSON reach its
+  handler as they were sent.
+- That staff can register a system or remove an unused one, and that a replaced key stops working.
 - That each handler runs its proved code on the latest saved data, and sends its answer.
 - That an accepted backup comes back byte for byte after crashes and disk faults, and that a download
   fails if its file has changed or gone (src/disk_damage.tests).
@@ -236,12 +245,10 @@ Only tested:
 - That no reply of the running server tells an outsider about a system's backups (src/privacy.tests,
   which finds the routes by itself).
 - That one system can't crowd out the others or staff (src/crowding.tests, test/crowding.py).
-- That a system stays awaiting when its upload is refused (src/awaiting.tests).
 - Which error a refusal gives, the lists of systems, backups and restores, the order of `stepped_over`
   and `removed`, quotas, the size limit and idempotency keys.
 
-src/model.tests compares the running server with a model that tries every combination. The vault
-takes each system's word for its counts and its `restore`, and never looks inside a backup.
+src/model.tests compares the running server with a model that tries every combination.
 
 ## Limits
 50 systems, 2,000 backups each, and 1 TiB for one backup. On four cores, the fullest vault
