@@ -55,3 +55,53 @@ store starts up. But each could hurt. The worst come first.
 Two gaps that the owner has already settled are still there. A late repeat of Monday's upload, with the
 same counts, is newer than Friday's, which `keep_older` 0 then removes. And if a real restore is
 canceled instead of finished, a backup from the lost history can get into a later set.
+
+## 2027-01-07, again, at 0ef9dee
+**No bug found.** The review above went through the rules, so this one looked at the vault's disk, its
+machine's limits, and large or long transfers. It ran against the built server, except where it says
+"simulated".
+
+### What was tried
+- 200 uploads of 80 MiB at once from 50 systems, while pruning ran, and then all 200 downloads at once.
+  A chunked backup of 20 GiB, checked by pruning, downloaded, and resumed near its end. Every hash matched.
+- An upload that took 30 hours, with hourly pruning and a later power loss. The clock set back 100 days
+  and forward 1,000, and a full disk. These were simulated.
+- 500 random ranges of a download, a proxy's headers, HTTP/1.0, trailers and half-closed connections.
+  Resumed, gzipped and multipart uploads are refused, and not stored as backups.
+- Kills during uploads and pruning, and SIGTERM during an upload. None left a stray file.
+- A quota lowered below what's stored, and a vault that had filled its memory. Staff could still
+  download, mark, restore and prune.
+- `DATA/blobs` gone, empty or linked, `DATA` replaced while in use or by an older copy, and few open files.
+- A nearly full vault with 300 finished restores behind it. The set took 0.6 s, pruning 1 s, and removing
+  an unused system 0.2 s. With 40 requests for the set at once, one took 11 s, and 3 of 120 got 429.
+- Repeats after a mark, a pruning or a cancel, and two staff with the same idempotency key. Names such
+  as `-`, `null` and `key`, names that begin with another, and a page's `next` after its backup was pruned.
+
+### For the owner to decide
+The seven gaps above still stand. These follow the rules as written too, so they aren't counted as bugs.
+The worst come first.
+
+1. **`DATA_THERE` doesn't notice that the backups' own disk is missing.** Payroll has backups 1 to 3.
+   `DATA/blobs` is swapped for an empty folder, as if its disk hadn't mounted. The vault starts with
+   `DATA_THERE=1`, logs nothing about it, and accepts backups 4 and 5. Pruning was refused until those
+   came, but `keep_older` 1 now removes 1 to 3. With the real folder back, nothing downloads: 1 to 3 get
+   404, and 4 and 5 get 503. Copying in the other folder's files brings back 4 and 5, but README.md's
+   steps would have staff mark them. It's the same with a link and `MORE_DATA`. Should it refuse to start?
+2. **A few bad uploads let routine pruning delete every good backup.** Payroll has 30 good backups.
+   Its key then uploads four of one byte each, with the same counts, as an infected system could in a
+   second. `keep_older` 3 removes all 30, and a restore with a limit of 30 gets 409. That's gap 6 above
+   at its worst, since going back to before an infection is what limits are for. Should pruning also
+   keep backups for a minimum time?
+3. **Pruning blames a good file when the vault runs out of open files.** With a limit of 1,024, and 188
+   uploads open, it got 409 `member_unreadable`, which says to put the file back or mark it damaged. That
+   backup downloaded straight afterwards, and a mark is for good. README.md asks for 8,192, at which this
+   didn't happen, but only warns of 503s.
+4. **`/healthz` says `ok` while nothing can be saved.** `DATA` was replaced by a copy while the vault ran.
+   Uploads and a mark got 503, and an upload still did 12 s later, but `/healthz` got 200 each time.
+5. **An older copy of `DATA` forgets a finished restore.** The backup that it undid is the member again,
+   and the system's honest `restore=1` gets `wrong_restore`. README.md has no steps for that.
+6. **`curl -C -` can't resume a download,** which may be 1 TiB. A `Range` only works along with an
+   `If-Range` that has the download's `ETag`, and README.md doesn't say so.
+
+On a simulated disk that refused every write, opening a restore, marking and pruning got 507, while the
+set and its downloads still worked. A real full disk wasn't tried.
