@@ -1,11 +1,7 @@
 # Notes
 
 ## Open questions about the spec
-- **What if an awaiting system has already exchanged messages?** The ticket says that the others get
-  their set without it. But it has no backup, so it would come back having sent and received nothing,
-  and rules 1 and 5 still apply. So a backup that has received from it is stepped over, even if that
-  leaves no set, and all that a member has sent it is to be resent. To avoid that, have a new system
-  back up before it sends anything.
+None.
 
 ## Rules that must always hold
 1. In a recovery set, no system remembers a message that another never sent.
@@ -32,6 +28,8 @@
 15. Registering a system never takes the set away, or changes its members.
 16. In every set that we're shown, each system that was registered at the time is in exactly one of
     `members` and `awaiting`.
+17. An awaiting system counts as having sent and received nothing. So a backup that has received from
+    it is stepped over, even if that leaves no set, and all that a member has sent it is to be resent.
 
 ## Other rules
 - "Newest" means the last to be accepted, so a system should send one backup at a time. A slow or
