@@ -2,8 +2,8 @@
 import json
 import tasks
 import server/scenarios {
-  Reply, TestClient, kill, read_file_bytes, remove_file, set_disk_fault, start, stored_rows, wait,
-  write_file,
+  Reply, TestClient, anonymous, kill, read_file_bytes, remove_file, set_disk_fault, start,
+  start_command, stored_rows, wait, write_file,
 }
 import ./main
 import ./scene {
@@ -319,5 +319,53 @@ test "if a member's disk hangs, pruning times out and removes nothing" {
     )
 
     expect reply.status() == 503 and count_stored() == 2
+  })
+}
+
+// Whether a vault that's started with this setting exits, and blames the backups' folder.
+fn refuses_to_start(setting: Str) -> Bool {
+  vault = start_command(setting)
+  if vault.wait_for_exit(1m) is some(code) {
+    expect code == 2 and vault.stderr().contains("data/blobs") and vault.stdout() == ""
+    return true
+  }
+
+  expect anonymous().get("/healthz").status() == 200
+  vault.signal(:term)
+  expect vault.wait_for_exit(1m) == 0
+  false
+}
+
+// Of payroll's backups, 1 is marked and 3 is undone, and they're on record like any other.
+test "DATA_THERE stops the vault just when it has backups on record, and none of their files" {
+  is_lost = List.filled_by(each(0..4), _ => each(false, true))
+  stray = each("", "lost+found/{"a".repeat(32)}", "{"a".repeat(32)}/notes", "z".repeat(32), "cafe")
+  with_server(() => {
+    payroll = register("payroll")
+    backups = is_lost.map(_ => store(payroll, "contents"))
+    if backups.size == 3 {
+      expect scene.open_restore(`{"at_most":{"payroll":2}}`).status() == 201
+      expect scene.finish_restore(1, `{"payroll":2}`).status() == 200
+    }
+
+    if backups.size > 0 { expect mark_damaged("payroll", 1).status() == 200 }
+    listed = staff().get("/systems/payroll/backups").body
+    kill()
+
+    for at, backup in backups {
+      if is_lost[at] { remove_file(backup.file) }
+    }
+
+    if stray != "" { write_file("data/blobs/{stray}", "this isn't a backup") }
+    for setting in ["DATA_THERE=1", "DATA_THERE=true"] {
+      expect refuses_to_start(setting) == (is_lost.has(true) and not is_lost.has(false))
+    }
+
+    expect not refuses_to_start("DATA_THERE=0")
+    start([])
+    expect staff().get("/systems/payroll/backups").body == listed
+    for at, backup in backups {
+      expect staff().get(backup.download).status() == if is_lost[at] { 503 } else { 200 }
+    }
   })
 }
