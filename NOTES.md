@@ -30,8 +30,11 @@ None.
     `members` and `awaiting`.
 17. An awaiting system counts as having sent and received nothing. So a backup that has received from
     it is stepped over, even if that leaves no set, and all that a member has sent it is to be resent.
+18. With `DATA_THERE=1`, the vault doesn't start if it has a backup on record and `DATA/blobs` is missing
+    or holds no backup files. It serves nothing, and every record stays.
 
 ## Other rules
+- `DATA_THERE` knows a backup file by the form of its name, so another vault's would pass.
 - "Newest" means the last to be accepted, so a system should send one backup at a time. A slow or
   repeated upload of Monday's that lands after Friday's, with the same counts, is the newest. Numbers
   start at 1 and aren't used again. Limits and undoing go by numbers too, so restoring that Monday's

@@ -16,8 +16,13 @@ to resend. NOTES.md has the rules and the open questions.
 | `STAFF_TOKENS` | required | Recovery staff, as `name:token,name:token` |
 | `HOST`, `PORT` | 127.0.0.1, 8080 | It speaks plain HTTP, so put a TLS proxy in front |
 | `DATA` | `data` | The folder for its records and the backups, which it doesn't encrypt |
-| `DATA_THERE` | | Set it to 1 after the first start. Otherwise a wrong or unmounted `DATA` starts an empty vault |
+| `DATA_THERE` | | Set it to 1 after the first start. Otherwise a wrong or unmounted `DATA` starts an empty vault, and a missing `DATA/blobs` goes unnoticed |
 | `SYSTEM_QUOTA` | `1TiB` | How much each system may store. Allow for all that pruning keeps, and for the uploads until the next pruning |
+
+With `DATA_THERE=1`, if any backup is on record but `DATA/blobs` is missing or holds no backup files, the
+vault exits with 2 and names that folder. Mount its disk and start again, or if the disk is really lost,
+start without the setting. **It checks only at the start, and not for single files,** so one backup file
+is enough to pass. Once a vault has taken an upload without its disk, it no longer notices that it's gone.
 
 Register two systems, and back them up. The stockroom's second backup has 12 orders from purchasing,
 whose only backup has sent 10:
@@ -234,6 +239,8 @@ Only tested:
 - That each handler runs its proved code on the latest saved data, and sends its answer.
 - That an accepted backup comes back byte for byte after crashes and disk faults, and that a download
   fails if its file has changed or gone (src/disk_damage.tests).
+- That `DATA_THERE=1` stops a vault that has none of its backups' files (src/disk_damage.tests,
+  test/lost_disk.py). That leans on how Stet's library names its files (src/backup_disk.stet).
 - That pruning notices a member's file that's missing, can't be opened or has the wrong length, even if
   the set moves meanwhile, and names the first by system name (src/disk_damage.tests,
   test/large_backup.py). That steady uploads don't keep it waiting (test/busy_pruning.py). The check of

@@ -9,6 +9,7 @@ import server/config
 import server/http
 import server/saved_state
 import ./access
+import ./backup_disk
 import ./backups
 import ./privacy
 import ./pruning
@@ -41,6 +42,7 @@ fn main() {
   port = settings.port("PORT") else 8080
   staff = config.tokens_from_env("STAFF_TOKENS")
   quota = settings.size("SYSTEM_QUOTA", :decimal, min: 1, max: 1 << 50, unit: 1) else default_quota
+  is_data_there = settings.bool("DATA_THERE") else false
   files = attachments.Options { max_bytes_per_owner: quota }
   http_config = http.Config {
     max_body: 65_536,
@@ -52,6 +54,8 @@ fn main() {
   // Check the settings first, since opening the data may upgrade it, and that can't be undone.
   http_config.validate(host)
   with saved_state.Store = database.open(saved_state.Options { files }) {
+    if is_data_there { backup_disk.check_is_there() }
+
     cores.each(config.core_count(port), _ => {
       http.serve(
         host,
