@@ -1,6 +1,6 @@
 import tasks
 import server/attachments
-import server/scenarios { anonymous, becomes_true, count_files_containing }
+import server/scenarios { anonymous, becomes_true, count_files_containing, wait }
 import ./counts { Counts }
 import ./main
 import ./scene {
@@ -156,6 +156,47 @@ test "a system with only damaged and undone backups keeps the newest that could 
     reply = scene.prune_undone(1)
     expect named_in(reply, "removed") == "payroll 1, payroll 2" and reply.json_at("more") == "false"
     expect scene.undone("payroll") == "payroll 3"
+  })
+}
+
+fn removed_keeping(keep: Int, seconds: Int) -> Text {
+  reply = scene.prune_keeping(keep, seconds)
+  expect reply.status() == 200 and reply.json_at("more") == "false"
+  named_in(reply, "removed")
+}
+
+test "a burst of bad uploads doesn't push out the backups that keep_seconds keeps" with scenarios {
+  with_server(() => {
+    payroll = register("payroll")
+    for _ in 1..=30 { expect upload(payroll, "", "").status() == 201 }
+    for _ in 1..=4 { expect upload(payroll, "", "", "x").status() == 201 }
+    expect removed_keeping(3, 86_400) == ""
+    expect named_in(scene.open_restore(`{"at_most":{"payroll":30}}`), "members") == "payroll 30"
+    expect scene.cancel_restore(1).status() == 200
+
+    expect mark_damaged("payroll", 5).status() == 200
+    expect removed_keeping(3, 86_400) == "payroll 5"
+
+    wait(48h)
+    others = List.filled_by(30, at => at + 1).filter(number => number != 5)
+    expect removed_keeping(3, 86_400) == others.map(number => "payroll {number}").join(", ")
+  })
+}
+
+test "keep_seconds is any whole number from 0 up, and may be left out" with scenarios {
+  with_server(() => {
+    payroll = register("payroll")
+    for _ in 1..=2 { expect upload(payroll, "", "").status() == 201 }
+    wait(240h)
+    for _ in 3..=6 { expect upload(payroll, "", "").status() == 201 }
+    for seconds in ["-1", "1.5", "null", "true", `"60"`, "[60]"] {
+      expect staff().post("/prune", "\{\"keep_older\":1,\"keep_seconds\":{seconds}}").status()
+        == 400
+    }
+
+    for seconds in [1_000_000_000_000, Int.max_value()] { expect removed_keeping(1, seconds) == "" }
+    expect removed_keeping(1, 604_800) == "payroll 1, payroll 2"
+    expect removed_by_pruning(1) == "payroll 3, payroll 4"
   })
 }
 

@@ -98,6 +98,11 @@ pub fn prune_undone(keep: Int) -> Reply {
   staff().post("/prune", json.object().put("keep_older", keep).put("undone", true).finish())
 }
 
+pub fn prune_keeping(keep: Int, seconds: Int, undone: Bool = false) -> Reply {
+  policy = json.object().put("keep_older", keep).put("keep_seconds", seconds).put("undone", undone)
+  staff().post("/prune", policy.finish())
+}
+
 pub fn open_restore(body: Str = `{}`) -> Reply { staff().post("/restores", body) }
 
 pub fn show_restore(number: Int) -> Reply { staff().get("/restores/{number}") }
