@@ -3,7 +3,7 @@
 // combination of backups.
 import json
 import random
-import server/scenarios { Reply, TestClient, kill, start }
+import server/scenarios { Reply, TestClient, kill, move_clock, start }
 import ./main
 import ./scene {
   chosen, mark_damaged, named_in, prune, refusal, register, staff, staff_setting, upload,
@@ -14,7 +14,13 @@ const names = ["a", "b", "c"]
 // Both are indexed by the other system's position in `names`.
 data Tally { sent: [Int; 3] = [0; 3], received: [Int; 3] = [0; 3] }
 
-data Saved { number: Int, tally: Tally, is_damaged: Bool = false, is_undone: Bool = false }
+data Saved {
+  number: Int,
+  tally: Tally,
+  day: Int = 0,
+  is_damaged: Bool = false,
+  is_undone: Bool = false,
+}
 
 fn Saved.is_sound(self) -> Bool { not @is_damaged and not @is_undone }
 
@@ -178,7 +184,7 @@ fn listed(counts: [Int]) -> Text {
 
 fn contents_of(system: Str, number: Int) -> Text { "backup {number} of {system}" }
 
-fn back_up(edit site: Site, restore: Int = 0) {
+fn back_up(edit site: Site, restore: Int = 0, today: Int = 0) {
   site.uploads += 1
   contents = contents_of(site.client.name, site.uploads)
   (sent, received) = (listed(site.live.sent), listed(site.live.received))
@@ -189,7 +195,7 @@ fn back_up(edit site: Site, restore: Int = 0) {
   }
 
   expect reply.int_at("number") == site.uploads
-  site.saved.push(Saved { number: site.uploads, tally: site.live })
+  site.saved.push(Saved { number: site.uploads, tally: site.live, day: today })
 }
 
 fn mark_any(edit site: Site, edit rng: random.Rng) {
@@ -210,12 +216,23 @@ fn exchange_messages(edit sites: List<Site>, edit rng: random.Rng) {
   }
 }
 
-fn prune_both(edit sites: List<Site>, keep: Int, undone: Bool = false) {
+// The vault's clock moves by whole days, and pruning keeps the backups from the last `days` of
+// them.
+data Recent { days: Int = 0, today: Int = 0 }
+
+// It's half a day short, so that the moments which requests take make no difference.
+fn Recent.seconds(self) -> Int {
+  if @days == 0 { 0 } else { @days * 86_400 - 43_200 }
+}
+
+fn Recent.has(self, saved: Saved) -> Bool { @days > 0 and saved.day > @today - @days }
+
+fn prune_both(edit sites: List<Site>, keep: Int, undone: Bool = false, recent: Recent = Recent {}) {
   best = best_set(sites)
   var last_step = copy best
   for _ in 0..keep { last_step = last_step.map(set => step_back(sites, set)) }
 
-  reply = if undone { scene.prune_undone(keep) } else { prune(keep) }
+  reply = scene.prune_keeping(keep, recent.seconds(), undone)
   expect reply.status() == 200 and reply.json_at("more") == "false"
   var removed = List<Text>()
   for at in 0..3 {
@@ -229,7 +246,7 @@ fn prune_both(edit sites: List<Site>, keep: Int, undone: Bool = false) {
       while sound.count(saved => saved.number < set[at].number) > keep
           and sound[0].number < earliest[at].number {
         oldest = sound.remove(0)
-        sites[at].saved.retain(saved => saved != oldest)
+        if not recent.has(oldest) { sites[at].saved.retain(saved => saved != oldest) }
       }
     }
 
@@ -368,15 +385,25 @@ test "the server agrees with the model through restores" with scenarios {
       if not (is_b_late and at == 1) { back_up(edit site) }
     }
 
+    var today = 0
     for step in 0..60 {
+      if rng.below(8) == 0 {
+        days = [-1, 1, 1, 2][rng.below(4)]
+        move_clock(24h * days)
+        today += days
+      }
+
       exchange_messages(edit sites, edit rng)
       at = rng.below(3)
       match (rng.below(20), restores.is_open) {
         (0..=10, _) if is_b_late and at == 1 and step < 25 => {}
-        (0..=10, _) => back_up(edit sites[at], restores.last_finished)
+        (0..=10, _) => back_up(edit sites[at], restores.last_finished, today)
         (11 | 12, _) => mark_any(edit sites[at], edit rng)
         (13..=15, false) => restores.open(sites, edit rng)
-        (16..=18, false) => prune_both(edit sites, rng.below(3), undone: rng.below(2) == 0)
+        (16..=18, false) => {
+          recent = Recent { days: max(rng.below(5) - 1, 0), today }
+          prune_both(edit sites, rng.below(3), undone: rng.below(2) == 0, recent)
+        }
         (13..=16, true) => restores.finish(edit sites)
         (17, true) => {
           expect scene.cancel_restore(restores.count).status() == 200
