@@ -32,6 +32,7 @@ None.
     it is stepped over, even if that leaves no set, and all that a member has sent it is to be resent.
 18. With `DATA_THERE=1`, the vault doesn't start if it has a backup on record and `DATA/blobs` is missing
     or holds no backup files. It serves nothing, and every record stays.
+19. However much is uploaded, pruning never removes a sound backup that's younger than `keep_seconds`.
 
 ## Other rules
 - `DATA_THERE` knows a backup file by the form of its name, so another vault's would pass.
@@ -74,6 +75,8 @@ None.
   refuse. If its client hangs up before the removal is saved, it may remove nothing.
 - While there's no set, pruning removes only damaged backups, and undone ones if it's asked to. With
   no systems, or only awaiting ones, the set has no members.
+- A backup's age goes by the vault's clock, so setting that forward ages them all. One that's dated in
+  the future is kept by any `keep_seconds` but 0. A `keep_seconds` of 2^63 or more gets 400.
 - Nothing is pruned unless staff ask. At 2,000 backups an upload gets 409 `too_many_backups`, and over
   the quota, 403 `over_quota`.
 - Reading `/recovery-set` doesn't reserve it, as opening a restore does. If uploads move the set on,

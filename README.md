@@ -38,7 +38,7 @@ whose only backup has sent 10:
     call "$STAFF" /recovery-set
     call "$STAFF" /systems/stockroom/backups/1
     call "$STAFF" /systems/stockroom/backups/2/damaged -X POST
-    call "$STAFF" /prune --json '{"keep_older": 3}'
+    call "$STAFF" /prune --json '{"keep_older": 3, "keep_seconds": 2592000}'
 
 The set has backup 1 of each, and says to resend
 `{"from":"purchasing","to":"stockroom","first":5,"last":10}`. To upload a file, use `-X POST -T FILE`.
@@ -64,7 +64,7 @@ is done once.
 | `GET /restores/N` | Shows one. If it's open and marks have left it no set, it's 409 `no_recovery_set`. A finished one has its `resend` and `awaiting`, and each member's `system` and `number` |
 | `POST /restores/N/finish` `{"members"}` | Undoes every backup that's newer than its system's member, or whose system is in its `awaiting`. It's 409 `set_changed` unless `members` is exactly its members, and 409 `not_open` if it has ended |
 | `POST /restores/N/cancel` | Ends it, and changes nothing else. It's 409 `not_open` if it has ended |
-| `POST /prune` `{"keep_older", "undone"}` | Removes the damaged and older backups that `keep_older` doesn't keep (see Pruning). It lists up to 1,000 as `removed`, so repeat it while `more` is true. If a member's file is bad, it's 409 `member_unreadable`, with that `system` and `number` |
+| `POST /prune` `{"keep_older", "keep_seconds", "undone"}` | Removes the damaged and older backups that `keep_older` and `keep_seconds` don't keep (see Pruning). It lists up to 1,000 as `removed`, so repeat it while `more` is true. If a member's file is bad, it's 409 `member_unreadable`, with that `system` and `number` |
 
 ## Recovering
 1. Stop the systems, and open a restore with `POST /restores`. Send `{}` for the newest set. To go back
@@ -131,12 +131,23 @@ so. Pruning keeps each system's backup at the end of the last step, and all its 
 A sound backup is one that's neither damaged nor undone. It also keeps the last K sound ones before each
 member, even if they fit no set.
 
+**Set `keep_seconds` to longer than an infection could go unnoticed,** plus the time between backups and
+the time that you'd need to open a restore. The example's 2592000 is 30 days. Without it, a system that
+uploads a few bad backups pushes out all its good ones. With it, pruning also keeps each sound backup
+whose `uploaded_at` is later than that many seconds ago, and those don't make `more` true. Damaged and
+undone backups get no such protection. The default, 0, keeps nothing extra. Each system's uploads in that
+time have to fit in its quota and its 2,000 backups, which is 83 days of hourly ones.
+
+**A restore may still need an older backup.** The last one from before an infection may be older than
+`keep_seconds`. Or it may be kept, but agree only with another system's backup that wasn't. So leave a
+wide margin, and stop pruning as soon as you suspect an infection.
+
 Damaged backups go. But with K of 1 or more, a system that has no sound backup keeps its newest
 damaged one, which may be worth salvaging. That one doesn't make `more` true.
 
 An undone backup stays unless it's also marked. With `"undone": true`, they're all treated as damaged.
 
-**That can take much more disk than K + 1 backups each.** If the stockroom backs up hourly and hears
+**`keep_older` can take much more disk than K + 1 backups each.** If the stockroom backs up hourly and hears
 from purchasing, which backs up daily, each step takes it back about 24. So `keep_older` 3 keeps 4 of
 purchasing's backups and about 73 of the stockroom's, and up to 24 more that are newer than the set.
 If systems send both ways and their backups seldom agree, one step can go back to their first backups,

@@ -137,8 +137,8 @@ fn upload(
       claim if fails {
         accept failed _
       } else {
-        accept.calls.size == 1 and any accept(_, _, _, _, stored, _) returned reply {
-          identical(stored, file) and identical(reply, result)
+        accept.calls.size == 1 and any accept(_, _, _, _, stored, now) returned reply {
+          identical(stored, file) and now == tx.now and identical(reply, result)
         }
       }
 
@@ -195,6 +195,7 @@ pub fn accept(
       and state.backups.row((name, system.last_number)) is some(row)
       and identical(row.counts.value, counts)
       and identical(row.file, file)
+      and row.uploaded_at == now
       and row.restore == restore
       and not row.is_damaged
       and result.status == 201

@@ -28,8 +28,11 @@ pub fn add_routes(edit router: http.Router<Text>) {
 // How many backups may turn out to be damaged, with recovery no worse off for the pruning.
 type Keep = Int where it >= 0
 
-// With `undone`, the undone backups are treated as damaged. Without it, they stay unless marked.
-data Policy is Json { keep_older: Keep, undone: Bool = false }
+type Seconds = Int where it >= 0
+
+// A sound backup stays for `keep_seconds`, however many are uploaded after it. With `undone`, the
+// undone backups are treated as damaged. Without it, they stay unless marked.
+data Policy is Json { keep_older: Keep, keep_seconds: Seconds = 0, undone: Bool = false }
 
 data Pruned is Json { removed: List<BackupId>, more: Bool }
 
@@ -47,7 +50,7 @@ fn inspect_and_prune(
   request: Request,
   policy: Policy,
 ) -> Response {
-  claim before reply_for(_, _, given) { given == policy }
+  claim before reply_for(_, _, given, _) { given == policy }
 
   // Each time around opens a backup that was there at the start and hadn't been opened yet.
   var files = Inspection(database.state())
@@ -56,11 +59,12 @@ fn inspect_and_prune(
 
     // Even a refusal comes from the write, so that a repeated request gets its first answer.
     return database.write(request, caller, (state, tx) => {
+      claim before reply_for(_, _, _, now) { now == (old tx).now }
       claim reply_for.calls.size == 1 and any reply_for returned reply {
         if reply is some(sent) { succeeds and identical(result, sent) } else { fails }
       }
 
-      reply_for(edit state, files, policy) else {
+      reply_for(edit state, files, policy, tx.now) else {
         tx.rollback()
         fail error.conflict(code: "set_moved")
       }
@@ -71,13 +75,13 @@ fn inspect_and_prune(
 }
 
 // It's none if the set has moved on to a backup whose file has yet to be opened.
-fn reply_for(edit state: State, files: Inspection, policy: Policy) -> Response? {
+fn reply_for(edit state: State, files: Inspection, policy: Policy, now: Moment) -> Response? {
   spec current = current_set.of(old state).members()
   spec is_free = (old state).open_restore() is none
 
   // It prunes by the current set, just when no restore is open and every member's file is readable.
-  claim before prune(_, given, asked, limit) {
-    identical(given, current) and asked == policy and limit == 1_000
+  claim before prune(_, given, asked, time, limit) {
+    identical(given, current) and asked == policy and time == now and limit == 1_000
   }
 
   claim if is_free and are_readable(files, current) {
@@ -119,7 +123,7 @@ fn reply_for(edit state: State, files: Inspection, policy: Policy) -> Response? 
     }
   }
 
-  http.json_of(200, prune(edit state, members, policy, batch_size))
+  http.json_of(200, prune(edit state, members, policy, now, batch_size))
 }
 
 fn refusal(member: Member) -> Response {
@@ -133,7 +137,7 @@ fn refusal(member: Member) -> Response {
   }))
 }
 
-fn prune(edit state: State, members: [Member], policy: Policy, limit: Size) -> Pruned {
+fn prune(edit state: State, members: [Member], policy: Policy, now: Moment, limit: Size) -> Pruned {
   proved require are_members(state, members)
   spec keep = policy.keep_older
   spec last_step = fallback.of(old state, members, keep)
@@ -158,6 +162,13 @@ fn prune(edit state: State, members: [Member], policy: Policy, limit: Size) -> P
     }
   }
 
+  // However much was uploaded after it, no sound backup goes while it's young.
+  claim every id: BackupId {
+    if (old state).has_sound(id.system, id.number) and is_young(old state, policy, now, id) {
+      is_stored(state, id)
+    }
+  }
+
   // A sound backup goes only if its system's member is newer, and an undone one only if it's marked
   // or staff asked.
   claim every system: Text, number: Int {
@@ -178,11 +189,11 @@ fn prune(edit state: State, members: [Member], policy: Policy, limit: Size) -> P
     result.removed.has(id) == (is_stored(old state, id) and not is_stored(state, id))
   }
 
-  claim every id in result.removed { is_unneeded(old state, members, last_step, policy, id) }
+  claim every id in result.removed { is_unneeded(old state, members, last_step, policy, now, id) }
 
   // It removes all of those, or else a full batch, and then says that there's more.
   claim result.more == any id: BackupId {
-    is_unneeded(old state, members, last_step, policy, id) and is_stored(state, id)
+    is_unneeded(old state, members, last_step, policy, now, id) and is_stored(state, id)
   }
 
   claim has_no_repeats(result.removed)
@@ -196,12 +207,13 @@ fn prune(edit state: State, members: [Member], policy: Policy, limit: Size) -> P
     }
 
     invariant every id: BackupId {
-      unneeded.has(id) == is_unneeded(state, members[..at], earliest, policy, id)
+      unneeded.has(id) == is_unneeded(state, members[..at], earliest, policy, now, id)
     }
 
     invariant has_no_repeats(unneeded)
 
-    unneeded.append(outdated(state, member, policy.keep_older, earliest[at].backup.number))
+    older = outdated(state, member, policy.keep_older, earliest[at].backup.number)
+    unneeded.append(old_enough(state, older, policy, now))
   }
 
   more = unneeded.size > limit
@@ -210,13 +222,13 @@ fn prune(edit state: State, members: [Member], policy: Policy, limit: Size) -> P
 
   // The first that was cut off is still there to be removed.
   prove if more {
-    is_unneeded(state, members, earliest, policy, all[limit]) and not unneeded.has(all[limit])
+    is_unneeded(state, members, earliest, policy, now, all[limit]) and not unneeded.has(all[limit])
   }
 
   for id in unneeded { state.backups.remove((id.system, id.number)) }
 
-  proof sets_remain(old state, state, members, earliest, policy)
-  proof a_backup_remains(old state, state, members, earliest, policy)
+  proof sets_remain(old state, state, members, earliest, policy, now)
+  proof a_backup_remains(old state, state, members, earliest, policy, now)
   Pruned { removed: unneeded, more }
 }
 
@@ -289,6 +301,21 @@ fn outdated(state: State, member: Member, keep: Keep, earliest: Int) -> List<Bac
   older.map(backup => BackupId { system: member.system, number: backup.number })
 }
 
+fn old_enough(state: State, ids: [BackupId], policy: Policy, now: Moment) -> List<BackupId> {
+  claim every id: BackupId {
+    result.has(id) == (ids.has(id) and not is_young(state, policy, now, id))
+  }
+
+  claim if has_no_repeats(ids) { has_no_repeats(result) }
+
+  ids.filter(id => {
+    row = state.backups.get((id.system, id.number)) else panic("an outdated backup is stored")
+
+    // An age is negative if the clock has been set back, and 0 keeps nothing extra even then.
+    policy.keep_seconds == 0 or (now - row.uploaded_at).seconds() >= policy.keep_seconds
+  })
+}
+
 spec fn are_readable(files: Inspection, members: [Member]) -> Bool {
   every member in members { files.finding(member) is :readable }
 }
@@ -322,11 +349,20 @@ spec fn is_unneeded(
   members: [Member],
   earliest: [Member],
   policy: Policy,
+  now: Moment,
   id: BackupId,
 ) -> Bool {
-  is_scrap(state, policy, id) or any at in 0..min(members.size, earliest.size) {
+  if is_scrap(state, policy, id) { return true }
+  not is_young(state, policy, now, id) and any at in 0..min(members.size, earliest.size) {
     is_outdated(state, members[at], policy.keep_older, earliest[at].backup.number, id)
   }
+}
+
+// It was uploaded later than `keep_seconds` ago, and that isn't 0.
+spec fn is_young(state: State, policy: Policy, now: Moment, id: BackupId) -> Bool {
+  policy.keep_seconds > 0
+    and state.backups.row((id.system, id.number)) is some(row)
+    and row.uploaded_at.micros() > now.micros() - policy.keep_seconds * 1_000_000
 }
 
 spec fn is_scrap(state: State, policy: Policy, id: BackupId) -> Bool {

@@ -236,7 +236,7 @@ test "whatever fails while pruning, the set can still be downloaded" with scenar
 
 fn prune_batch(edit state: State, keep: Keep, limit: Size) -> Pruned {
   members = current_set.of(state).members()
-  prune(edit state, members, Policy { keep_older: keep }, limit)
+  prune(edit state, members, Policy { keep_older: keep }, Moment.epoch(), limit)
 }
 
 test "pruning in batches ends where pruning at once does" {
@@ -261,6 +261,24 @@ test "a damaged backup that's kept as a last resort isn't more to remove" {
   expect not prune_batch(edit state, 1, limit: 2).more
   expect state.backups.all().keys() == [("a", 3), ("b", 3)]
   expect not prune_batch(edit state, 0, limit: 2).more and state.backups.size() == 0
+}
+
+test "a backup is kept until it's exactly keep_seconds old, and isn't more to remove" {
+  var state = State {}
+  now = Moment.from_seconds(1_000)
+  state.systems.insert("a", System { key_hash: "a", last_number: 6 })
+
+  // The clock was set back between some of these.
+  for at, age in [60s - 1ms, 60s, -1h, 60s + 1ms, 0s, 1h] {
+    state.backups.insert(("a", at + 1), Backup { ..backup_with(Counts {}), uploaded_at: now - age })
+  }
+
+  members = current_set.of(state).members()
+  pruned = prune(edit state, members, Policy { keep_older: 0, keep_seconds: 60 }, now, limit: 2)
+  expect pruned.removed.map(id => id.number) == [2, 4] and not pruned.more
+
+  rest = prune(edit state, members, Policy { keep_older: 0 }, now, batch_size)
+  expect rest.removed.map(id => id.number) == [1, 3, 5]
 }
 
 const names = ["a", "b", "c"]

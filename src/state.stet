@@ -213,14 +213,15 @@ spec fn is_after(members: [BackupId], system: Str, number: Int) -> Bool {
   any member in members { member.system == system and member.number < number }
 }
 
-// A stored backup keeps its file, its counts and any mark, and a number that's been used, even by a
-// backup that was pruned, is never given to another. What's undone stays undone.
+// A stored backup keeps its file, counts, time and any mark, and a number that's been used, even by
+// a backup that was pruned, is never given to another. What's undone stays undone.
 pub spec fn State.keeps_history_of(self, before: State) -> Bool {
   (every name: Text, number: Int {
     if @backups.row((name, number)) is some(now) {
       match before.backups.row((name, number)) {
         some(was) => identical(now.file, was.file)
           and identical(now.counts, was.counts)
+          and now.uploaded_at == was.uploaded_at
           and now.restore == was.restore
           and (now.is_damaged or not was.is_damaged)
         none => number > before.last_number_of(name)

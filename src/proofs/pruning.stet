@@ -47,10 +47,11 @@ spec fn is_pruned(
   members: [Member],
   earliest: [Member],
   policy: Policy,
+  now: Moment,
 ) -> Bool {
   identical(after.systems, before.systems) and every id: BackupId {
     identical(after.backups.row((id.system, id.number)), before.backups.row((id.system, id.number)))
-      or (is_unneeded(before, members, earliest, policy, id) and not is_stored(after, id))
+      or (is_unneeded(before, members, earliest, policy, now, id) and not is_stored(after, id))
   }
 }
 
@@ -61,8 +62,9 @@ proof fn sets_remain(
   members: [Member],
   earliest: [Member],
   policy: Policy,
+  now: Moment,
 ) {
-  require is_pruned(before, after, members, earliest, policy)
+  require is_pruned(before, after, members, earliest, policy, now)
   require members.is_empty()
     or (current_set.is_recovery_set(before, members)
       and current_set.is_recovery_set(before, earliest))
@@ -76,7 +78,7 @@ proof fn sets_remain(
         and (members.is_empty() or is_no_newer(earliest, set)) {
       prove every member in set {
         current_set.is_awaiting(before, member.system, Map())
-          or not is_unneeded(before, members, earliest, policy, BackupId {
+          or not is_unneeded(before, members, earliest, policy, now, BackupId {
             system: member.system,
             number: member.backup.number,
           })
@@ -92,8 +94,9 @@ proof fn a_backup_remains(
   members: [Member],
   earliest: [Member],
   policy: Policy,
+  now: Moment,
 ) {
-  require is_pruned(before, after, members, earliest, policy)
+  require is_pruned(before, after, members, earliest, policy, now)
   claim every id: BackupId {
     if policy.keep_older > 0 and is_stored(before, id) {
       any left: BackupId { left.system == id.system and is_stored(after, left) }
@@ -106,7 +109,7 @@ proof fn a_backup_remains(
           any left: BackupId { left.system == id.system and is_stored(after, left) }
         }
       } by {
-        a_sound_one_remains(before, after, members, earliest, policy, other)
+        a_sound_one_remains(before, after, members, earliest, policy, now, other)
       }
     }
   }
@@ -119,9 +122,10 @@ proof fn a_sound_one_remains(
   members: [Member],
   earliest: [Member],
   policy: Policy,
+  now: Moment,
   id: BackupId,
 ) {
-  require is_pruned(before, after, members, earliest, policy)
+  require is_pruned(before, after, members, earliest, policy, now)
   require policy.keep_older > 0, before.has_sound(id.system, id.number)
   decreases Int.max_value() - id.number
   claim any left: BackupId { left.system == id.system and is_stored(after, left) }
@@ -132,7 +136,7 @@ proof fn a_sound_one_remains(
         any left: BackupId { left.system == id.system and is_stored(after, left) }
       }
     } by {
-      a_sound_one_remains(before, after, members, earliest, policy, BackupId {
+      a_sound_one_remains(before, after, members, earliest, policy, now, BackupId {
         system: id.system,
         number: next_sound(before, member, id.number),
       })
