@@ -165,6 +165,20 @@ test "once a member whose file is gone is marked, pruning goes by the set behind
   })
 }
 
+test "pruning leaves a marked backup that still downloads, until there's a sound one" {
+  with_server(() => {
+    payroll = register("payroll")
+    (monday, tuesday) = (store(payroll, "Monday"), store(payroll, "Tuesday"))
+    remove_file(tuesday.file)
+    for number in [1, 2] { expect mark_damaged("payroll", number).status() == 200 }
+    for keep in [3, 1] { expect prune(keep).body == `{"removed":[],"more":false}` }
+    expect staff().get(monday.download).body == "Monday"
+
+    _ = store(payroll, "Wednesday")
+    expect outcome(prune(3)) == "payroll 1, payroll 2"
+  })
+}
+
 fn count_stored() -> Int { stored_rows("backups").size }
 
 type Role = older | member | stepped_over | marked
