@@ -245,7 +245,7 @@ pub spec fn is_sound(state: State, system: Str, backup: Candidate) -> Bool {
     and identical(row.counts, backup.counts)
 }
 
-spec fn has_sound_backup(state: State, system: Str) -> Bool {
+pub spec fn has_sound_backup(state: State, system: Str) -> Bool {
   any number: Int { state.has_sound(system, number) }
 }
 

@@ -239,7 +239,7 @@ fn prune_both(edit sites: List<Site>, keep: Int, undone: Bool = false, recent: R
     stored = copy sites[at].saved
     var sound = stored.filter(saved => saved.is_sound())
     var damaged = stored.filter(saved => saved.is_damaged or (undone and saved.is_undone))
-    if keep >= 1 and sound.is_empty() { _ = damaged.pop() }
+    if keep >= 1 and sound.is_empty() { damaged.clear() }
     sites[at].saved.retain(saved => not damaged.has(saved))
 
     if best is some(set) and last_step is some(earliest) {

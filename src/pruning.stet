@@ -162,6 +162,13 @@ fn prune(edit state: State, members: [Member], policy: Policy, now: Moment, limi
     }
   }
 
+  // Nor does one that has no sound backup lose any, since any might be the last that can be read.
+  claim every id: BackupId {
+    if keep > 0 and is_stored(old state, id) and not current_set.has_sound_backup(old state, id.system) {
+      is_stored(state, id)
+    }
+  }
+
   // However much was uploaded after it, no sound backup goes while it's young.
   claim every id: BackupId {
     if (old state).has_sound(id.system, id.number) and is_young(old state, policy, now, id) {
