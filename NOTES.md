@@ -17,7 +17,8 @@ None.
 8. One system can't crowd out staff or another system by keeping requests open.
 9. After pruning with `keep_older` K, marking any K backups or fewer gives just the set that it would
    have given without that pruning.
-10. Pruning with `keep_older` 1 or more never deletes all that a system has left.
+10. Pruning with `keep_older` 1 or more never deletes all that a system has left, and a system that has no
+    sound backup loses none.
 11. No set ever has a backup from a history that a finished restore undid, however late it's uploaded,
     so long as it gives its `restore` honestly.
 12. While a restore is open, its set never gets newer for any system, and no backup is removed.

@@ -142,8 +142,11 @@ time have to fit in its quota and its 2,000 backups, which is 83 days of hourly 
 `keep_seconds`. Or it may be kept, but agree only with another system's backup that wasn't. So leave a
 wide margin, and stop pruning as soon as you suspect an infection.
 
-Damaged backups go. But with K of 1 or more, a system that has no sound backup keeps its newest
-damaged one, which may be worth salvaging. That one doesn't make `more` true.
+Damaged backups go. But with K of 1 or more, a system that has no sound backup loses nothing, even
+with `"undone": true`, since any of them may be worth salvaging. Those don't make `more` true. If they
+fill its quota or its 2,000 backups, it can't upload. Download what you need, and then prune with
+`{"keep_older": 0, "keep_seconds": 1000000000000, "undone": true}`, which removes every system's damaged
+and undone backups, and no sound one.
 
 An undone backup stays unless it's also marked. With `"undone": true`, they're all treated as damaged.
 
@@ -219,13 +222,13 @@ that a request can't time out or crash.
 - The steps back are the ones described under Pruning, and stop early only if no system can go back.
 - It removes each sound backup that's older than its system's backup at the end of the last step,
   and has at least `keep_older` sound ones between it and the member. It removes the damaged ones
-  too, except, with `keep_older` 1 or more, the newest of a system that has no sound one. One request
+  too, except, with `keep_older` 1 or more, those of a system that has no sound one. One request
   removes all of those, up to 1,000, and nothing else. `removed` lists just what went, and `more` is
   true just when some are left.
 - An undone backup counts as damaged there just when it's marked, or the request has `"undone": true`.
   Otherwise it stays.
-- With `keep_older` 1 or more, a system that had a backup still has one on record. That may be a damaged
-  one whose file has gone, while an older damaged one that could still be read is removed.
+- With `keep_older` 1 or more, a system that had a backup still has one on record, and a system that has
+  no sound backup loses none.
 - It goes ahead just when no restore is open and every current member's file was found readable.
   Otherwise nothing changes, and a 409 names the open restore, or else the set's first member that
   wasn't. Finding out whether a file is readable is only tested, and one that was uploaded during the

@@ -164,7 +164,9 @@ fn prune(edit state: State, members: [Member], policy: Policy, now: Moment, limi
 
   // Nor does one that has no sound backup lose any, since any might be the last that can be read.
   claim every id: BackupId {
-    if keep > 0 and is_stored(old state, id) and not current_set.has_sound_backup(old state, id.system) {
+    if keep > 0
+        and is_stored(old state, id)
+        and not current_set.has_sound_backup(old state, id.system) {
       is_stored(state, id)
     }
   }
@@ -239,48 +241,38 @@ fn prune(edit state: State, members: [Member], policy: Policy, now: Moment, limi
   Pruned { removed: unneeded, more }
 }
 
-// The backups that count as damaged, apart from any that's kept as a last resort.
+// The backups that count as damaged. Unless staff ask to keep nothing, that leaves out a system
+// that has no sound one, since the records don't say which of its backups can still be read.
 fn scrap(state: State, policy: Policy) -> List<BackupId> {
   claim every id: BackupId { result.has(id) == is_scrap(state, policy, id) }
   claim has_no_repeats(result)
 
-  var found = List<BackupId>()
+  var found = List<BackupId>(), with_sound = Set<Text>()
   for row in state.backups.all() {
     invariant every id: BackupId {
       found.has(id)
-        == (is_scrap(state, policy, id) and not _rest.rows_left().has((id.system, id.number)))
+        == (counts_as_damaged(state, policy, id)
+          and not _rest.rows_left().has((id.system, id.number)))
+    }
+
+    invariant every system in with_sound { current_set.has_sound_backup(state, system) }
+    invariant every system: Text, number: Int {
+      if state.has_sound(system, number) {
+        with_sound.has(system) or _rest.rows_left().has((system, number))
+      }
     }
 
     (system, number) = row.key()
-    if not (row.value().is_damaged or (policy.undone and state.is_undone(system, number))) {
-      continue
+    is_undone = state.is_undone(system, number)
+    if row.value().is_damaged or (policy.undone and is_undone) {
+      found.push(BackupId { system, number })
+    } else if not is_undone {
+      with_sound.add(system)
     }
-
-    backup = BackupId { system, number }
-    if policy.keep_older == 0 or has_better(state, policy, backup) { found.push(backup) }
   }
 
+  found.retain(id => policy.keep_older == 0 or with_sound.has(id.system))
   found
-}
-
-// Whether its system has a newer backup that counts as damaged, or any sound one.
-fn has_better(state: State, policy: Policy, id: BackupId) -> Bool {
-  claim result == not is_last_resort(state, policy, id)
-
-  // Each stops at the next, so only one of each system's backups gets to the second loop.
-  for row in state.backups.all().under(id.system).after((id.system, id.number)) {
-    prove is_stored(state, BackupId { system: id.system, number: row.key().1 })
-    if policy.undone or row.value().is_damaged or not state.is_undone(id.system, row.key().1) {
-      return true
-    }
-  }
-
-  for row in state.backups.all().under(id.system) {
-    prove is_stored(state, BackupId { system: id.system, number: row.key().1 })
-    if not row.value().is_damaged and not state.is_undone(id.system, row.key().1) { return true }
-  }
-
-  false
 }
 
 // The sound backups that are older than this member, apart from the newest `keep` of those, and any
@@ -374,17 +366,7 @@ spec fn is_young(state: State, policy: Policy, now: Moment, id: BackupId) -> Boo
 
 spec fn is_scrap(state: State, policy: Policy, id: BackupId) -> Bool {
   counts_as_damaged(state, policy, id)
-    and not (policy.keep_older >= 1 and is_last_resort(state, policy, id))
-}
-
-// Its system has no sound backup, and no newer one that counts as damaged.
-spec fn is_last_resort(state: State, policy: Policy, id: BackupId) -> Bool {
-  every other: BackupId {
-    if other.system == id.system and is_stored(state, other) {
-      not state.has_sound(other.system, other.number)
-        and (other.number <= id.number or not counts_as_damaged(state, policy, other))
-    }
-  }
+    and (policy.keep_older == 0 or current_set.has_sound_backup(state, id.system))
 }
 
 // It's older than the member and than `earliest`, and at least `keep` sound backups lie between it

@@ -99,7 +99,7 @@ test "while there's no set, only damaged backups go" with scenarios {
   })
 }
 
-test "a system with nothing but damaged backups keeps its newest, until it has another"
+test "a system with nothing but damaged backups keeps them all, until it has another"
     with scenarios {
   with_server(() => {
     payroll = register("payroll")
@@ -109,12 +109,12 @@ test "a system with nothing but damaged backups keeps its newest, until it has a
     }
 
     reply = scene.prune(3)
-    expect named_in(reply, "removed") == "payroll 1" and reply.json_at("more") == "false"
+    expect named_in(reply, "removed") == "" and reply.json_at("more") == "false"
     expect staff().get("/systems/payroll/backups/2").body == "Tuesday"
     expect scene.refusal(staff().get("/recovery-set")) == "409 no_recovery_set"
 
     expect upload(payroll, "", "").int_at("number") == 3
-    expect removed_by_pruning(3) == "payroll 2"
+    expect removed_by_pruning(3) == "payroll 1, payroll 2"
   })
 }
 
@@ -143,7 +143,7 @@ test "an undone backup goes once it's marked, however many are kept" with scenar
   })
 }
 
-test "a system with only damaged and undone backups keeps the newest that could go" with scenarios {
+test "a system with only damaged and undone backups keeps them all, even if asked" with scenarios {
   with_server(() => {
     payroll = register("payroll")
     for _ in 1..=3 { expect upload(payroll, "", "").status() == 201 }
@@ -154,8 +154,9 @@ test "a system with only damaged and undone backups keeps the newest that could 
     expect removed_by_pruning(1) == ""
 
     reply = scene.prune_undone(1)
-    expect named_in(reply, "removed") == "payroll 1, payroll 2" and reply.json_at("more") == "false"
-    expect scene.undone("payroll") == "payroll 3"
+    expect named_in(reply, "removed") == "" and reply.json_at("more") == "false"
+    expect scene.undone("payroll") == "payroll 2, payroll 3"
+    expect removed_with_undone(0) == "payroll 1, payroll 2, payroll 3"
   })
 }
 
@@ -248,7 +249,7 @@ test "pruning in batches ends where pruning at once does" {
   expect state.backups.all().keys().map(key => key.1) == [5, 6]
 }
 
-test "a damaged backup that's kept as a last resort isn't more to remove" {
+test "damaged backups that are kept as a last resort aren't more to remove" {
   var state = State {}
   for name in ["a", "b"] {
     state.systems.insert(name, System { key_hash: name, last_number: 3 })
@@ -257,9 +258,13 @@ test "a damaged backup that's kept as a last resort isn't more to remove" {
     }
   }
 
-  expect prune_batch(edit state, 1, limit: 2).more
-  expect not prune_batch(edit state, 1, limit: 2).more
-  expect state.backups.all().keys() == [("a", 3), ("b", 3)]
+  expect state.backups.update(("a", 1), row => row.is_damaged = false)
+  expect prune_batch(edit state, 1, limit: 1).more
+  expect not prune_batch(edit state, 1, limit: 1).more
+  expect state.backups.all().keys() == [("a", 1), ("b", 1), ("b", 2), ("b", 3)]
+
+  expect state.backups.update(("a", 1), row => row.is_damaged = true)
+  expect prune_batch(edit state, 0, limit: 2).more
   expect not prune_batch(edit state, 0, limit: 2).more and state.backups.size() == 0
 }
 

@@ -87,7 +87,7 @@ proof fn sets_remain(
   }
 }
 
-// A system keeps a sound backup, or else its newest.
+// A system keeps a sound backup, or else all that it had.
 proof fn a_backup_remains(
   before: State,
   after: State,
@@ -103,7 +103,6 @@ proof fn a_backup_remains(
     }
   } by {
     if policy.keep_older > 0 and is_stored(before, id) {
-      has_newest(before, id, Int.max_value())
       prove every other: BackupId {
         if other.system == id.system and before.has_sound(other.system, other.number) {
           any left: BackupId { left.system == id.system and is_stored(after, left) }
@@ -155,22 +154,4 @@ spec fn next_sound(state: State, member: Member, after: Int) -> Int {
   }
 
   next_sound(state, member, after + 1)
-}
-
-proof fn has_newest(state: State, id: BackupId, top: Int) {
-  require is_stored(state, id), id.number <= top <= Int.max_value()
-  require every other: BackupId {
-    if other.system == id.system and is_stored(state, other) { other.number <= top }
-  }
-
-  decreases top - id.number
-  claim any newest: BackupId {
-    newest.system == id.system and is_stored(state, newest) and every other: BackupId {
-      if other.system == id.system and is_stored(state, other) { other.number <= newest.number }
-    }
-  }
-
-  if not is_stored(state, BackupId { system: id.system, number: top }) {
-    has_newest(state, id, top - 1)
-  }
 }
