@@ -173,6 +173,30 @@ test "a first backup doesn't get into an open restore, and finishing undoes it" 
   })
 }
 
+test "a system whose uploads a finish undid is awaiting again, until its next" {
+  with_server(() => {
+    (payroll, lab) = (register("payroll"), register("lab"))
+    expect upload(payroll, "", "").status() == 201 and open_restore().status() == 201
+    expect upload(lab, "", "").int_at("number") == 1
+    expect finish_restore(1, `{"payroll":1}`).status() == 200
+    expect report().status() == 200 and chosen() == "payroll 1" and awaiting() == `["lab"]`
+
+    second = open_restore()
+    expect named_in(second, "members") == "payroll 1" and second.json_at("awaiting") == `["lab"]`
+    expect cancel_restore(2).status() == 200
+    expect refusal(staff().delete("/systems/lab")) == "409 in_use"
+
+    expect named_in(scene.prune_undone(1), "removed") == ""
+    expect named_in(scene.prune_undone(0), "removed") == "lab 1" and awaiting() == `["lab"]`
+    expect refusal(staff().delete("/systems/lab")) == "409 in_use"
+
+    expect upload_since(1, lab, "", "").status() == 201
+    expect chosen() == "lab 2, payroll 1" and awaiting() == "[]"
+    expect mark_damaged("lab", 2).status() == 200
+    expect refusal(report()) == "409 no_recovery_set" and report().text_at("system") == "lab"
+  })
+}
+
 test "a drill leaves a first backup alone, and no system is removed until it ends" {
   with_server(() => {
     (lab, _) = (register("lab"), register("typo"))
