@@ -24,13 +24,19 @@ data Saved {
 
 fn Saved.is_sound(self) -> Bool { not @is_damaged and not @is_undone }
 
-data Site { client: TestClient, live: Tally = Tally {}, saved: List<Saved> = [], uploads: Int = 0 }
+data Site {
+  client: TestClient,
+  live: Tally = Tally {},
+  saved: List<Saved> = [],
+  uploads: Int = 0,
+  is_awaiting: Bool = true,
+}
 
-// A system that has never uploaded is awaiting, and could only start again from nothing.
+// A system that's awaiting could only start again from nothing.
 const nothing = Saved { number: 0, tally: Tally {} }
 
 fn Site.choices(self) -> List<Saved> {
-  if @uploads == 0 { [nothing] } else { @saved }
+  if @is_awaiting { [nothing] } else { @saved }
 }
 
 fn consistent_sets(sites: [Site]) -> List<[Saved; 3]> {
@@ -186,6 +192,7 @@ fn contents_of(system: Str, number: Int) -> Text { "backup {number} of {system}"
 
 fn back_up(edit site: Site, restore: Int = 0, today: Int = 0) {
   site.uploads += 1
+  site.is_awaiting = false
   contents = contents_of(site.client.name, site.uploads)
   (sent, received) = (listed(site.live.sent), listed(site.live.received))
   reply = if restore == 0 {
@@ -298,7 +305,7 @@ fn newest_up_to(sites: [Site], limits: [Int]) -> List<Saved>? {
   // A system that was held with no backup stays so, whatever it has uploaded since.
   var then = copy sites
   for at, limit in limits {
-    if limit == 0 { then[at].uploads = 0 }
+    if limit == 0 { then[at].is_awaiting = true }
   }
 
   var sets = consistent_sets(then)
@@ -349,11 +356,13 @@ fn Restores.finish(edit self, edit sites: List<Site>) {
     expect refusal(late) == "409 wrong_restore"
 
     site.live = member.tally
+    site.is_awaiting = member == nothing
     for edit saved in site.saved {
       if saved.number > member.number { saved.is_undone = true }
     }
   }
 
+  expect_set(sites, held, staff().get("/recovery-set"))
   @finished.push((@count, held))
   @last_finished = @count
   @is_open = false

@@ -200,6 +200,14 @@ fn finish(edit state: State, number: Int, named: Named) -> Response {
     (fails or result.status == 409) and identical(state, old state)
   }
 
+  // Straight afterwards, the current set is the one that was restored.
+  claim if (old state).is_valid()
+      and (old state).restores.row(number) is some(:open(at_most))
+      and current_set.within(old state, at_most) is :found(held)
+      and names_just(named, held) {
+    current_set.of(state) is :found(now) and is_same_set(now, held)
+  }
+
   verdict = current_set.within(state, limits_if_open(state, number))
   :found(set) = verdict else return report.why_none(verdict)
   members = current_set.backups_in(set)
@@ -336,6 +344,13 @@ spec fn shows_finished(reply: Response, number: Int, restored: Restored) -> Bool
       and sent.members == restored.members
       and sent.awaiting == restored.awaiting
       and sent.resend == restored.resend
+  }
+}
+
+// An awaiting system has the number 0 in both.
+spec fn is_same_set(set: [Member], other: [Member]) -> Bool {
+  set.size == other.size and every at in 0..set.size {
+    set[at].system == other[at].system and set[at].backup.number == other[at].backup.number
   }
 }
 
