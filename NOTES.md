@@ -34,6 +34,9 @@ None.
 18. With `DATA_THERE=1`, the vault doesn't start if it has a backup on record and `DATA/blobs` is missing
     or holds no backup files. It serves nothing, and every record stays.
 19. However much is uploaded, pruning never removes a sound backup that's younger than `keep_seconds`.
+20. Straight after a restore finishes, `/recovery-set` has just that restore's members and its `awaiting`.
+21. A system is awaiting from its registration, or from the finish of a restore that has it in `awaiting`,
+    until its next accepted upload. Marks and pruning never make a system awaiting.
 
 ## Other rules
 - `DATA_THERE` knows a backup file by the form of its name, so another vault's would pass.

@@ -58,7 +58,7 @@ is done once.
 | `GET /systems/NAME/backups?limit=…&from=…` | Lists its backups, newest first, and whether each is `damaged` or `undone`. Pass a page's `next` as `from` |
 | `GET /systems/NAME/backups/NUMBER` | Downloads one |
 | `POST /systems/NAME/backups/NUMBER/damaged` | Marks it damaged, for good |
-| `GET /recovery-set` | Gives the `members`, the systems that are `awaiting` their first backup, the ranges to `resend`, and the newer backups that were `stepped_over`. If there's no set, it's 409 `no_recovery_set`, with the `system` that ran out of backups |
+| `GET /recovery-set` | Gives the `members`, the systems that are `awaiting` a backup, the ranges to `resend`, and the newer backups that were `stepped_over`. If there's no set, it's 409 `no_recovery_set`, with the `system` that ran out of backups |
 | `POST /restores` `{"at_most"}` | Opens a restore, on the newest set in which no named system's backup has a higher number. The limits are optional. It gives the restore's `number` and `status`, and its set as `/recovery-set` does. Until it ends, pruning, registering, removing an unused system and opening another get 409 `restore_open`, with its `number` |
 | `GET /restores` | Lists the `restores`, newest first, with each one's `number` and `status` |
 | `GET /restores/N` | Shows one. If it's open and marks have left it no set, it's 409 `no_recovery_set`. A finished one has its `resend` and `awaiting`, and each member's `system` and `number` |
@@ -97,8 +97,8 @@ Here is a restore of the example above, after which purchasing backs up again:
 
 ### Systems that are awaiting
 **A system in `awaiting` has no backup in the set, so the vault can't bring back any of its data.** It's
-registered, but had never had an upload accepted. The others get their set without it, and it isn't named
-when you finish. A limit for it has no effect.
+registered, but has had no upload accepted, or none since a finished restore had it in `awaiting`. The
+others get their set without it, and it isn't named when you finish. A limit for it has no effect.
 
 The set assumes that it starts again having sent and received nothing. So if it had exchanged any
 messages, set it up afresh, with its counts at 0. Either way, give it `restore=N` like the rest. All that
@@ -107,10 +107,10 @@ over, since it remembers messages that the system won't have sent. If that goes 
 backups, there's no set, and the 409 names the awaiting one as `sender`. **So have a new system back up
 before it sends anything,** and regularly from then on.
 
-From its first accepted upload, `/recovery-set` needs it like any other system, even if that backup is
-later marked, undone or pruned. A restore that's already open keeps it in `awaiting`, and lists its
-uploads as `stepped_over`. Finishing undoes those, and there's then no set until it backs up again. To
-restore from one of them, cancel the restore and open another.
+From its next accepted upload, `/recovery-set` needs it like any other system, even if that backup is
+later marked or pruned. A restore that's already open keeps it in `awaiting`, and lists its
+uploads as `stepped_over`. Finishing undoes those, and it's then awaiting again. Its numbers aren't used
+again, and it can't be removed. To restore from one of them, cancel the restore and open another.
 
 ## A drill
 1. Leave the systems running, and open a restore. Their uploads go on as usual, with the same `restore`

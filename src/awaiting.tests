@@ -1,4 +1,4 @@
-// Scenes about systems that are registered, and have yet to upload.
+// Scenes about systems that are awaiting a backup.
 import tasks
 import server/scenarios { Reply, TestClient, kill, start, wait }
 import ./main
@@ -45,7 +45,7 @@ test "registering a system adds it to awaiting, and changes nothing else in the 
   })
 }
 
-test "a system is awaiting until an upload is accepted, and never again" {
+test "a system is awaiting until an upload is accepted, and no mark or pruning brings that back" {
   with_server(() => {
     _ = set_up_pair()
     (payroll, _) = (register("payroll"), register("lab"))
@@ -167,7 +167,7 @@ test "a first backup doesn't get into an open restore, and finishing undoes it" 
 
     // These aren't the two messages that the lab's backup remembers.
     expect upload_since(1, purchasing, "stockroom:10,lab:2", "").status() == 201
-    expect refusal(report()) == "409 no_recovery_set" and report().text_at("system") == "lab"
+    expect chosen() == "purchasing 3, stockroom 1" and awaiting() == `["lab"]`
     expect upload_since(1, lab, "", "").status() == 201
     expect chosen() == "lab 2, purchasing 3, stockroom 1"
   })
@@ -194,6 +194,24 @@ test "a system whose uploads a finish undid is awaiting again, until its next" {
     expect chosen() == "lab 2, payroll 1" and awaiting() == "[]"
     expect mark_damaged("lab", 2).status() == 200
     expect refusal(report()) == "409 no_recovery_set" and report().text_at("system") == "lab"
+  })
+}
+
+test "a system that's awaiting again is held so by the next restore, whatever its limit" {
+  body = each(`{}`, `{"at_most":{"lab":1}}`, `{"at_most":{"lab":9}}`)
+  with_server(() => {
+    _ = set_up_pair()
+    lab = register("lab")
+    for number in 1..=2 {
+      expect open_restore(body).status() == 201
+      expect upload_since(number - 1, lab, "", "").int_at("number") == number
+      expect show_restore(number).json_at("awaiting") == `["lab"]` and awaiting() == "[]"
+      expect finish_restore(number, pair).status() == 200
+
+      kill()
+      start([])
+      expect chosen() == "purchasing 1, stockroom 1" and awaiting() == `["lab"]`
+    }
   })
 }
 
@@ -229,9 +247,11 @@ test "a first backup that arrives with the finish is either undone or refused" {
 
     expect finished.status() == 200 and finished.json_at("awaiting") == `["lab"]`
     if uploaded.status() == 201 {
-      expect undone("lab") == "lab 1" and refusal(report()) == "409 no_recovery_set"
+      expect undone("lab") == "lab 1"
     } else {
-      expect refusal(uploaded) == "409 wrong_restore" and awaiting() == `["lab"]`
+      expect refusal(uploaded) == "409 wrong_restore"
     }
+
+    expect chosen() == "purchasing 1, stockroom 1" and awaiting() == `["lab"]`
   })
 }

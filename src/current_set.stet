@@ -43,7 +43,7 @@ pub fn of(state: State) -> Verdict {
 
   // If there's no set, the system that's named has no sound backup, or has run out of them.
   claim if result is :no_backup(system) {
-    state.last_number_of(system) > 0 and not has_sound_backup(state, system)
+    not state.has_awaiting(system) and not has_sound_backup(state, system)
   }
 
   claim if result is :ran_out(receiver, sender) and state.counts_never_shrink() {
@@ -125,13 +125,13 @@ pub fn members_at(histories: [History], choice: [Size]) -> List<Member> {
   })
 }
 
-// A system is awaiting if it has never uploaded, or a restore's limits say that it hadn't then.
+// A restore's limits say who is awaiting in it, whatever they've uploaded since.
 pub fn histories_of(state: State, at_most: Map<Text, Int> = Map()) -> List<History> {
   claim are_histories_at(state, result, at_most)
 
   state.systems.all().to_list().map(((system, row)) => {
-    highest = at_most.get(system) else row.last_number
-    if highest == 0 {
+    is_blank = if at_most.get(system) is some(highest) { highest == 0 } else { row.is_awaiting() }
+    if is_blank {
       History { system, backups: [Candidate.blank()] }
     } else {
       history_of(state, system)
@@ -210,7 +210,7 @@ pub spec fn is_allowed(at_most: Map<Text, Int>, system: Str, number: Int) -> Boo
 }
 
 pub spec fn is_awaiting(state: State, system: Str, at_most: Map<Text, Int>) -> Bool {
-  (at_most.get(system) else state.last_number_of(system)) == 0
+  if at_most.get(system) is some(highest) { highest == 0 } else { state.has_awaiting(system) }
 }
 
 pub spec fn is_candidate(

@@ -14,7 +14,7 @@ pub data History { system: Text, backups: List<Candidate> }
 // One system's place in a set.
 pub data Member { system: Text, backup: Candidate }
 
-// A system that awaits its first backup would come back having sent and received nothing. This
+// A system that's awaiting would come back having sent and received nothing. This
 // stands for that, so the others have to agree with it as with any backup. Real ones start at 1.
 pub fn Candidate.blank() -> Candidate {
   claim result.number == 0 and result.counts.sent.is_empty() and result.counts.received.is_empty()

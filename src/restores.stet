@@ -95,7 +95,7 @@ fn open(edit state: State, limits: Limits) -> Response {
   reply
 }
 
-// Every system gets a limit, which keeps later uploads out.
+// Every system gets a limit, which keeps later uploads out. It's 0 for one that's awaiting.
 fn limits_now(state: State, limits: Limits) -> Map<Text, Int> {
   claim are_limits_at(state, limits, result)
 
@@ -106,7 +106,8 @@ fn limits_now(state: State, limits: Limits) -> Map<Text, Int> {
         == if _rest.rows_left().has(name) { none } else { limit_at(state, limits, name) }
     }
 
-    (name, last) = (row.key(), row.value().last_number)
+    (name, system) = (row.key(), row.value())
+    last = if system.is_awaiting() { 0 } else { system.last_number }
     at_most[name] = min(last, limits.at_most.get(name) else last)
   }
 
@@ -307,6 +308,7 @@ spec fn are_limits_at(state: State, limits: Limits, at_most: Map<Text, Int>) -> 
 
 spec fn limit_at(state: State, limits: Limits, name: Str) -> Int? {
   last = (try state.systems.row(name)).last_number
+  if state.has_awaiting(name) { return 0 }
   if limits.at_most.get(name) is some(limit) and limit < last { Int(limit) } else { Int(last) }
 }
 

@@ -27,6 +27,12 @@ pub data System { key_hash: Text, last_number: Count = 0, undone: List<Span> = [
 // The numbers above `after`, up to and including `through`.
 pub data Span { after: Int, through: Int }
 
+// It has never uploaded, or not since a restore that had it awaiting. Only such a restore undoes
+// from the very first number.
+pub fn System.is_awaiting(self) -> Bool {
+  @last_number == 0 or @undone.any(span => span.after == 0 and span.through == @last_number)
+}
+
 pub data SystemIndexes { key_hash: store.Index<Text> }
 
 SystemIndexes is store.Indexes<Text, System> {
@@ -126,6 +132,13 @@ pub fn State.is_in_use(self, name: Str) -> Bool {
 pub spec fn State.has_undone(self, system: Str, number: Int) -> Bool {
   @systems.row(system) is some(row)
     and any span in row.undone { span.after < number and number <= span.through }
+}
+
+// A name that isn't registered counts too, so registering it changes nothing here.
+pub spec fn State.has_awaiting(self, system: Str) -> Bool {
+  row = @systems.row(system) else return true
+  row.last_number == 0
+    or any span in row.undone { span.after == 0 and span.through == row.last_number }
 }
 
 pub spec fn State.has_count_from(self, sender: Str) -> Bool {
@@ -250,6 +263,14 @@ spec fn State.keeps_restores_of(self, before: State) -> Bool {
     }
 }
 
+// Unless a restore finishes, no system becomes awaiting, and one stops just when it uploads.
+spec fn State.keeps_awaiting_of(self, before: State) -> Bool {
+  @last_finished != before.last_finished or every name: Text {
+    @has_awaiting(name)
+      == (before.has_awaiting(name) and @last_number_of(name) == before.last_number_of(name))
+  }
+}
+
 pub spec fn State.last_number_of(self, name: Str) -> Int { @systems.row(name)?.last_number else 0 }
 
 pub proof fn new_state_is_valid() { claim State {}.is_valid() }
@@ -348,6 +369,7 @@ pub State is saved_state.Stored {
       proved require if before.is_valid() { after.is_valid() }
       proved require if before.is_valid() { after.keeps_history_of(before) }
       proved require if before.is_valid() { after.keeps_restores_of(before) }
+      proved require if before.is_valid() { after.keeps_awaiting_of(before) }
     }
   }
 }

@@ -39,4 +39,4 @@ def run(names, depth):
 
         finished = call("finish", "POST", "/restores/1/finish", {"members": firsts})
         assert finished["awaiting"] == [newcomer.name] and finished["resend"] == report["resend"]
-        assert call("set", "GET", "/recovery-set", None, 409)["system"] == newcomer.name
+        assert call("set", "GET", "/recovery-set") == {**report, "stepped_over": []}
