@@ -215,6 +215,37 @@ test "a system that's awaiting again is held so by the next restore, whatever it
   })
 }
 
+test "a limit of 0 restores to before a system joined" {
+  with_server(() => {
+    (purchasing, lab) = (register("purchasing"), register("lab"))
+    for sent in ["", "lab:5"] { expect upload(purchasing, sent, "").status() == 201 }
+    expect upload(lab, "", "purchasing:5").status() == 201
+    expect open_restore(`{"at_most":{"lab":-1}}`).status() == 400
+
+    first = open_restore(`{"at_most":{"lab":0}}`)
+    expect first.status() == 201 and first.int_at("number") == 1
+    expect named_in(first, "members") == "purchasing 2" and first.json_at("awaiting") == `["lab"]`
+    expect first.json_at("resend") == `[{"from":"purchasing","to":"lab","first":1,"last":5}]`
+    expect named_in(first, "stepped_over") == "lab 1" and chosen() == "lab 1, purchasing 2"
+    expect cancel_restore(1).status() == 200 and chosen() == "lab 1, purchasing 2"
+
+    expect refusal(open_restore(`{"at_most":{"purchasing":1}}`)) == "409 no_recovery_set"
+    second = open_restore(`{"at_most":{"purchasing":1,"lab":0}}`)
+    expect second.int_at("number") == 2 and named_in(second, "members") == "purchasing 1"
+    expect second.json_at("awaiting") == `["lab"]` and second.json_at("resend") == "[]"
+    expect finish_restore(2, `{"purchasing":1}`).status() == 200
+    expect undone("lab") == "lab 1" and undone("purchasing") == "purchasing 2"
+
+    restored = report()
+    expect chosen() == "purchasing 1" and awaiting() == `["lab"]`
+    expect restored.json_at("stepped_over") == "[]"
+
+    kill()
+    start([])
+    expect report().body == restored.body
+  })
+}
+
 test "a drill leaves a first backup alone, and no system is removed until it ends" {
   with_server(() => {
     (lab, _) = (register("lab"), register("typo"))
