@@ -302,7 +302,7 @@ data Restores {
 }
 
 fn newest_up_to(sites: [Site], limits: [Int]) -> List<Saved>? {
-  // A system that was held with no backup stays so, whatever it has uploaded since.
+  // A system whose limit is 0 is awaiting, whatever it has uploaded.
   var then = copy sites
   for at, limit in limits {
     if limit == 0 { then[at].is_awaiting = true }
@@ -317,7 +317,7 @@ fn Restores.open(edit self, sites: [Site], edit rng: random.Rng) {
   var limits = List.filled(3, Int.max_value()), at_most = Map<Text, Int>()
   for at, site in sites {
     if rng.below(3) > 0 { continue }
-    limits[at] = max(site.uploads + 1 - rng.below(4), 1)
+    limits[at] = if rng.below(4) == 0 { 0 } else { max(site.uploads + 1 - rng.below(4), 1) }
     at_most[names[at]] = limits[at]
   }
 
