@@ -23,7 +23,8 @@ None.
     so long as it gives its `restore` honestly.
 12. While a restore is open, its set never gets newer for any system, and no backup is removed.
 13. An open restore's set is consistent and undamaged, is the newest that its limits allow among the
-    backups there at its opening, and has exact ranges to resend.
+    backups there at its opening, and has exact ranges to resend. A limit of 0 puts a system in its
+    `awaiting`.
 14. Finishing a restore undoes every backup that's newer than its system's member, or whose system is
     in its `awaiting`, all at once and for good, even on the fullest vault or in a crash.
 15. Registering a system never takes the set away, or changes its members.

@@ -59,7 +59,7 @@ is done once.
 | `GET /systems/NAME/backups/NUMBER` | Downloads one |
 | `POST /systems/NAME/backups/NUMBER/damaged` | Marks it damaged, for good |
 | `GET /recovery-set` | Gives the `members`, the systems that are `awaiting` a backup, the ranges to `resend`, and the newer backups that were `stepped_over`. If there's no set, it's 409 `no_recovery_set`, with the `system` that ran out of backups |
-| `POST /restores` `{"at_most"}` | Opens a restore, on the newest set in which no named system's backup has a higher number. The limits are optional. It gives the restore's `number` and `status`, and its set as `/recovery-set` does. Until it ends, pruning, registering, removing an unused system and opening another get 409 `restore_open`, with its `number` |
+| `POST /restores` `{"at_most"}` | Opens a restore, on the newest set in which no named system's backup has a higher number. The limits are optional, and one of 0 puts that system in `awaiting`. It gives the restore's `number` and `status`, and its set as `/recovery-set` does. Until it ends, pruning, registering, removing an unused system and opening another get 409 `restore_open`, with its `number` |
 | `GET /restores` | Lists the `restores`, newest first, with each one's `number` and `status` |
 | `GET /restores/N` | Shows one. If it's open and marks have left it no set, it's 409 `no_recovery_set`. A finished one has its `resend` and `awaiting`, and each member's `system` and `number` |
 | `POST /restores/N/finish` `{"members"}` | Undoes every backup that's newer than its system's member, or whose system is in its `awaiting`. It's 409 `set_changed` unless `members` is exactly its members, and 409 `not_open` if it has ended |
@@ -100,7 +100,11 @@ Here is a restore of the example above, after which purchasing backs up again:
 registered, but has had no upload accepted, or none since a finished restore had it in `awaiting`. The
 others get their set without it, and it isn't named when you finish. A limit for it has no effect.
 
-The set assumes that it starts again having sent and received nothing. So if it had exchanged any
+To go back to before a system joined, give it a limit of 0, as in `{"at_most": {"purchasing": 1, "lab": 0}}`.
+That puts it in the restore's `awaiting`, just as if it had never uploaded. **Such a system starts afresh,
+with none of its data,** and finishing undoes all its backups.
+
+The set assumes that an awaiting system starts again having sent and received nothing. So if it had exchanged any
 messages, set it up afresh, with its counts at 0. Either way, give it `restore=N` like the rest. All that
 the members had sent it is in `resend`, from message 1. A backup that has received from it is stepped
 over, since it remembers messages that the system won't have sent. If that goes for all of a system's

@@ -46,7 +46,8 @@ data FinishedView is Json {
   resend: List<Resend>,
 }
 
-type Limit = Int where it >= 1
+// A limit of 0 has its system awaiting in that restore.
+type Limit = Int where it >= 0
 data Limits is Json { at_most: Map<Text, Limit> = Map() }
 
 // The number of the backup that staff restored, for each system.

@@ -68,7 +68,7 @@ test "limits choose an earlier set" {
 
     for body in [
       `{"at_most":{"payroll":1}}`,
-      `{"at_most":{"purchasing":0}}`,
+      `{"at_most":{"payroll":0}}`,
       `{"at_most":{"purchasing":-1}}`,
       `{"at_most":{"purchasing":null}}`,
       `{"at_mots":{"purchasing":1}}`,
@@ -76,6 +76,9 @@ test "limits choose an earlier set" {
     ] {
       expect open_restore(body).status() == 400
     }
+
+    // All the stockroom's backups have heard from purchasing.
+    expect refusal(open_restore(`{"at_most":{"purchasing":0}}`)) == "409 no_recovery_set"
 
     expect mark_damaged("purchasing", 1).status() == 200
     refused = open_restore(`{"at_most":{"purchasing":1}}`)

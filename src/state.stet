@@ -48,7 +48,7 @@ pub data Backup {
 }
 
 // An open restore has the highest number that each system's backup may have, which is 0 for one
-// that was awaiting. Its set is worked out from those each time, so that it follows marks.
+// that's awaiting in it. Its set is worked out from those each time, so that it follows marks.
 pub type Restore = open(at_most: Map<Text, Int>) | canceled | finished(Restored)
 
 // It's saved, since pruning may remove the backups that it came from.
