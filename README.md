@@ -182,7 +182,7 @@ that a request can't time out or crash.
   than that other has sent, or anything from an awaiting system.
 - If any such set exists, one is found, and no other has a newer backup for any system.
 - Each registered system is in exactly one of `members` and `awaiting`. A new system is awaiting, and
-  once it has had an upload accepted, it never is again. That it stays awaiting until then is only tested.
+  stops just when it has an upload accepted. Only finishing a restore makes one awaiting again.
 - Registering a system never takes the set away, or changes its members.
 - The JSON from `/recovery-set` has just that set's members, each with its stored counts, size, hash
   and download path. Its ranges cover just the messages that were sent and not received, each once, and
@@ -196,14 +196,15 @@ that a request can't time out or crash.
 - A restore opens just when its limits name registered systems, no other is open, and some set fits.
 - While it's open, its reply has the newest set that its limits allow among the backups there at its
   opening, with the same promises as above for the members, the ranges and `stepped_over`. Its `awaiting`
-  is the systems that had never uploaded at its opening, whose sound backups are all stepped over. If
-  there's no set, the reply is 409. Which `system` that names is only tested.
+  is the systems that were awaiting at its opening or have a limit of 0, whose sound backups are all
+  stepped over. If there's no set, the reply is 409. Which `system` that names is only tested.
 - While it's open, no route changes its limits or removes a backup, and its set never gets newer for
   any system. That relies on no system coming or going meanwhile, which is checked on every change.
 - It finishes just when it's open and the request names exactly its members. That undoes each backup
   that's newer than its system's member or whose system is in its `awaiting`, and no other. It records
   the members, `awaiting` and the exact ranges, with each registered system in just one of those lists.
   Otherwise nothing changes. Canceling changes only that restore.
+- Straight after it finishes, the current set has just its members and its `awaiting`.
 - Only finishing undoes a backup. No route brings one back, or changes a restore that has ended.
 - A backup that's newer than a finished restore's member, or whose system was awaiting there, can be
   in a set only if its upload said that it was taken after that restore.
@@ -214,10 +215,10 @@ that a request can't time out or crash.
   lower than in one of its sound backups, and it has under 2,000. The library may still refuse it, as
   for its quota or a full disk.
 - It's stored under that system's name and next number, with the counts in the request's two lists
-  and the file that the library received. The reply shows what was stored.
+  and the file that the library received, at the time on the vault's clock. The reply shows what was stored.
 - A download hands the library the file of the backup that was asked for. Marking a backup marks that
   one and no other.
-- No route changes a stored backup's file or counts, takes off a mark, or uses a number again.
+- No route changes a stored backup's file, counts or time, takes off a mark, or uses a number again.
 - Registering a system, replacing its key or removing it leaves every backup as it was.
 
 **Pruning**
@@ -225,10 +226,12 @@ that a request can't time out or crash.
   without the pruning. That doesn't go for a restore with limits, which may need a backup that was pruned.
 - The steps back are the ones described under Pruning, and stop early only if no system can go back.
 - It removes each sound backup that's older than its system's backup at the end of the last step,
-  and has at least `keep_older` sound ones between it and the member. It removes the damaged ones
-  too, except, with `keep_older` 1 or more, those of a system that has no sound one. One request
-  removes all of those, up to 1,000, and nothing else. `removed` lists just what went, and `more` is
-  true just when some are left.
+  and has at least `keep_older` sound ones between it and the member, unless `keep_seconds` keeps it.
+  It removes the damaged ones too, except, with `keep_older` 1 or more, those of a system that has no
+  sound one. One request removes all of those, up to 1,000, and nothing else. `removed` lists just what
+  went, and `more` is true just when some are left.
+- With `keep_seconds` 1 or more, it never removes a sound backup that's younger than that by the vault's
+  clock, however much has been uploaded since.
 - An undone backup counts as damaged there just when it's marked, or the request has `"undone": true`.
   Otherwise it stays.
 - With `keep_older` 1 or more, a system that had a backup still has one on record, and a system that has

@@ -1,4 +1,6 @@
 // The routes with which staff hold a set while they restore it, and then say how that ended.
+part proofs/restores
+
 import error
 import json { Json }
 import server/http { Request, Response, Staff }
@@ -210,7 +212,8 @@ fn finish(edit state: State, number: Int, named: Named) -> Response {
     current_set.of(state) is :found(now) and is_same_set(now, held)
   }
 
-  verdict = current_set.within(state, limits_if_open(state, number))
+  at_most = limits_if_open(state, number)
+  verdict = current_set.within(state, at_most)
   :found(set) = verdict else return report.why_none(verdict)
   members = current_set.backups_in(set)
   if not are_named(members, named) {
@@ -222,6 +225,7 @@ fn finish(edit state: State, number: Int, named: Named) -> Response {
   awaiting = current_set.awaiting_in(set)
   state.restores.put(number, :finished(Restored { members, resend: resend.ranges(set), awaiting }))
   state.last_finished = number
+  proof set_is_current(old state, state, set, at_most)
   view(state, number)
 }
 
@@ -378,13 +382,17 @@ spec fn has_finished(before: State, after: State, number: Int, set: [Member]) ->
     and undoes_after(before, after, set)
 }
 
-// Each number that's been used since a system's member is undone, and nothing else about it
-// changes.
+// Each number that's been used since a system's member is undone, one that has no member is
+// awaiting, and nothing else about it changes.
 spec fn undoes_after(before: State, after: State, members: [Member]) -> Bool {
-  (every name: Text {
-    after.systems.row(name)?.key_hash == before.systems.row(name)?.key_hash
-      and after.last_number_of(name) == before.last_number_of(name)
-  })
+  after.systems.entries().map(entry => entry.0) == before.systems.entries().map(entry => entry.0)
+    and (every name: Text {
+      after.systems.row(name)?.key_hash == before.systems.row(name)?.key_hash
+        and after.last_number_of(name) == before.last_number_of(name)
+        and after.has_awaiting(name)
+          == (before.has_awaiting(name)
+            or any member in members { member.system == name and member.backup.number == 0 })
+    })
     and every name: Text, number: Int {
       after.has_undone(name, number)
         == (before.has_undone(name, number)

@@ -266,8 +266,13 @@ spec fn State.keeps_restores_of(self, before: State) -> Bool {
 // Unless a restore finishes, no system becomes awaiting, and one stops just when it uploads.
 spec fn State.keeps_awaiting_of(self, before: State) -> Bool {
   @last_finished != before.last_finished or every name: Text {
-    @has_awaiting(name)
-      == (before.has_awaiting(name) and @last_number_of(name) == before.last_number_of(name))
+    @has_awaiting(name) == (before.has_awaiting(name) and not @has_new_backup(before, name))
+  }
+}
+
+spec fn State.has_new_backup(self, before: State, system: Str) -> Bool {
+  any number: Int {
+    @backups.row((system, number)) is not none and before.backups.row((system, number)) is none
   }
 }
 
