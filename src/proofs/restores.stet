@@ -9,11 +9,7 @@ proof fn set_is_current(before: State, after: State, set: [Member], at_most: Map
     current_set.of(after) is :found(now) and is_same_set(now, set)
   }
 
-  if before.is_valid() {
-    is_still_a_set(before, after, set, at_most)
-    prove after.counts_never_shrink()
-    if current_set.of(after) is :found(now) { none_is_newer(before, after, set, now) }
-  }
+  if before.is_valid() { is_still_a_set(before, after, set, at_most) }
 }
 
 proof fn is_still_a_set(before: State, after: State, set: [Member], at_most: Map<Text, Int>) {
@@ -25,12 +21,4 @@ proof fn is_still_a_set(before: State, after: State, set: [Member], at_most: Map
   prove every member in set {
     current_set.is_candidate(after, member.system, member.backup, Map())
   }
-}
-
-proof fn none_is_newer(before: State, after: State, set: [Member], other: [Member]) {
-  require before.is_valid(),
-    identical(after.backups, before.backups),
-    undoes_after(before, after, set)
-  require current_set.is_recovery_set(after, set), current_set.is_recovery_set(after, other)
-  claim fallback.is_no_newer(other, set)
 }
