@@ -24,7 +24,7 @@ def run(names, depth):
             timed("fill", lambda: list(pool.map(fill, systems)))
 
         server.kill()
-        timed("restart", server.start)
+        timed("restart", lambda: server.start(DATA_THERE="1"))
         for system in systems:
             system.connection.close()
         staff = Client(STAFF)

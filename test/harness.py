@@ -20,8 +20,8 @@ class Server:
     def __exit__(self, *_):
         self.kill()
 
-    def start(self):
-        env = dict(os.environ, STAFF_TOKENS=f"rosa:{STAFF}")
+    def start(self, **settings):
+        env = dict(os.environ, STAFF_TOKENS=f"rosa:{STAFF}", **settings)
         with open("server.log", "ab") as log:
             self.process = subprocess.Popen(
                 [env["PROGRAM"]], env=env, stdout=subprocess.PIPE, stderr=log

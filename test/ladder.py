@@ -20,18 +20,19 @@ def run(names, depth):
 
         staff = Client(STAFF)
 
-        def prune(keep):
+        def prune(keep, **policy):
             """Returns the numbers that pruning removes, in all of its batches."""
             removed, more = [], True
             while more:
-                body = {"keep_older": keep}
-                reply = timed(f"prune {keep}", lambda: staff.call("POST", "/prune", body))
+                body = {"keep_older": keep, **policy}
+                reply = timed(f"prune {body}", lambda: staff.call("POST", "/prune", body))
                 removed += [backup["number"] for backup in reply["removed"]]
                 more = reply["more"]
             return sorted(removed)
 
         for keep in [2**63 - 1, 1_000_000, depth - 1]:
             assert prune(keep) == []
+        assert prune(0, keep_seconds=86_400) == []
         assert prune(depth - 2) == [1] * len(names)
         assert prune(3) == [number for number in range(2, depth - 3) for _ in names]
 

@@ -40,3 +40,11 @@ def run(names, depth):
         finished = call("finish", "POST", "/restores/1/finish", {"members": firsts})
         assert finished["awaiting"] == [newcomer.name] and finished["resend"] == report["resend"]
         assert call("set", "GET", "/recovery-set") == {**report, "stepped_over": []}
+
+        # Then every system goes back to before it joined, which leaves none a sound backup.
+        call("open", "POST", "/restores", {"at_most": dict.fromkeys(names, 0)}, 201)
+        call("finish", "POST", "/restores/2/finish", {"members": {}})
+        empty = {"members": [], "awaiting": names, "resend": [], "stepped_over": []}
+        assert call("set", "GET", "/recovery-set") == empty
+        pruned = call("prune", "POST", "/prune", {"keep_older": 1, "undone": True})
+        assert pruned == {"removed": [], "more": False}
