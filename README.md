@@ -104,7 +104,7 @@ To go back to before a system joined, give it a limit of 0, as in `{"at_most": {
 That puts it in the restore's `awaiting`, just as if it had never uploaded. **Such a system starts afresh,
 with none of its data,** and finishing undoes all its backups.
 
-The set assumes that an awaiting system starts again having sent and received nothing. So if it had exchanged any
+An awaiting system is taken to start again having sent and received nothing. So if it had exchanged any
 messages, set it up afresh, with its counts at 0. Either way, give it `restore=N` like the rest. All that
 the members had sent it is in `resend`, from message 1. A backup that has received from it is stepped
 over, since it remembers messages that the system won't have sent. If that goes for all of a system's

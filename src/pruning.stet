@@ -300,18 +300,24 @@ fn outdated(state: State, member: Member, keep: Keep, earliest: Int) -> List<Bac
   older.map(backup => BackupId { system: member.system, number: backup.number })
 }
 
-fn old_enough(state: State, ids: [BackupId], policy: Policy, now: Moment) -> List<BackupId> {
+fn old_enough(
+  state: State,
+  take ids: List<BackupId>,
+  policy: Policy,
+  now: Moment,
+) -> List<BackupId> {
   claim every id: BackupId {
-    result.has(id) == (ids.has(id) and not is_young(state, policy, now, id))
+    result.has(id) == ((old ids).has(id) and not is_young(state, policy, now, id))
   }
 
-  claim if has_no_repeats(ids) { has_no_repeats(result) }
+  claim if has_no_repeats(old ids) { has_no_repeats(result) }
+
+  // 0 keeps nothing extra, even if the clock has been set back and an age is negative.
+  if policy.keep_seconds == 0 { return ids }
 
   ids.filter(id => {
     row = state.backups.get((id.system, id.number)) else panic("an outdated backup is stored")
-
-    // An age is negative if the clock has been set back, and 0 keeps nothing extra even then.
-    policy.keep_seconds == 0 or (now - row.uploaded_at).seconds() >= policy.keep_seconds
+    (now - row.uploaded_at).seconds() >= policy.keep_seconds
   })
 }
 
