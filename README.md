@@ -3,7 +3,7 @@
 An HTTP backup vault. Each system uploads opaque backups, with counts of the messages that it has
 sent to and received from the others. The vault finds the newest backups in which no system has
 received more than another has sent, and gives recovery staff the downloads and the message ranges
-to resend. NOTES.md has the rules and the open questions.
+to resend. NOTES.md has the rules.
 
 ## Running it
 
