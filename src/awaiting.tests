@@ -1,15 +1,12 @@
 // Scenes about systems that are awaiting a backup.
 import tasks
 import server/scenarios { Reply, TestClient, kill, start, wait }
-import ./main
 import ./scene {
   cancel_restore, chosen, finish_restore, mark_damaged, named_in, open_restore, prune, refusal,
-  register, resent, show_restore, staff, staff_setting, undone, upload, upload_since,
+  register, resent, show_restore, staff, with_server, undone, upload, upload_since,
 }
 
 with scenarios
-
-fn with_server(steps: fn()) { scenarios.run(main.main, settings: [staff_setting], steps) }
 
 fn report() -> Reply { staff().get("/recovery-set") }
 

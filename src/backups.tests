@@ -1,11 +1,8 @@
 import tasks
 import server/scenarios { Reply, TestClient, anonymous, kill, power_loss, start }
-import ./main
-import ./scene { refusal, register, staff, staff_setting }
+import ./scene { refusal, register, staff, with_server }
 
 with scenarios
-
-fn with_server(steps: fn()) { scenarios.run(main.main, settings: [staff_setting], steps) }
 
 test "each system's backups are numbered from 1, across a restart" {
   with_server(() => {
@@ -75,7 +72,7 @@ test "of two uploads at once, the one with lower counts never lands second" {
 }
 
 test "one system can't use more than its quota" {
-  scenarios.run(main.main, settings: [staff_setting, "SYSTEM_QUOTA=10"], () => {
+  scene.with_quota(10, () => {
     (a, b) = (register("a"), register("b"))
     expect scene.upload(a, "", "", "0123456789").status() == 201
     expect refusal(scene.upload(a, "", "", "x")) == "403 over_quota"

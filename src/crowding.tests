@@ -3,12 +3,9 @@
 // into it.
 import tasks
 import server/scenarios { TestClient, anonymous, fill_in_path, served_routes, wait }
-import ./main
-import ./scene { register, staff, staff_setting, upload }
+import ./scene { register, staff, with_server, upload }
 
 with scenarios
-
-fn with_server(steps: fn()) { scenarios.run(main.main, settings: [staff_setting], steps) }
 
 fn slow(client: TestClient) -> TestClient { client.with_slow_body(10s) }
 

@@ -5,17 +5,12 @@ import server/scenarios {
   Reply, TestClient, anonymous, kill, read_file_bytes, remove_file, set_disk_fault, start,
   start_command, stored_rows, wait, write_file,
 }
-import ./main
 import ./scene {
-  chosen, mark_damaged, named_in, prune, refusal, register, set_up_orders, staff, staff_setting,
+  chosen, mark_damaged, named_in, prune, refusal, register, set_up_orders, staff, with_server,
   upload,
 }
 
 with scenarios
-
-fn with_server(steps: fn()) {
-  scenarios.run(main.main, settings: [staff_setting, "DATA=data"], steps)
-}
 
 data Stored { download: Text, file: Text }
 

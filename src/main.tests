@@ -4,11 +4,9 @@ import tasks
 import server/access_test { Customer }
 import server/request_search
 import server/scenarios { anonymous, count_writes_containing, kill, start, wait }
-import ./scene { refusal, register, staff, staff_setting, try_register, upload, with_key }
+import ./scene { refusal, register, staff, with_server, try_register, upload, with_key }
 
 with scenarios
-
-fn with_server(steps: fn()) { scenarios.run(main, settings: [staff_setting], steps) }
 
 test "a system's name is taken for good, and its key isn't stored" {
   with_server(() => {

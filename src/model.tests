@@ -4,9 +4,8 @@
 import json
 import random
 import server/scenarios { Reply, TestClient, kill, move_clock, start }
-import ./main
 import ./scene {
-  chosen, mark_damaged, named_in, prune, refusal, register, staff, staff_setting, upload,
+  chosen, mark_damaged, named_in, prune, refusal, register, staff, with_server, upload,
 }
 
 const names = ["a", "b", "c"]
@@ -272,7 +271,7 @@ fn prune_both(edit sites: List<Site>, keep: Int, undone: Bool = false, recent: R
 test "the server agrees with the model after every step" with scenarios {
   set_time_limit(5m)
   var rng = random.new(each(0..24))
-  scenarios.run(main.main, settings: [staff_setting], () => {
+  with_server(() => {
     var sites = names.map(name => Site { client: register(name) })
     for _ in 0..40 {
       exchange_messages(edit sites, edit rng)
@@ -388,7 +387,7 @@ test "the server agrees with the model through restores" with scenarios {
   set_time_limit(5m)
   var rng = random.new(each(0..24))
   is_b_late = each(false, true)
-  scenarios.run(main.main, settings: [staff_setting], () => {
+  with_server(() => {
     var sites = names.map(name => Site { client: register(name) }), restores = Restores {}
     for at, edit site in sites {
       if not (is_b_late and at == 1) { back_up(edit site) }

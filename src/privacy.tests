@@ -1,12 +1,9 @@
 // These find the server's routes by themselves, so they cover any that's added later.
 import server/scenarios { Reply, TestClient, anonymous, fill_in_path, served_routes }
 import server/two_worlds
-import ./main
-import ./scene { mark_damaged, prune, register, staff, staff_setting, upload, with_key }
+import ./scene { mark_damaged, prune, register, staff, with_server, upload, with_key }
 
 with scenarios
-
-fn with_server(steps: fn()) { scenarios.run(main.main, settings: [staff_setting], steps) }
 
 fn stranger() -> TestClient { with_key("eve", "a-key-that-was-never-issued") }
 

@@ -2,14 +2,11 @@ import tasks
 import server/attachments
 import server/scenarios { anonymous, becomes_true, count_files_containing, wait }
 import ./counts { Counts }
-import ./main
 import ./scene {
-  chosen, mark_damaged, named_in, register, set_up_hospital, set_up_orders, staff, staff_setting,
+  chosen, mark_damaged, named_in, register, set_up_hospital, set_up_orders, staff, with_server,
   upload,
 }
 import ./state { Backup, System }
-
-fn with_server(steps: fn()) { scenarios.run(main.main, settings: [staff_setting], steps) }
 
 fn removed_by_pruning(keep: Int) -> Text { named_in(scene.prune(keep), "removed") }
 

@@ -1,12 +1,9 @@
 import server/scenarios { anonymous, power_loss, start }
-import ./main
 import ./scene {
-  chosen, mark_damaged, named_in, refusal, register, set_up_hospital, staff, staff_setting, upload,
+  chosen, mark_damaged, named_in, refusal, register, set_up_hospital, staff, with_server, upload,
 }
 
 with scenarios
-
-fn with_server(steps: fn()) { scenarios.run(main.main, settings: [staff_setting], steps) }
 
 test "the set steps back from an order that was never sent, and says what to resend" {
   with_server(() => {

@@ -1,14 +1,11 @@
 import tasks
 import server/scenarios { Reply, kill, power_loss, start, stored_rows, wait }
-import ./main
 import ./scene {
   cancel_restore, chosen, finish_restore, mark_damaged, named_in, open_restore, refusal, register,
-  set_up_orders, show_restore, staff, staff_setting, undone, upload, upload_since, resent,
+  set_up_orders, show_restore, staff, with_server, undone, upload, upload_since, resent,
 }
 
 with scenarios
-
-fn with_server(steps: fn()) { scenarios.run(main.main, settings: [staff_setting], steps) }
 
 fn members(reply: Reply) -> Text { named_in(reply, "members") }
 

@@ -1,10 +1,17 @@
 // Helpers for the tests that run the real server on a simulated network, disk and clock.
 import json
 import server/scenarios { Reply, TestClient, as_user }
+import ./main
 
 const staff_token = "a-token-for-recovery-staff"
+const staff_setting = "STAFF_TOKENS=rosa:{staff_token}"
 
-pub const staff_setting = "STAFF_TOKENS=rosa:{staff_token}"
+// Runs the steps against a fresh vault, whose folder is `data`.
+pub fn with_server(steps: fn()) { scenarios.run(main.main, settings: [staff_setting], steps) }
+
+pub fn with_quota(bytes: Int, steps: fn()) {
+  scenarios.run(main.main, settings: [staff_setting, "SYSTEM_QUOTA={bytes}"], steps)
+}
 
 pub fn with_key(name: Str, key: Str) -> TestClient {
   as_user(name).with_header("authorization", "Bearer {key}")
