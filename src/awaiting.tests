@@ -3,7 +3,7 @@ import tasks
 import server/scenarios { Reply, TestClient, kill, start, wait }
 import ./scene {
   cancel_restore, chosen, finish_restore, mark_damaged, named_in, open_restore, prune, refusal,
-  register, resent, show_restore, staff, with_server, undone, upload, upload_since,
+  register, resent, set_up_pair, show_restore, staff, with_server, undone, upload,
 }
 
 with scenarios
@@ -11,18 +11,6 @@ with scenarios
 fn report() -> Reply { staff().get("/recovery-set") }
 
 fn awaiting() -> Text { report().json_at("awaiting") }
-
-// Purchasing has sent 10, and the stockroom's backups have received 4 and 12. Returns their
-// clients.
-fn set_up_pair() -> (TestClient, TestClient) {
-  (purchasing, stockroom) = (register("purchasing"), register("stockroom"))
-  expect upload(purchasing, "stockroom:10", "").status() == 201
-  for received in [4, 12] {
-    expect upload(stockroom, "", "purchasing:{received}").status() == 201
-  }
-
-  (purchasing, stockroom)
-}
 
 test "registering a system adds it to awaiting, and changes nothing else in the set" {
   with_server(() => {
@@ -135,7 +123,7 @@ test "a restore opens and finishes without the awaiting systems, and goes on sho
     expect finished.json_at("awaiting") == `["lab","payroll"]`
 
     expect refusal(upload(lab, "", "")) == "409 wrong_restore" and awaiting() == `["lab","payroll"]`
-    expect upload_since(1, lab, "", "").status() == 201
+    expect upload(lab, "", "", restore: 1).status() == 201
     expect chosen() == "lab 1, purchasing 1, stockroom 1" and awaiting() == `["payroll"]`
     expect show_restore(1).body == finished.body
 
@@ -163,9 +151,9 @@ test "a first backup doesn't get into an open restore, and finishing undoes it" 
     expect finish_restore(1, pair).json_at("awaiting") == `["lab"]` and undone("lab") == "lab 1"
 
     // These aren't the two messages that the lab's backup remembers.
-    expect upload_since(1, purchasing, "stockroom:10,lab:2", "").status() == 201
+    expect upload(purchasing, "stockroom:10,lab:2", "", restore: 1).status() == 201
     expect chosen() == "purchasing 3, stockroom 1" and awaiting() == `["lab"]`
-    expect upload_since(1, lab, "", "").status() == 201
+    expect upload(lab, "", "", restore: 1).status() == 201
     expect chosen() == "lab 2, purchasing 3, stockroom 1"
   })
 }
@@ -183,11 +171,11 @@ test "a system whose uploads a finish undid is awaiting again, until its next" {
     expect cancel_restore(2).status() == 200
     expect refusal(staff().delete("/systems/lab")) == "409 in_use"
 
-    expect named_in(scene.prune_undone(1), "removed") == ""
-    expect named_in(scene.prune_undone(0), "removed") == "lab 1" and awaiting() == `["lab"]`
+    expect named_in(prune(1, undone: true), "removed") == ""
+    expect named_in(prune(0, undone: true), "removed") == "lab 1" and awaiting() == `["lab"]`
     expect refusal(staff().delete("/systems/lab")) == "409 in_use"
 
-    expect upload_since(1, lab, "", "").status() == 201
+    expect upload(lab, "", "", restore: 1).status() == 201
     expect chosen() == "lab 2, payroll 1" and awaiting() == "[]"
     expect mark_damaged("lab", 2).status() == 200
     expect refusal(report()) == "409 no_recovery_set" and report().text_at("system") == "lab"
@@ -201,7 +189,7 @@ test "a system that's awaiting again is held so by the next restore, whatever it
     lab = register("lab")
     for number in 1..=2 {
       expect open_restore(body).status() == 201
-      expect upload_since(number - 1, lab, "", "").int_at("number") == number
+      expect upload(lab, "", "", restore: number - 1).int_at("number") == number
       expect show_restore(number).json_at("awaiting") == `["lab"]` and awaiting() == "[]"
       expect finish_restore(number, pair).status() == 200
 

@@ -8,7 +8,7 @@ import ./scene { refusal, register, staff, with_server, try_register, upload, wi
 
 with scenarios
 
-test "a system's name is taken for good, and its key isn't stored" {
+test "a registered system's name is still taken after a kill, and its key isn't stored" {
   with_server(() => {
     reply = try_register("payroll")
     expect reply.status() == 201 and reply.text_at("name") == "payroll"
@@ -91,12 +91,12 @@ test "a system can't list or manage the systems" {
 }
 
 // Takes a pair of systems through each route, for the search to replay with changes.
-fn set_up_pair(name: Str) -> Customer {
+fn use_every_route(name: Str) -> Customer {
   (sender, receiver) = (register("{name}-a"), register("{name}-b"))
   since = staff().get("/restores").int_at("restores.size")  // Each set-up ends with a finish.
   for count in 1..=3 {
-    _ = scene.upload_since(since, sender, "{receiver.name}:{count}", "")
-    _ = scene.upload_since(since, receiver, "", "{sender.name}:{count}")
+    _ = upload(sender, "{receiver.name}:{count}", "", restore: since)
+    _ = upload(receiver, "", "{sender.name}:{count}", restore: since)
   }
 
   _ = scene.mark_damaged(sender.name, 3)
@@ -120,5 +120,5 @@ fn set_up_pair(name: Str) -> Customer {
 }
 
 test "no sequence of requests breaks a rule, panics or gets a 500" (seed: request_search.Seed) {
-  request_search.run(with_server, seed, set_up_pair)
+  request_search.run(with_server, seed, use_every_route)
 }

@@ -194,12 +194,8 @@ fn back_up(edit site: Site, restore: Int = 0, today: Int = 0) {
   site.is_awaiting = false
   contents = contents_of(site.client.name, site.uploads)
   (sent, received) = (listed(site.live.sent), listed(site.live.received))
-  reply = if restore == 0 {
-    upload(site.client, sent, received, contents)
-  } else {
-    scene.upload_since(restore, site.client, sent, received, contents)
-  }
-
+  given: Int? = if restore == 0 { none } else { restore }
+  reply = upload(site.client, sent, received, contents, restore: given)
   expect reply.int_at("number") == site.uploads
   site.saved.push(Saved { number: site.uploads, tally: site.live, day: today })
 }
@@ -238,7 +234,7 @@ fn prune_both(edit sites: List<Site>, keep: Int, undone: Bool = false, recent: R
   var last_step = copy best
   for _ in 0..keep { last_step = last_step.map(set => step_back(sites, set)) }
 
-  reply = scene.prune_keeping(keep, recent.seconds(), undone)
+  reply = prune(keep, recent.seconds(), undone)
   expect reply.status() == 200 and reply.json_at("more") == "false"
   var removed = List<Text>()
   for at in 0..3 {
@@ -346,12 +342,8 @@ fn Restores.finish(edit self, edit sites: List<Site>) {
     edit site = sites[at]
 
     // A backup that was taken just before is still on its way.
-    late = scene.upload_since(
-      @last_finished,
-      site.client,
-      listed(site.live.sent),
-      listed(site.live.received),
-    )
+    (sent, received) = (listed(site.live.sent), listed(site.live.received))
+    late = upload(site.client, sent, received, restore: @last_finished)
     expect refusal(late) == "409 wrong_restore"
 
     site.live = member.tally

@@ -37,7 +37,7 @@ fn probe(system: TestClient, peer: Str) {
   }
 
   _ = upload(system, "nobody:1", "")
-  _ = scene.upload_since(1, system, "{peer}:100", "{peer}:100")
+  _ = upload(system, "{peer}:100", "{peer}:100", restore: 1)
   expect upload(system, "{peer}:0", "{peer}:0").status() == 409
   expect upload(system, "{peer}:100", "{peer}:100").status() == 201
 }

@@ -8,7 +8,12 @@ import ./scene {
 }
 import ./state { Backup, System }
 
-fn removed_by_pruning(keep: Int) -> Text { named_in(scene.prune(keep), "removed") }
+// Names what one request removes, which has to be all that there is to remove.
+fn removed_by_pruning(keep: Int, seconds: Int? = none, undone: Bool? = none) -> Text {
+  reply = scene.prune(keep, seconds, undone)
+  expect reply.status() == 200 and reply.json_at("more") == "false"
+  named_in(reply, "removed")
+}
 
 test "pruning leaves the set and what's newer, and frees the disk" with scenarios {
   with_server(() => {
@@ -105,8 +110,7 @@ test "a system with nothing but damaged backups keeps them all, until it has ano
       expect mark_damaged("payroll", number + 1).status() == 200
     }
 
-    reply = scene.prune(3)
-    expect named_in(reply, "removed") == "" and reply.json_at("more") == "false"
+    expect removed_by_pruning(3) == ""
     expect staff().get("/systems/payroll/backups/2").body == "Tuesday"
     expect scene.refusal(staff().get("/recovery-set")) == "409 no_recovery_set"
 
@@ -114,8 +118,6 @@ test "a system with nothing but damaged backups keeps them all, until it has ano
     expect removed_by_pruning(3) == "payroll 1, payroll 2"
   })
 }
-
-fn removed_with_undone(keep: Int) -> Text { named_in(scene.prune_undone(keep), "removed") }
 
 test "an undone backup stays until staff ask, and its restore goes on showing what it was"
     with scenarios {
@@ -128,7 +130,7 @@ test "an undone backup stays until staff ask, and its restore goes on showing wh
     restore = scene.show_restore(1)
     expect named_in(restore, "members") == "purchasing 1, stockroom 1"
     expect scene.resent(restore) == "5 to 10"
-    expect removed_with_undone(0) == "stockroom 2"
+    expect removed_by_pruning(0, undone: true) == "stockroom 2"
   })
 }
 
@@ -150,17 +152,10 @@ test "a system with only damaged and undone backups keeps them all, even if aske
     expect scene.refusal(staff().get("/recovery-set")) == "409 no_recovery_set"
     expect removed_by_pruning(1) == ""
 
-    reply = scene.prune_undone(1)
-    expect named_in(reply, "removed") == "" and reply.json_at("more") == "false"
+    expect removed_by_pruning(1, undone: true) == ""
     expect scene.undone("payroll") == "payroll 2, payroll 3"
-    expect removed_with_undone(0) == "payroll 1, payroll 2, payroll 3"
+    expect removed_by_pruning(0, undone: true) == "payroll 1, payroll 2, payroll 3"
   })
-}
-
-fn removed_keeping(keep: Int, seconds: Int) -> Text {
-  reply = scene.prune_keeping(keep, seconds)
-  expect reply.status() == 200 and reply.json_at("more") == "false"
-  named_in(reply, "removed")
 }
 
 test "a burst of bad uploads doesn't push out the backups that keep_seconds keeps" with scenarios {
@@ -168,16 +163,17 @@ test "a burst of bad uploads doesn't push out the backups that keep_seconds keep
     payroll = register("payroll")
     for _ in 1..=30 { expect upload(payroll, "", "").status() == 201 }
     for _ in 1..=4 { expect upload(payroll, "", "", "x").status() == 201 }
-    expect removed_keeping(3, 86_400) == ""
+    expect removed_by_pruning(3, seconds: 86_400) == ""
     expect named_in(scene.open_restore(`{"at_most":{"payroll":30}}`), "members") == "payroll 30"
     expect scene.cancel_restore(1).status() == 200
 
     expect mark_damaged("payroll", 5).status() == 200
-    expect removed_keeping(3, 86_400) == "payroll 5"
+    expect removed_by_pruning(3, seconds: 86_400) == "payroll 5"
 
     wait(48h)
     others = List.filled_by(30, at => at + 1).filter(number => number != 5)
-    expect removed_keeping(3, 86_400) == others.map(number => "payroll {number}").join(", ")
+    expect removed_by_pruning(3, seconds: 86_400)
+      == others.map(number => "payroll {number}").join(", ")
   })
 }
 
@@ -192,8 +188,11 @@ test "keep_seconds is any whole number from 0 up, and may be left out" with scen
         == 400
     }
 
-    for seconds in [1_000_000_000_000, Int.max_value()] { expect removed_keeping(1, seconds) == "" }
-    expect removed_keeping(1, 604_800) == "payroll 1, payroll 2"
+    for seconds in [1_000_000_000_000, Int.max_value()] {
+      expect removed_by_pruning(1, seconds) == ""
+    }
+
+    expect removed_by_pruning(1, seconds: 604_800) == "payroll 1, payroll 2"
     expect removed_by_pruning(1) == "payroll 3, payroll 4"
   })
 }

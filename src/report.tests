@@ -77,7 +77,7 @@ test "only staff mark a backup damaged, and it has to exist" {
   })
 }
 
-test "after a restore, the systems carry on once the backups that were stepped over are marked" {
+test "once a system's stepped-over backups are marked, it can carry on from lower counts" {
   with_server(() => {
     (a, b) = (register("a"), register("b"))
     expect upload(a, "b:5", "").status() == 201
@@ -88,7 +88,7 @@ test "after a restore, the systems carry on once the backups that were stepped o
     for number in [2, 3] { expect mark_damaged("b", number).status() == 200 }
     expect named_in(staff().get("/recovery-set"), "stepped_over") == ""
 
-    // These aren't the messages 6 to 8 that b had before the restore.
+    // These aren't the messages 6 to 8 that b's marked backups remember.
     expect upload(a, "b:8", "").status() == 201
     expect chosen() == "a 2, b 1"
     expect upload(b, "", "a:5").status() == 201

@@ -2,7 +2,7 @@ import tasks
 import server/scenarios { Reply, kill, power_loss, start, stored_rows, wait }
 import ./scene {
   cancel_restore, chosen, finish_restore, mark_damaged, named_in, open_restore, refusal, register,
-  set_up_orders, show_restore, staff, with_server, undone, upload, upload_since, resent,
+  set_up_orders, show_restore, staff, with_server, undone, upload, resent,
 }
 
 with scenarios
@@ -274,22 +274,22 @@ test "whatever fails, a restore is finished all at once or not at all" {
 test "after a restore, the set never takes a backup that remembers different orders" {
   with_server(() => {
     (purchasing, stockroom) = scene.set_up_restored()
-    expect upload_since(1, purchasing, "stockroom:13", "").int_at("number") == 2
+    expect upload(purchasing, "stockroom:13", "", restore: 1).int_at("number") == 2
     expect chosen() == "purchasing 2, stockroom 1"
     expect resent(staff().get("/recovery-set")) == "5 to 13"
 
     late = upload(stockroom, "", "purchasing:12")
     expect refusal(late) == "409 wrong_restore" and not late.body.contains("1")
     for number in [0, 2] {
-      expect upload_since(number, stockroom, "", "purchasing:12").body == late.body
+      expect upload(stockroom, "", "purchasing:12", restore: number).body == late.body
     }
 
-    expect upload_since(-1, stockroom, "", "purchasing:12").status() == 400
+    expect upload(stockroom, "", "purchasing:12", restore: -1).status() == 400
 
     expect refusal(upload(stockroom, "", "purchasing:3")) == "409 wrong_restore"
-    expect refusal(upload_since(1, stockroom, "", "purchasing:3")) == "409 counts_went_back"
+    expect refusal(upload(stockroom, "", "purchasing:3", restore: 1)) == "409 counts_went_back"
 
-    accepted = upload_since(1, stockroom, "", "purchasing:11")
+    accepted = upload(stockroom, "", "purchasing:11", restore: 1)
     expect accepted.int_at("number") == 3 and accepted.json_at("undone") == "false"
     expect chosen() == "purchasing 2, stockroom 3"
     expect resent(staff().get("/recovery-set")) == "12 to 13"
@@ -304,7 +304,7 @@ test "an upload that's under way when a second restore finishes is refused" {
     expect named_in(opened, "stepped_over") == "purchasing 2, stockroom 3"
 
     (slow, _) = tasks.all(
-      () => upload_since(1, purchasing.with_slow_body(10s), "stockroom:14", ""),
+      () => upload(purchasing.with_slow_body(10s), "stockroom:14", "", restore: 1),
       () => {
         wait(2s)
         expect finish_restore(2, `{"purchasing":1,"stockroom":1}`).status() == 200
@@ -317,7 +317,7 @@ test "an upload that's under way when a second restore finishes is refused" {
     start([])
     expect undone("purchasing") == "purchasing 2"
     expect undone("stockroom") == "stockroom 2, stockroom 3"
-    expect upload_since(2, purchasing, "stockroom:10", "").int_at("number") == 3
+    expect upload(purchasing, "stockroom:10", "", restore: 2).int_at("number") == 3
   })
 }
 
@@ -325,14 +325,14 @@ test "uploads go by the last finished restore, and not by one that's open or can
   with_server(() => {
     (purchasing, _) = scene.set_up_restored()
     expect open_restore().int_at("number") == 2
-    expect refusal(upload_since(2, purchasing, "stockroom:10", "")) == "409 wrong_restore"
-    expect upload_since(1, purchasing, "stockroom:10", "").status() == 201
+    expect refusal(upload(purchasing, "stockroom:10", "", restore: 2)) == "409 wrong_restore"
+    expect upload(purchasing, "stockroom:10", "", restore: 1).status() == 201
     expect cancel_restore(2).status() == 200
-    expect refusal(upload_since(2, purchasing, "stockroom:10", "")) == "409 wrong_restore"
+    expect refusal(upload(purchasing, "stockroom:10", "", restore: 2)) == "409 wrong_restore"
 
     payroll = register("payroll")
     expect refusal(upload(payroll, "", "")) == "409 wrong_restore"
-    expect upload_since(1, payroll, "", "").status() == 201
+    expect upload(payroll, "", "", restore: 1).status() == 201
   })
 }
 

@@ -1,5 +1,5 @@
 // Helpers for the tests that run the real server on a simulated network, disk and clock.
-import json
+import json { Json }
 import server/scenarios { Reply, TestClient, as_user }
 import ./main
 
@@ -28,21 +28,17 @@ pub fn register(name: Str) -> TestClient { with_key(name, try_register(name).tex
 
 pub fn refusal(reply: Reply) -> Text { "{reply.status()} {reply.text_at("error")}" }
 
-// Uploads a backup of the system that `client` is named after.
-pub fn upload(client: TestClient, sent: Str, received: Str, contents: [u8] = "contents") -> Reply {
-  path = "/systems/{client.name}/backups?sent={sent}&received={received}"
-  client.call_with_bytes("POST", path, contents)
-}
-
-// The same, for a backup that was taken when this restore was the last to have finished.
-pub fn upload_since(
-  restore: Int,
+// Uploads a backup of the system that `client` is named after. If `restore` is none, the request
+// leaves it out.
+pub fn upload(
   client: TestClient,
   sent: Str,
   received: Str,
   contents: [u8] = "contents",
+  restore: Int? = none,
 ) -> Reply {
-  path = "/systems/{client.name}/backups?sent={sent}&received={received}&restore={restore}"
+  var path = "/systems/{client.name}/backups?sent={sent}&received={received}"
+  if restore is some(number) { path += "&restore={number}" }
   client.call_with_bytes("POST", path, contents)
 }
 
@@ -97,17 +93,11 @@ pub fn mark_damaged(system: Str, number: Int) -> Reply {
   staff().post("/systems/{system}/backups/{number}/damaged", "")
 }
 
-pub fn prune(keep: Int) -> Reply {
-  staff().post("/prune", json.object().put("keep_older", keep).finish())
-}
+// The request leaves out a field that's none.
+data Policy is Json { keep_older: Int, keep_seconds: Int?, undone: Bool? }
 
-pub fn prune_undone(keep: Int) -> Reply {
-  staff().post("/prune", json.object().put("keep_older", keep).put("undone", true).finish())
-}
-
-pub fn prune_keeping(keep: Int, seconds: Int, undone: Bool = false) -> Reply {
-  policy = json.object().put("keep_older", keep).put("keep_seconds", seconds).put("undone", undone)
-  staff().post("/prune", policy.finish())
+pub fn prune(keep: Int, seconds: Int? = none, undone: Bool? = none) -> Reply {
+  staff().post("/prune", json.encode(Policy { keep_older: keep, keep_seconds: seconds, undone }))
 }
 
 pub fn open_restore(body: Str = `{}`) -> Reply { staff().post("/restores", body) }
@@ -131,15 +121,21 @@ pub fn undone(system: Str) -> Text {
   found.join(", ")
 }
 
-// Purchasing has sent 10, and the stockroom's backups have received 4 and 12. Restore 1 is finished
-// with the first of each. Returns their clients.
-pub fn set_up_restored() -> (TestClient, TestClient) {
+// Purchasing has sent 10, and the stockroom's backups have received 4 and 12. Returns their
+// clients.
+pub fn set_up_pair() -> (TestClient, TestClient) {
   (purchasing, stockroom) = (register("purchasing"), register("stockroom"))
   expect upload(purchasing, "stockroom:10", "").status() == 201
   for received in [4, 12] {
     expect upload(stockroom, "", "purchasing:{received}", "received {received}").status() == 201
   }
 
+  (purchasing, stockroom)
+}
+
+// After that, restore 1 is finished with the first backup of each.
+pub fn set_up_restored() -> (TestClient, TestClient) {
+  (purchasing, stockroom) = set_up_pair()
   expect open_restore().status() == 201
   expect resent(finish_restore(1, `{"purchasing":1,"stockroom":1}`)) == "5 to 10"
   (purchasing, stockroom)
@@ -148,8 +144,8 @@ pub fn set_up_restored() -> (TestClient, TestClient) {
 // After that, purchasing's 2 has sent 13, and the stockroom's 3 has received 11.
 pub fn set_up_carried_on() -> (TestClient, TestClient) {
   (purchasing, stockroom) = set_up_restored()
-  expect upload_since(1, purchasing, "stockroom:13", "").int_at("number") == 2
-  expect upload_since(1, stockroom, "", "purchasing:11").int_at("number") == 3
+  expect upload(purchasing, "stockroom:13", "", restore: 1).int_at("number") == 2
+  expect upload(stockroom, "", "purchasing:11", restore: 1).int_at("number") == 3
   (purchasing, stockroom)
 }
 
