@@ -231,6 +231,39 @@ test "a limit of 0 restores to before a system joined" {
   })
 }
 
+test "a limit of 0 gets round a first backup that leaves no set" {
+  with_server(() => {
+    (purchasing, lab) = (register("purchasing"), register("lab"))
+    expect upload(purchasing, "", "").status() == 201
+    expect upload(lab, "", "purchasing:5").status() == 201
+    refused = open_restore()
+    expect refusal(refused) == "409 no_recovery_set"
+    expect refused.text_at("system") == "lab" and refused.text_at("sender") == "purchasing"
+
+    opened = open_restore(`{"at_most":{"lab":0}}`)
+    expect opened.status() == 201 and opened.int_at("number") == 1
+    expect named_in(opened, "members") == "purchasing 1" and opened.json_at("awaiting") == `["lab"]`
+    expect named_in(opened, "stepped_over") == "lab 1"
+    expect refusal(report()) == "409 no_recovery_set"
+  })
+}
+
+test "a system that a limit of 0 left at its quota is freed without removing a sound backup" {
+  scene.with_quota(10, () => {
+    (lab, payroll) = (register("lab"), register("payroll"))
+    expect upload(lab, "", "", "0123456789").status() == 201
+    for _ in 1..=3 { expect upload(payroll, "", "", "x").status() == 201 }
+    expect open_restore(`{"at_most":{"lab":0,"payroll":2}}`).status() == 201
+    expect finish_restore(1, `{"payroll":2}`).status() == 200
+    expect refusal(upload(lab, "", "", "x", restore: 1)) == "403 over_quota"
+
+    pruned = prune(0, seconds: 1_000_000_000_000, undone: true)
+    expect named_in(pruned, "removed") == "lab 1, payroll 3"
+    expect upload(lab, "", "", "x", restore: 1).status() == 201
+    expect chosen() == "lab 2, payroll 2"
+  })
+}
+
 test "a drill leaves a first backup alone, and no system is removed until it ends" {
   with_server(() => {
     (lab, _) = (register("lab"), register("typo"))

@@ -49,6 +49,16 @@ test "an upload needs contents, and both lists of counts, about other registered
   })
 }
 
+test "an unknown peer is refused ahead of a wrong restore, and an empty backup after it" {
+  with_server(() => {
+    payroll = register("payroll")
+    expect refusal(scene.upload(payroll, "nobody:1", "", restore: 1)) == "400 unknown_peer"
+    expect refusal(scene.upload(payroll, "", "", "", restore: 1)) == "409 wrong_restore"
+    expect refusal(scene.upload(payroll, "", "", "")) == "400 empty_backup"
+    expect scene.upload(payroll, "", "").int_at("number") == 1
+  })
+}
+
 test "counts don't go back" {
   with_server(() => {
     (a, _) = (register("a"), register("b"))
@@ -94,6 +104,19 @@ test "staff download a backup byte for byte, even after a power loss" {
   })
 }
 
+test "a download resumes only with a Range, and an If-Range that has its ETag" {
+  with_server(() => {
+    path = scene.upload(register("payroll"), "", "", "0123456789").text_at("download")
+    ranged = staff().with_header("range", "bytes=4-")
+    resumed = ranged.with_header("if-range", staff().get(path).header("etag")).get(path)
+    expect resumed.status() == 206 and resumed.body == "456789"
+
+    for whole in [ranged.get(path), ranged.with_header("if-range", `"x"`).get(path)] {
+      expect whole.status() == 200 and whole.body == "0123456789"
+    }
+  })
+}
+
 test "a system's key can't read any backup, even its own" {
   with_server(() => {
     a = register("a")
@@ -113,6 +136,25 @@ test "a system's backups are listed in pages, newest first" {
     last = staff().get("/systems/a/backups?limit=2&from={first.text_at("next")}")
     expect last.int_at("backups.size") == 1 and last.int_at("backups.0.number") == 1
     expect last.json_at("next") == "null"
+  })
+}
+
+fn numbers_in(page: Reply) -> List<Int> {
+  List.filled_by(page.int_at("backups.size"), at => page.int_at("backups.{at}.number"))
+}
+
+test "a page has 50 backups, unless it's given a limit from 1 to 200" {
+  with_server(() => {
+    (payroll, path) = (register("payroll"), "/systems/payroll/backups")
+    for _ in 1..=51 { expect scene.upload(payroll, "", "").status() == 201 }
+
+    first = staff().get(path)
+    expect numbers_in(first) == List.filled_by(50, at => 51 - at)
+    last = staff().get("{path}?from={first.text_at("next")}")
+    expect numbers_in(last) == [1] and last.json_at("next") == "null"
+
+    expect numbers_in(staff().get("{path}?limit=200")) == List.filled_by(51, at => 51 - at)
+    for limit in [0, 201] { expect staff().get("{path}?limit={limit}").status() == 400 }
   })
 }
 

@@ -148,6 +148,23 @@ test "pruning removes nothing until every member's file is back" {
   })
 }
 
+test "a bad request is refused ahead of an open restore, and that ahead of other conflicts" {
+  with_server(() => {
+    member = store(register("payroll"), "Monday")
+    expect scene.open_restore().int_at("number") == 1
+    remove_file(member.file)
+
+    expect refusal(scene.open_restore(`{"at_most":{"nobody":1}}`)) == "400 unknown_system"
+    expect prune(-1).status() == 400
+    expect refusal(scene.try_register("payroll")) == "409 restore_open"
+    expect refusal(prune(0)) == "409 restore_open"
+
+    expect scene.cancel_restore(1).status() == 200
+    expect refusal(scene.try_register("payroll")) == "409 name_taken"
+    expect refusal(prune(0)) == "409 member_unreadable"
+  })
+}
+
 test "once a member whose file is gone is marked, pruning goes by the set behind it" {
   with_server(() => {
     _ = set_up_orders()

@@ -81,6 +81,17 @@ test "a system that was registered by mistake can be removed, and no other can" 
   })
 }
 
+test "a removed system's name can be registered again, and only the new key works" {
+  with_server(() => {
+    first = register("lab")
+    expect staff().delete("/systems/lab").status() == 204
+    again = try_register("lab")
+    expect again.status() == 201
+    expect upload(first, "", "").status() == 401
+    expect upload(with_key("lab", again.text_at("key")), "", "").int_at("number") == 1
+  })
+}
+
 test "a system can't list or manage the systems" {
   with_server(() => {
     a = register("a")

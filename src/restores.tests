@@ -321,6 +321,26 @@ test "an upload that's under way when a second restore finishes is refused" {
   })
 }
 
+test "a limit doesn't bring back an undone backup, and a finish can be repeated under its key" {
+  with_server(() => {
+    payroll = register("payroll")
+    for _ in 1..=3 { expect upload(payroll, "", "").status() == 201 }
+    expect open_restore(`{"at_most":{"payroll":1}}`).status() == 201
+    expect finish_restore(1, `{"payroll":1}`).status() == 200
+    expect upload(payroll, "", "", restore: 1).int_at("number") == 4
+
+    opened = open_restore(`{"at_most":{"payroll":3}}`)
+    expect opened.int_at("number") == 2 and members(opened) == "payroll 1"
+    expect named_in(opened, "stepped_over") == "payroll 4"
+
+    (repeating, named) = (staff().with_header("idempotency-key", "k"), `{"members":{"payroll":1}}`)
+    finished = repeating.post("/restores/2/finish", named)
+    repeated = repeating.post("/restores/2/finish", named)
+    expect finished.status() == 200 and repeated.status() == 200 and repeated.body == finished.body
+    expect refusal(finish_restore(2, `{"payroll":1}`)) == "409 not_open"
+  })
+}
+
 test "uploads go by the last finished restore, and not by one that's open or canceled" {
   with_server(() => {
     (purchasing, _) = scene.set_up_restored()
