@@ -1,26 +1,18 @@
 """A full vault with one system that's awaiting, which all but the first backups have heard from."""
-from concurrent.futures import ThreadPoolExecutor
-
-from domino import BASE
-from harness import STAFF, Client, Server, timed
+from filling import BASE, Vault, call, fill, prune
 
 
 def run(names, depth):
     """Gives the others `depth` backups, and the newcomer as many while a restore is open."""
-    with Server():
-        *others, newcomer = [Client(STAFF).register(name) for name in names]
+    with Vault(names) as vault:
+        *others, newcomer = vault.systems
         firsts = dict.fromkeys(names[:-1], 1)
 
-        def fill(system):
-            for step in range(depth):
-                sent = {peer: BASE + step for peer in names if peer != system.name}
-                system.upload(sent, {**sent, newcomer.name: step})
+        def back_up(system, step):
+            sent = vault.counts(system, step)
+            system.upload(sent, {**sent, newcomer.name: step})
 
-        with ThreadPoolExecutor(len(others)) as pool:
-            timed("fill", lambda: list(pool.map(fill, others)))
-
-        def call(label, *request):
-            return timed(label, lambda: Client(STAFF).call(*request))
+        fill(others, depth, back_up)
 
         report = call("set", "GET", "/recovery-set")
         assert {member["system"]: member["number"] for member in report["members"]} == firsts
@@ -28,7 +20,7 @@ def run(names, depth):
         assert report["resend"] == [
             {"from": name, "to": newcomer.name, "first": 1, "last": BASE} for name in firsts
         ]
-        assert call("prune", "POST", "/prune", {"keep_older": 1})["removed"] == []
+        assert prune(1)["removed"] == []
         opened = call("open", "POST", "/restores", {}, 201)
         assert opened == {"number": 1, "status": "open", **report}
 
@@ -46,5 +38,4 @@ def run(names, depth):
         call("finish", "POST", "/restores/2/finish", {"members": {}})
         empty = {"members": [], "awaiting": names, "resend": [], "stepped_over": []}
         assert call("set", "GET", "/recovery-set") == empty
-        pruned = call("prune", "POST", "/prune", {"keep_older": 1, "undone": True})
-        assert pruned == {"removed": [], "more": False}
+        assert prune(1, undone=True) == {"removed": [], "more": False}
