@@ -142,7 +142,7 @@ pub fn histories_of(state: State, at_most: Map<Text, Int> = Map()) -> List<Histo
 // The system's sound backups.
 pub fn history_of(state: State, system: Str) -> History {
   claim result.system == system
-  claim every backup in result.backups { is_sound(state, system, backup) }
+  claim every backup in result.backups { is_sound_candidate(state, system, backup) }
   claim every number: Int {
     if state.has_sound(system, number) {
       any backup in result.backups { backup.number == number }
@@ -162,7 +162,7 @@ pub fn history_of(state: State, system: Str) -> History {
 
   var backups = List<Candidate>()
   for at, ((_, number), row) in rows {
-    invariant every backup in backups { is_sound(state, system, backup) }
+    invariant every backup in backups { is_sound_candidate(state, system, backup) }
     invariant every backup in backups {
       every left in at..rows.size { backup.number < rows[left].0.1 }
     }
@@ -176,7 +176,7 @@ pub fn history_of(state: State, system: Str) -> History {
       every earlier in 0..later { backups[earlier].number < backups[later].number }
     }
 
-    if row.is_damaged or state.is_undone(system, number) { continue }
+    if not state.is_sound(system, number, row) { continue }
     backups.push(Candidate { number, counts: row.counts })
   }
 
@@ -222,7 +222,7 @@ pub spec fn is_candidate(
   if is_awaiting(state, system, at_most) {
     identical(backup, Candidate.blank())
   } else {
-    is_sound(state, system, backup)
+    is_sound_candidate(state, system, backup)
   }
 }
 
@@ -239,7 +239,7 @@ pub spec fn are_awaiting_in(names: [Text], set: [Member]) -> Bool {
 }
 
 // It's stored with these counts, and is neither marked damaged nor undone.
-pub spec fn is_sound(state: State, system: Str, backup: Candidate) -> Bool {
+pub spec fn is_sound_candidate(state: State, system: Str, backup: Candidate) -> Bool {
   state.backups.row((system, backup.number)) is some(row)
     and state.has_sound(system, backup.number)
     and identical(row.counts, backup.counts)

@@ -263,11 +263,10 @@ fn scrap(state: State, policy: Policy) -> List<BackupId> {
     }
 
     (system, number) = row.key()
-    is_undone = state.is_undone(system, number)
-    if row.value().is_damaged or (policy.undone and is_undone) {
-      found.push(BackupId { system, number })
-    } else if not is_undone {
+    if state.is_sound(system, number, row.value()) {
       with_sound.add(system)
+    } else if row.value().is_damaged or policy.undone {
+      found.push(BackupId { system, number })
     }
   }
 

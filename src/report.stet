@@ -111,7 +111,7 @@ fn newer_than(state: State, member: Member) -> List<BackupId> {
       }
     }
 
-    if row.value().is_damaged or state.is_undone(member.system, row.key().1) { continue }
+    if not state.is_sound(member.system, row.key().1, row.value()) { continue }
     found.push(BackupId { system: member.system, number: row.key().1 })
   }
 

@@ -65,6 +65,16 @@ pub State is store.Tables
 
 pub const database = saved_state.Database<State>.new()
 
+// A sound backup is one that's neither marked damaged nor undone. Only those go into a set.
+// `backup` is the row that's stored under this system and number.
+pub fn State.is_sound(self, system: Str, number: Int, backup: Backup) -> Bool {
+  claim if @backups.row((system, number)) is some(row) and identical(row, backup) {
+    result == @has_sound(system, number)
+  }
+
+  not backup.is_damaged and not @is_undone(system, number)
+}
+
 pub fn State.is_undone(self, system: Str, number: Int) -> Bool {
   claim result == @has_undone(system, number)
 
@@ -81,7 +91,7 @@ pub fn State.counts_carry_on(self, system: Str, counts: Counts) -> Bool {
       if @has_sound(system, number) { _rest.rows_left().has((system, number)) }
     }
 
-    if row.value().is_damaged or @is_undone(system, row.key().1) { continue }
+    if not @is_sound(system, row.key().1, row.value()) { continue }
 
     // This is the latest sound backup, so no other has a higher count.
     spec latest = row.key().1
