@@ -1,4 +1,7 @@
-// The stored data, and the rules that every change to it has to pass.
+// The stored data, and the questions that the vault asks of it. rules.stet has what's checked on
+// every change, and invariants.stet has what's proved of every change.
+part invariants, rules
+
 import error
 import server/attachments
 import server/saved_state { Tx }
@@ -139,6 +142,10 @@ pub fn State.is_in_use(self, name: Str) -> Bool {
   false
 }
 
+// The terms of the claims. Some have a twin above, as `has_undone` has `is_undone`. The twin is the
+// code that runs, and its claim says that the two agree. They're written apart on purpose: if a
+// claim called the running code, a slip there would change both, and still be proved.
+
 pub spec fn State.has_undone(self, system: Str, number: Int) -> Bool {
   @systems.row(system) is some(row)
     and any span in row.undone { span.after < number and number <= span.through }
@@ -173,122 +180,7 @@ pub spec fn State.has_none_higher(self, system: Str, counts: Counts) -> Bool {
   }
 }
 
-// Without this, two consistent sets could each be the newer one for a different system.
-pub spec fn State.counts_never_shrink(self) -> Bool {
-  every system: Text, earlier: Int, later: Int {
-    if earlier < later
-        and @backups.row((system, earlier)) is some(first)
-        and @has_sound(system, earlier)
-        and @backups.row((system, later)) is some(second)
-        and @has_sound(system, later) {
-      first.counts.is_within(second.counts)
-    }
-  }
-}
-
-// True of a new vault, and after every change.
-pub spec fn State.is_valid(self) -> Bool {
-  @counts_never_shrink()
-    and @has_restores_in_order()
-    and @has_no_lost_history()
-    and (every sender: Text {
-      if @has_count_from(sender) { @systems.row(sender) is not none }
-    })
-    and every name: Text, number: Int {
-      if @backups.row((name, number)) is not none or @has_undone(name, number) {
-        @systems.row(name) is some(system) and 1 <= number <= system.last_number
-      }
-    }
-}
-
-// Only the latest can be open, its limits let no later upload in, and `last_finished` is what it
-// says.
-spec fn State.has_restores_in_order(self) -> Bool {
-  (@last_finished == 0 or @restores.row(@last_finished) is some(:finished(_)))
-    and every number: Int {
-      if @restores.row(number) is some(restore) {
-        1 <= number <= @restores.size() and match restore {
-          :open(at_most) => number == @restores.size() and every name: Text {
-            if at_most.get(name) is some(highest) { highest <= @last_number_of(name) }
-          }
-          :canceled => true
-          :finished(_) => number <= @last_finished
-        }
-      }
-    }
-}
-
-// A backup is from a history that a restore undid if it came after that restore's member, or its
-// system was awaiting there, and it was taken before the restore finished. None of those is sound,
-// so none is in any set.
-spec fn State.has_no_lost_history(self) -> Bool {
-  every restore: Int, system: Text, number: Int {
-    if @restores.row(restore) is some(:finished(restored))
-        and (is_after(restored.members, system, number) or restored.awaiting.has(system))
-        and @backups.row((system, number)) is some(backup)
-        and backup.restore < restore {
-      @has_undone(system, number)
-    }
-  }
-}
-
-spec fn is_after(members: [BackupId], system: Str, number: Int) -> Bool {
-  any member in members { member.system == system and member.number < number }
-}
-
-// A stored backup keeps its file, counts, time and any mark, and a number that's been used, even by
-// a backup that was pruned, is never given to another. What's undone stays undone.
-pub spec fn State.keeps_history_of(self, before: State) -> Bool {
-  (every name: Text, number: Int {
-    if @backups.row((name, number)) is some(now) {
-      match before.backups.row((name, number)) {
-        some(was) => identical(now.file, was.file)
-          and identical(now.counts, was.counts)
-          and now.uploaded_at == was.uploaded_at
-          and now.restore == was.restore
-          and (now.is_damaged or not was.is_damaged)
-        none => number > before.last_number_of(name)
-      }
-    }
-  })
-    and (every name: Text { @last_number_of(name) >= before.last_number_of(name) })
-    and every name: Text, number: Int {
-      if before.has_undone(name, number) { @has_undone(name, number) }
-    }
-}
-
-// A restore that has ended stays as it is, an open one keeps its limits, and only finishing one
-// undoes a backup.
-spec fn State.keeps_restores_of(self, before: State) -> Bool {
-  (every number: Int {
-    if before.restores.row(number) is some(was) {
-      @restores.row(number) is some(now)
-        and (identical(now, was) or (was is :open(_) and now is not :open(_)))
-    }
-  })
-    and every name: Text, number: Int {
-      if @last_finished == before.last_finished {
-        @has_undone(name, number) == before.has_undone(name, number)
-      }
-    }
-}
-
-// Unless a restore finishes, no system becomes awaiting, and one stops just when it uploads.
-spec fn State.keeps_awaiting_of(self, before: State) -> Bool {
-  @last_finished != before.last_finished or every name: Text {
-    @has_awaiting(name) == (before.has_awaiting(name) and not @has_new_backup(before, name))
-  }
-}
-
-spec fn State.has_new_backup(self, before: State, system: Str) -> Bool {
-  any number: Int {
-    @backups.row((system, number)) is not none and before.backups.row((system, number)) is none
-  }
-}
-
 pub spec fn State.last_number_of(self, name: Str) -> Int { @systems.row(name)?.last_number else 0 }
-
-pub proof fn new_state_is_valid() { claim State {}.is_valid() }
 
 pub const system_role = 0
 pub const staff_role = 1
@@ -305,80 +197,13 @@ pub State is saved_state.Stored {
   }
 
   fn rules(before: State, after: State, edit tx: Tx) {
-    // A new table won't compile until it's listed here.
-    State { systems, backups, restores, last_finished } = after
+    // A new table won't compile until it's listed here. Give it its rules in rules.stet.
+    State { systems: _, backups: _, restores: _, last_finished: _ } = after
 
-    same_keys = systems.all_changes(before.systems, (_, was, now) => was?.key_hash == now?.key_hash)
-    tx.guard_rule("only staff give out or revoke keys", same_keys or tx.role == staff_role)
-
-    only_unused = systems.all_changes(before.systems, (name, _, now) => {
-      now is not none or not before.is_in_use(name)
-    })
-
-    tx.guard_rule("a system that's in use is never removed", only_unused)
-
-    added_by_owner = backups.all_changes(before.backups, ((system, _), was, _) => {
-      was is not none or (tx.role == system_role and tx.user_id == caller_id_of(system))
-    })
-
-    tx.guard_rule("only a system adds its own backups", added_by_owner)
-
-    in_order = backups.all_changes(before.backups, ((system, number), was, now) => {
-      added = now else return true
-      was is not none
-        or (before.systems.get(system)?.last_number == number - 1
-          and systems.get(system)?.last_number == number
-          and before.counts_carry_on(system, added.counts))
-    })
-
-    tx.guard_rule("a new backup has the next number, and no lower count", in_order)
-
-    up_to_date = backups.all_changes(before.backups, (_, was, now) => {
-      was is not none or now?.restore == last_finished
-    })
-
-    tx.guard_rule("a new backup was taken since the last finished restore", up_to_date)
-
-    only_marked = backups.all_changes(before.backups, (_, was, now) => {
-      old_backup = was else return true
-      now is none
-        or now == old_backup
-        or (tx.role == staff_role and now == Backup { ..old_backup, is_damaged: true })
-    })
-
-    tx.guard_rule("a backup only changes when staff mark it damaged", only_marked)
-
-    in_turn = restores.all_changes(before.restores, (number, was, now) => match (was, now) {
-      (none, some(:open(_))) =>
-        before.open_restore() is none and number == before.restores.size() + 1
-      (some(:open(_)), some(:canceled | :finished(_))) => true
-      else => was == now
-    })
-
-    tx.guard_rule("restores open one at a time, and then only end", in_turn)
-
-    same_restores = restores.all_changes(before.restores, (_, was, now) => was == now)
-    tx.guard_rule("only staff open or end a restore", same_restores or tx.role == staff_role)
-
-    same_systems =
-      systems.all_changes(before.systems, (_, was, now) => (was is none) == (now is none))
-    is_free = before.open_restore() is none
-    tx.guard_rule("no system comes or goes while a restore is open", same_systems or is_free)
-
-    if not backups.all_changes(before.backups, (_, _, now) => now is not none) {
-      tx.guard_rule("only staff remove backups", tx.role == staff_role)
-
-      kept_backups = tx.keeps_rule("no backup is removed while a restore is open", is_free)
-      proved require kept_backups
-
-      members = current_set.of(before).members()
-      set_remains = members.all(member => {
-        member.is_awaiting() or backups.has((member.system, member.backup.number))
-      })
-
-      kept_set = tx.keeps_rule("no member of the current set is removed", set_remains)
-      proved require kept_set
-    }
+    guard_systems(before, after, edit tx)
+    guard_backups(before, after, edit tx)
+    guard_restores(before, after, edit tx)
+    guard_removals(before, after, edit tx)
 
     if not tx.skips_proof {
       proved require if before.is_valid() { after.is_valid() }
