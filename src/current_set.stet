@@ -1,5 +1,7 @@
 // The recovery set of the stored backups. It's worked out each time and never saved, so it can't be
 // out of date.
+part proofs/current_set
+
 import ./backups { BackupId }
 import ./recovery { Candidate, History, Member }
 import ./state { State }
@@ -294,96 +296,4 @@ pub spec fn is_at(histories: [History], choice: [Size], members: [Member]) -> Bo
         and members[at].system == histories[at].system
         and identical(members[at].backup, histories[at].backups[choice[at]])
     }
-}
-
-pub proof fn counts_grow(state: State, histories: [History], at_most: Map<Text, Int>) {
-  require are_histories_at(state, histories, at_most)
-  claim if state.counts_never_shrink() { recovery.receipts_never_shrink(histories) }
-  claim if state.counts_never_shrink() { recovery.sends_never_shrink(histories) }
-}
-
-pub proof fn sets_are_choices(state: State, histories: [History], at_most: Map<Text, Int>) {
-  require are_histories_at(state, histories, at_most)
-  claim every set: List<Member> {
-    if is_set_at(state, set, at_most) {
-      is_at(histories, positions(histories, set), set)
-        and recovery.is_consistent(histories, positions(histories, set))
-    }
-  } by {
-    if is_set_at(state, set, at_most) {
-      set_is_choice(state, histories, positions(histories, set), set, at_most)
-    }
-  }
-}
-
-pub proof fn set_is_choice(
-  state: State,
-  histories: [History],
-  choice: [Size],
-  set: [Member],
-  at_most: Map<Text, Int>,
-) {
-  require are_histories_at(state, histories, at_most), is_at(histories, choice, set)
-  claim is_set_at(state, set, at_most) == recovery.is_consistent(histories, choice)
-
-  has_distinct_systems(state, histories.map(history => history.system))
-}
-
-pub proof fn has_every_system(state: State, set: [Member], at_most: Map<Text, Int>) {
-  require is_set_at(state, set, at_most)
-  claim every name: Text {
-    (state.systems.row(name) is not none) == any member in set { member.system == name }
-  }
-}
-
-pub proof fn has_distinct_systems(state: State, names: [Text]) {
-  require names == state.systems.entries().map(entry => entry.0)
-  claim every j in 0..names.size {
-    every i in 0..j { names[i] != names[j] }
-  }
-}
-
-// Where each member is in its system's history.
-pub spec fn positions(histories: [History], members: [Member]) -> [Size] {
-  range_list(0, min(histories.size, members.size)).map(at => {
-    histories[at].backups.find_where(backup => backup.number == members[at].backup.number) else 0
-  })
-}
-
-// Each registered system is in just one of the lists, and no other system is in either.
-pub spec fn lists_each_once(
-  state: State,
-  at_most: Map<Text, Int>,
-  members: [Text],
-  awaiting: [Text],
-) -> Bool {
-  every name: Text {
-    is_registered = state.systems.row(name) is not none
-    members.has(name) == (is_registered and not is_awaiting(state, name, at_most))
-      and awaiting.has(name) == (is_registered and is_awaiting(state, name, at_most))
-  }
-}
-
-// `members` and `awaiting` are as a finished restore records them, or as any reply shows them.
-pub proof fn each_system_is_listed_once(
-  state: State,
-  set: [Member],
-  at_most: Map<Text, Int>,
-  members: [Text],
-  awaiting: [Text],
-) {
-  require state.is_valid(), is_set_at(state, set, at_most)
-  require members == set.filter(member => member.backup.number != 0).map(member => member.system),
-    are_awaiting_in(awaiting, set)
-  claim lists_each_once(state, at_most, members, awaiting)
-
-  // No member remembers a message from a system that has no backup to have sent it.
-  claim every member in set {
-    every name in awaiting { member.backup.counts.received_from(name) == 0 }
-  }
-
-  has_every_system(state, set, at_most)
-  prove every member in set {
-    (member.backup.number == 0) == is_awaiting(state, member.system, at_most)
-  }
 }

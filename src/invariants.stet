@@ -126,5 +126,3 @@ spec fn State.has_new_backup(self, before: State, system: Str) -> Bool {
     @backups.row((system, number)) is not none and before.backups.row((system, number)) is none
   }
 }
-
-pub proof fn new_state_is_valid() { claim State {}.is_valid() }

@@ -12,6 +12,7 @@ import ./access
 import ./backup_disk
 import ./backups
 import ./privacy
+import ./promises
 import ./pruning
 import ./report
 import ./restores

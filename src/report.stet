@@ -118,23 +118,6 @@ fn newer_than(state: State, member: Member) -> List<BackupId> {
   found
 }
 
-// That goes for /recovery-set, whose `at_most` is empty, and for an open restore.
-pub proof fn report_lists_each_system_once(
-  report: Report,
-  state: State,
-  set: [Member],
-  at_most: Map<Text, Int>,
-) {
-  require state.is_valid(),
-    current_set.is_set_at(state, set, at_most),
-    is_report_on(report, state, set)
-
-  spec members = report.members.map(member => member.system)
-  claim current_set.lists_each_once(state, at_most, members, report.awaiting)
-
-  current_set.each_system_is_listed_once(state, set, at_most, members, report.awaiting)
-}
-
 pub spec fn is_report_on(report: Report, state: State, members: [Member]) -> Bool {
   stored = members.filter(member => member.backup.number != 0)
   report.members.size == stored.size

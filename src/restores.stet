@@ -7,7 +7,6 @@ import server/http { Request, Response, Staff }
 import server/verbs { Verbs }
 import ./backups { BackupId, BackupView }
 import ./current_set
-import ./fallback
 import ./recovery { Member }
 import ./report { Report }
 import ./resend { Resend }
@@ -254,52 +253,6 @@ fn limits_if_open(state: State, number: Int) -> Map<Text, Int> {
   at_most
 }
 
-// `State.rules` shows that every change keeps the history, and that no system comes or goes while a
-// restore is open.
-pub proof fn set_never_gets_newer(
-  before: State,
-  after: State,
-  number: Int,
-  at_most: Map<Text, Int>,
-) {
-  require before.is_valid(), after.keeps_history_of(before)
-  require before.restores.row(number) is some(:open(saved)) and identical(saved, at_most)
-  require after.systems.entries().map(entry => entry.0)
-    == before.systems.entries().map(entry => entry.0)
-  claim if current_set.within(after, at_most) is :found(later) {
-    current_set.within(before, at_most) is :found(earlier) and fallback.is_no_newer(later, earlier)
-  }
-}
-
-pub proof fn record_lists_each_system_once(
-  before: State,
-  after: State,
-  number: Int,
-  set: [Member],
-  at_most: Map<Text, Int>,
-) {
-  require before.is_valid(),
-    current_set.is_set_at(before, set, at_most),
-    has_finished(before, after, number, set)
-  claim after.restores.row(number) is some(:finished(restored))
-    and current_set.lists_each_once(
-      before,
-      at_most,
-      restored.members.map(member => member.system),
-      restored.awaiting,
-    )
-
-  if after.restores.row(number) is some(:finished(restored)) {
-    current_set.each_system_is_listed_once(
-      before,
-      set,
-      at_most,
-      restored.members.map(member => member.system),
-      restored.awaiting,
-    )
-  }
-}
-
 pub spec fn says_still_open(reply: Response, number: Int) -> Bool {
   reply.status == 409 and reply.bytes() is some(body) and any sent: StillOpen {
     json.spells(body, sent) and sent.error == "restore_open" and sent.number == number
@@ -371,7 +324,7 @@ spec fn names_just(named: Named, set: [Member]) -> Bool {
 }
 
 // The set and its ranges are on record, and every backup that's newer than its member is undone.
-spec fn has_finished(before: State, after: State, number: Int, set: [Member]) -> Bool {
+pub spec fn has_finished(before: State, after: State, number: Int, set: [Member]) -> Bool {
   after.last_finished == number
     and after.restores.row(number) is some(:finished(restored))
     and current_set.are_backups_in(restored.members, set)

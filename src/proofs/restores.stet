@@ -17,7 +17,7 @@ proof fn is_still_a_set(before: State, after: State, set: [Member], at_most: Map
   require identical(after.backups, before.backups), undoes_after(before, after, set)
   claim current_set.is_recovery_set(after, set)
 
-  current_set.has_distinct_systems(before, set.map(member => member.system))
+  current_set.names_are_distinct(before, set.map(member => member.system))
   prove every member in set {
     current_set.is_candidate(after, member.system, member.backup, Map())
   }

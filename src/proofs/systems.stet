@@ -65,6 +65,6 @@ proof fn same_backups(before: State, after: State, name: Str, was: [Member], now
     fallback.is_no_newer(carried_to(before, now), was)
   claim has_backups_of(now, was) and has_backups_of(was, now)
 
-  current_set.has_distinct_systems(before, was.map(member => member.system))
-  current_set.has_distinct_systems(after, now.map(member => member.system))
+  current_set.names_are_distinct(before, was.map(member => member.system))
+  current_set.names_are_distinct(after, now.map(member => member.system))
 }
