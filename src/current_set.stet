@@ -1,9 +1,10 @@
-// The recovery set of the stored backups. It's worked out each time and never saved, so it can't be
-// out of date.
+// The recovery set of the stored backups, or of those that an open restore allows. It's worked out
+// each time and never saved, so it can't be out of date.
 part proofs/current_set
 
 import ./backups { BackupId }
 import ./recovery { Candidate, History, Member }
+import ./scope { Scope }
 import ./state { State }
 
 pub type Verdict =
@@ -33,84 +34,40 @@ pub fn awaiting_in(set: [Member]) -> List<Text> {
   set.filter(member => member.is_awaiting()).map(member => member.system)
 }
 
-pub fn of(state: State) -> Verdict {
-  claim if result is :found(members) { is_recovery_set(state, members) }
+pub fn of(state: State, scope: Scope = :current) -> Verdict {
+  claim if result is :found(members) { is_recovery_set(state, members, scope) }
   claim every other: List<Member> {
-    if state.counts_never_shrink() and is_recovery_set(state, other) {
+    if state.counts_never_shrink() and is_recovery_set(state, other, scope) {
       result is :found(members)
         and members.size == other.size
         and every at in 0..other.size { other[at].backup.number <= members[at].backup.number }
     }
   }
 
-  // If there's no set, the system that's named has no sound backup, or has run out of them.
+  // If there's no set, the system that's named has no sound backup in scope, or has run out of
+  // them.
   claim if result is :no_backup(system) {
-    not state.has_awaiting(system) and not has_sound_backup(state, system)
+    not scope.has_awaiting(state, system) and not has_sound_in_scope(state, system, scope)
   }
 
   claim if result is :ran_out(receiver, sender) and state.counts_never_shrink() {
-    has_sound_backup(state, receiver) and has_run_out(histories_of(state), receiver, sender)
+    has_sound_in_scope(state, receiver, scope)
+      and has_run_out(histories_of(state, scope), receiver, sender)
   }
 
-  histories = histories_of(state)
-  proof counts_grow(state, histories, Map())
-  proof sets_are_choices(state, histories, Map())
+  histories = histories_of(state, scope)
+  proof counts_grow(state, histories, scope)
+  proof sets_are_choices(state, histories, scope)
   prove every history in histories {
-    if history.backups.size > 0 and not is_awaiting(state, history.system, Map()) {
+    if history.backups.size > 0 and not scope.has_awaiting(state, history.system) {
       state.has_sound(history.system, history.backups[0].number)
     }
   }
 
-  verdict_on(state, histories, recovery.newest_consistent(histories))
-}
-
-// The newest set in which no system's backup has a higher number than `at_most` gives that system.
-pub fn within(state: State, at_most: Map<Text, Int>) -> Verdict {
-  claim if result is :found(members) {
-    is_set_at(state, members, at_most) and fits(members, at_most)
-  }
-
-  claim every other: List<Member> {
-    if state.counts_never_shrink() and is_set_at(state, other, at_most) and fits(other, at_most) {
-      result is :found(members)
-        and members.size == other.size
-        and every at in 0..other.size { other[at].backup.number <= members[at].backup.number }
-    }
-  }
-
-  histories = histories_of(state, at_most)
-  proof counts_grow(state, histories, at_most)
-  proof sets_are_choices(state, histories, at_most)
-
-  var limit = List<Size>()
-  for done, history in histories {
-    invariant limit.size == done and every at in 0..done {
-      limit[at] < histories[at].backups.size and every position, backup in histories[at].backups {
-        (position <= limit[at]) == is_allowed(at_most, histories[at].system, backup.number)
-      }
-    }
-
-    highest = at_most.get(history.system) else return :no_backup(history.system)
-    newest = history.backups.find_last_where(backup => backup.number <= highest)
-    limit.push(newest else return :no_backup(history.system))
-  }
-
-  verdict_on(state, histories, recovery.newest_within(histories, limit), at_most)
-}
-
-fn verdict_on(
-  state: State,
-  histories: [History],
-  outcome: recovery.Outcome,
-  at_most: Map<Text, Int> = Map(),
-) -> Verdict {
-  proved require are_histories_at(state, histories, at_most)
-  proved require if outcome is :found(choice) { recovery.is_choice(histories, choice) }
-
-  match outcome {
+  match recovery.newest_consistent(histories) {
     :found(choice) => {
       members = members_at(histories, choice)
-      proof set_is_choice(state, histories, choice, members, at_most)
+      proof set_is_choice(state, histories, choice, members, scope)
       :found(members)
     }
     :no_backup(system) => :no_backup(histories[system].system)
@@ -127,35 +84,33 @@ pub fn members_at(histories: [History], choice: [Size]) -> List<Member> {
   })
 }
 
-// A restore's limits say who is awaiting in it, whatever they've uploaded since.
-pub fn histories_of(state: State, at_most: Map<Text, Int> = Map()) -> List<History> {
-  claim are_histories_at(state, result, at_most)
+pub fn histories_of(state: State, scope: Scope) -> List<History> {
+  claim are_histories_of(state, result, scope)
 
-  state.systems.all().to_list().map(((system, row)) => {
-    is_blank = if at_most.get(system) is some(highest) { highest == 0 } else { row.is_awaiting() }
-    if is_blank {
-      History { system, backups: [Candidate.blank()] }
-    } else {
-      history_of(state, system)
-    }
-  })
+  state.systems.all().to_list().map(((system, _)) => history_of(state, system, scope))
 }
 
-// The system's sound backups.
-pub fn history_of(state: State, system: Str) -> History {
-  claim result.system == system
-  claim every backup in result.backups { is_sound_candidate(state, system, backup) }
+fn history_of(state: State, system: Str, scope: Scope) -> History {
+  claim result.system == system and is_history(state, result, scope)
+
+  if scope.is_awaiting(state, system) { return History { system, backups: [Candidate.blank()] } }
+  highest = scope.limit_for(system) else return History { system, backups: [] }
+  History { system, backups: sound_backups(state, system, highest) }
+}
+
+// The system's sound backups, from its oldest up to and including number `highest`.
+pub fn sound_backups(state: State, system: Str, highest: Int) -> List<Candidate> {
+  claim every backup in result {
+    is_sound_candidate(state, system, backup) and backup.number <= highest
+  }
+
   claim every number: Int {
-    if state.has_sound(system, number) {
-      any backup in result.backups { backup.number == number }
+    if state.has_sound(system, number) and number <= highest {
+      any backup in result { backup.number == number }
     }
   }
 
-  claim every later in 0..result.backups.size {
-    every earlier in 0..later {
-      result.backups[earlier].number < result.backups[later].number
-    }
-  }
+  claim are_in_order(result)
 
   rows = state.backups.all().under(system).to_list()
   prove every later in 0..rows.size {
@@ -164,36 +119,33 @@ pub fn history_of(state: State, system: Str) -> History {
 
   var backups = List<Candidate>()
   for at, ((_, number), row) in rows {
-    invariant every backup in backups { is_sound_candidate(state, system, backup) }
+    invariant every backup in backups {
+      is_sound_candidate(state, system, backup) and backup.number <= highest
+    }
+
     invariant every backup in backups {
       every left in at..rows.size { backup.number < rows[left].0.1 }
     }
 
     invariant every done in 0..at {
-      not state.has_sound(system, rows[done].0.1)
+      rows[done].0.1 > highest
+        or not state.has_sound(system, rows[done].0.1)
         or any backup in backups { backup.number == rows[done].0.1 }
     }
 
-    invariant every later in 0..backups.size {
-      every earlier in 0..later { backups[earlier].number < backups[later].number }
-    }
+    invariant are_in_order(backups)
 
-    if not state.is_sound(system, number, row) { continue }
+    if number > highest or not state.is_sound(system, number, row) { continue }
     backups.push(Candidate { number, counts: row.counts })
   }
 
-  History { system, backups }
+  backups
 }
 
-pub spec fn is_recovery_set(state: State, members: [Member]) -> Bool {
-  is_set_at(state, members, Map())
-}
-
-// One backup for each system, and none has received more from another than that has sent. Here and
-// below, `at_most` only says who is awaiting. It's a restore's limits, or else empty.
-pub spec fn is_set_at(state: State, members: [Member], at_most: Map<Text, Int>) -> Bool {
+// One candidate for each system, and none has received more from another than that has sent.
+pub spec fn is_recovery_set(state: State, members: [Member], scope: Scope) -> Bool {
   members.map(member => member.system) == state.systems.entries().map(entry => entry.0)
-    and (every member in members { is_candidate(state, member.system, member.backup, at_most) })
+    and (every member in members { is_candidate(state, member.system, member.backup, scope) })
     and every receiver in members {
       every sender in members {
         receiver.system == sender.system
@@ -203,41 +155,25 @@ pub spec fn is_set_at(state: State, members: [Member], at_most: Map<Text, Int>) 
     }
 }
 
-pub spec fn fits(members: [Member], at_most: Map<Text, Int>) -> Bool {
-  every member in members { is_allowed(at_most, member.system, member.backup.number) }
-}
-
-pub spec fn is_allowed(at_most: Map<Text, Int>, system: Str, number: Int) -> Bool {
-  at_most.get(system) is some(highest) and number <= highest
-}
-
-pub spec fn is_awaiting(state: State, system: Str, at_most: Map<Text, Int>) -> Bool {
-  if at_most.get(system) is some(highest) { highest == 0 } else { state.has_awaiting(system) }
-}
-
-pub spec fn is_candidate(
-  state: State,
-  system: Str,
-  backup: Candidate,
-  at_most: Map<Text, Int>,
-) -> Bool {
-  if is_awaiting(state, system, at_most) {
+// An awaiting system's only candidate is the blank one.
+pub spec fn is_candidate(state: State, system: Str, backup: Candidate, scope: Scope) -> Bool {
+  if scope.has_awaiting(state, system) {
     identical(backup, Candidate.blank())
   } else {
-    is_sound_candidate(state, system, backup)
+    is_sound_candidate(state, system, backup) and scope.allows(system, backup.number)
   }
 }
 
 // Both lists keep the set's order.
 pub spec fn are_backups_in(ids: [BackupId], set: [Member]) -> Bool {
-  stored = set.filter(member => member.backup.number != 0)
+  stored = set.filter(member => not member.is_blank())
   ids.size == stored.size and every at, member in stored {
     ids[at].system == member.system and ids[at].number == member.backup.number
   }
 }
 
 pub spec fn are_awaiting_in(names: [Text], set: [Member]) -> Bool {
-  names == set.filter(member => member.backup.number == 0).map(member => member.system)
+  names == set.filter(member => member.is_blank()).map(member => member.system)
 }
 
 // It's stored with these counts, and is neither marked damaged nor undone.
@@ -251,6 +187,12 @@ pub spec fn has_sound_backup(state: State, system: Str) -> Bool {
   any number: Int { state.has_sound(system, number) }
 }
 
+spec fn has_sound_in_scope(state: State, system: Str, scope: Scope) -> Bool {
+  any number: Int {
+    state.has_sound(system, number) and scope.allows(system, number)
+  }
+}
+
 spec fn has_run_out(histories: [History], receiver: Str, sender: Str) -> Bool {
   any to in 0..histories.size {
     any from in 0..histories.size {
@@ -261,30 +203,30 @@ spec fn has_run_out(histories: [History], receiver: Str, sender: Str) -> Bool {
   }
 }
 
-pub spec fn are_histories_of(state: State, histories: [History]) -> Bool {
-  are_histories_at(state, histories, Map())
+pub spec fn are_histories_of(state: State, histories: [History], scope: Scope) -> Bool {
+  histories.map(history => history.system) == state.systems.entries().map(entry => entry.0)
+    and every history in histories { is_history(state, history, scope) }
 }
 
-// Each system's sound backups in order, or just the blank one if it's awaiting.
-spec fn are_histories_at(state: State, histories: [History], at_most: Map<Text, Int>) -> Bool {
-  histories.map(history => history.system) == state.systems.entries().map(entry => entry.0)
-    and every history in histories {
-      (every backup in history.backups { is_candidate(state, history.system, backup, at_most) })
-        and (if is_awaiting(state, history.system, at_most) {
-          history.backups.size == 1
-        } else {
-          every number: Int {
-            if state.has_sound(history.system, number) {
-              any backup in history.backups { backup.number == number }
-            }
-          }
-        })
-        and every later in 0..history.backups.size {
-          every earlier in 0..later {
-            history.backups[earlier].number < history.backups[later].number
-          }
+// It has all of its system's candidates, in order.
+spec fn is_history(state: State, history: History, scope: Scope) -> Bool {
+  (every backup in history.backups { is_candidate(state, history.system, backup, scope) })
+    and are_in_order(history.backups)
+    and if scope.has_awaiting(state, history.system) {
+      history.backups.size == 1
+    } else {
+      every number: Int {
+        if state.has_sound(history.system, number) and scope.allows(history.system, number) {
+          any backup in history.backups { backup.number == number }
         }
+      }
     }
+}
+
+spec fn are_in_order(backups: [Candidate]) -> Bool {
+  every later in 0..backups.size {
+    every earlier in 0..later { backups[earlier].number < backups[later].number }
+  }
 }
 
 // The members are the backups at these positions.

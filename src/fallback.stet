@@ -8,9 +8,13 @@ import ./state { State }
 
 // The set that's `steps` steps back from `members`. It's empty if that is.
 pub fn of(state: State, members: [Member], steps: Int) -> List<Member> {
-  proved require steps >= 0 and (members.is_empty() or is_recovery_set(state, members))
+  proved require steps >= 0 and (members.is_empty() or is_recovery_set(state, members, :current))
   spec has_set = not members.is_empty() and state.counts_never_shrink()
-  claim if members.is_empty() { result.is_empty() } else { is_recovery_set(state, result) }
+  claim if members.is_empty() {
+    result.is_empty()
+  } else {
+    is_recovery_set(state, result, :current)
+  }
 
   // It takes that many steps, or stops early once no system can go back.
   claim if has_set {
@@ -28,11 +32,11 @@ pub fn of(state: State, members: [Member], steps: Int) -> List<Member> {
 
   if members.is_empty() { return [] }
 
-  histories = current_set.histories_of(state)
+  histories = current_set.histories_of(state, :current)
   oldest = recovery.oldest_consistent(histories) else panic("the members are a consistent set")
   var choice = positions_of(state, histories, members)
-  proof current_set.counts_grow(state, histories, Map())
-  proof current_set.set_is_choice(state, histories, choice, members, Map())
+  proof current_set.counts_grow(state, histories, :current)
+  proof current_set.set_is_choice(state, histories, choice, members, :current)
 
   // It takes one mark to force a system back from `members`, and another for each step.
   prove if has_set { takes_more_marks(state, members, 0) }
@@ -72,7 +76,8 @@ pub fn of(state: State, members: [Member], steps: Int) -> List<Member> {
 }
 
 fn positions_of(state: State, histories: [History], members: [Member]) -> List<Size> {
-  proved require are_histories_of(state, histories) and is_recovery_set(state, members)
+  proved require are_histories_of(state, histories, :current)
+    and is_recovery_set(state, members, :current)
   claim is_at(histories, result, members)
 
   List.filled_by(members.size, at => {
@@ -116,7 +121,7 @@ spec fn is_step_back(state: State, from: [Member], to: [Member]) -> Bool {
 
 // "Each system takes an older backup if any consistent set has one for it, and the rest stay."
 spec fn goes_back(state: State, from: [Member], to: [Member]) -> Bool {
-  is_recovery_set(state, to) and every at in 0..to.size {
+  is_recovery_set(state, to, :current) and every at in 0..to.size {
     if can_go_back(state, from, at) {
       number_at(to, at) < number_at(from, at)
     } else {
@@ -127,7 +132,7 @@ spec fn goes_back(state: State, from: [Member], to: [Member]) -> Bool {
 
 spec fn can_go_back(state: State, from: [Member], at: Int) -> Bool {
   any set: List<Member> {
-    is_recovery_set(state, set) and number_at(set, at) < number_at(from, at)
+    is_recovery_set(state, set, :current) and number_at(set, at) < number_at(from, at)
   }
 }
 
@@ -144,7 +149,7 @@ pub spec fn is_matched(state: State, set: [Member], marks: [BackupId], floor: [M
 
 // It's a recovery set, and would still be one if these backups were marked damaged.
 pub spec fn outlasts(state: State, set: [Member], marks: [BackupId]) -> Bool {
-  is_recovery_set(state, set) and every mark in marks { not is_member(set, mark) }
+  is_recovery_set(state, set, :current) and every mark in marks { not is_member(set, mark) }
 }
 
 pub spec fn is_member(members: [Member], id: BackupId) -> Bool {

@@ -6,6 +6,7 @@ import ./fallback
 import ./recovery { Member }
 import ./report { is_report_on, Report }
 import ./restores { has_finished }
+import ./scope { Scope }
 import ./state { State }
 
 // `State.rules` shows that every change keeps it so.
@@ -23,8 +24,9 @@ pub proof fn set_never_gets_newer(
   require before.restores.row(number) is some(:open(saved)) and identical(saved, at_most)
   require after.systems.entries().map(entry => entry.0)
     == before.systems.entries().map(entry => entry.0)
-  claim if current_set.within(after, at_most) is :found(later) {
-    current_set.within(before, at_most) is :found(earlier) and fallback.is_no_newer(later, earlier)
+  claim if current_set.of(after, :restore(at_most)) is :found(later) {
+    current_set.of(before, :restore(at_most)) is :found(earlier)
+      and fallback.is_no_newer(later, earlier)
   }
 }
 
@@ -32,41 +34,41 @@ pub proof fn set_never_gets_newer(
 pub proof fn each_system_is_listed_once(
   state: State,
   set: [Member],
-  at_most: Map<Text, Int>,
+  scope: Scope,
   members: [Text],
   awaiting: [Text],
 ) {
-  require state.is_valid(), current_set.is_set_at(state, set, at_most)
-  require members == set.filter(member => member.backup.number != 0).map(member => member.system),
+  require state.is_valid(), current_set.is_recovery_set(state, set, scope)
+  require members == set.filter(member => not member.is_blank()).map(member => member.system),
     current_set.are_awaiting_in(awaiting, set)
-  claim lists_each_once(state, at_most, members, awaiting)
+  claim lists_each_once(state, scope, members, awaiting)
 
   // No member remembers a message from a system that has no backup to have sent it.
   claim every member in set {
     every name in awaiting { member.backup.counts.received_from(name) == 0 }
   }
 
-  current_set.has_every_system(state, set, at_most)
+  current_set.has_every_system(state, set, scope)
   prove every member in set {
-    (member.backup.number == 0) == current_set.is_awaiting(state, member.system, at_most)
+    member.is_blank() == scope.has_awaiting(state, member.system)
   }
 }
 
-// That goes for /recovery-set, whose `at_most` is empty, and for an open restore.
+// That goes for /recovery-set and for an open restore.
 pub proof fn report_lists_each_system_once(
   report: Report,
   state: State,
   set: [Member],
-  at_most: Map<Text, Int>,
+  scope: Scope,
 ) {
   require state.is_valid(),
-    current_set.is_set_at(state, set, at_most),
+    current_set.is_recovery_set(state, set, scope),
     is_report_on(report, state, set)
 
   spec members = report.members.map(member => member.system)
-  claim lists_each_once(state, at_most, members, report.awaiting)
+  claim lists_each_once(state, scope, members, report.awaiting)
 
-  each_system_is_listed_once(state, set, at_most, members, report.awaiting)
+  each_system_is_listed_once(state, set, scope, members, report.awaiting)
 }
 
 // And it goes for what a finished restore records.
@@ -75,15 +77,15 @@ pub proof fn record_lists_each_system_once(
   after: State,
   number: Int,
   set: [Member],
-  at_most: Map<Text, Int>,
+  scope: Scope,
 ) {
   require before.is_valid(),
-    current_set.is_set_at(before, set, at_most),
+    current_set.is_recovery_set(before, set, scope),
     has_finished(before, after, number, set)
   claim after.restores.row(number) is some(:finished(restored))
     and lists_each_once(
       before,
-      at_most,
+      scope,
       restored.members.map(member => member.system),
       restored.awaiting,
     )
@@ -92,7 +94,7 @@ pub proof fn record_lists_each_system_once(
     each_system_is_listed_once(
       before,
       set,
-      at_most,
+      scope,
       restored.members.map(member => member.system),
       restored.awaiting,
     )
@@ -100,15 +102,10 @@ pub proof fn record_lists_each_system_once(
 }
 
 // Each registered system is in just one of the lists, and no other system is in either.
-spec fn lists_each_once(
-  state: State,
-  at_most: Map<Text, Int>,
-  members: [Text],
-  awaiting: [Text],
-) -> Bool {
+spec fn lists_each_once(state: State, scope: Scope, members: [Text], awaiting: [Text]) -> Bool {
   every name: Text {
     is_registered = state.systems.row(name) is not none
-    members.has(name) == (is_registered and not current_set.is_awaiting(state, name, at_most))
-      and awaiting.has(name) == (is_registered and current_set.is_awaiting(state, name, at_most))
+    members.has(name) == (is_registered and not scope.has_awaiting(state, name))
+      and awaiting.has(name) == (is_registered and scope.has_awaiting(state, name))
   }
 }

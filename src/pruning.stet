@@ -142,7 +142,7 @@ fn prune(edit state: State, members: [Member], policy: Policy, now: Moment, limi
   spec keep = policy.keep_older
   spec last_step = fallback.of(old state, members, keep)
   claim every member in members {
-    current_set.is_candidate(state, member.system, member.backup, Map())
+    current_set.is_candidate(state, member.system, member.backup, :current)
   }
 
   // Whichever `keep` backups or fewer are marked next, any set that they would have left is still
@@ -211,9 +211,7 @@ fn prune(edit state: State, members: [Member], policy: Policy, now: Moment, limi
   earliest = fallback.of(state, members, policy.keep_older)
   var unneeded = scrap(state, policy)
   for at, member in members {
-    invariant every id in unneeded {
-      current_set.is_awaiting(state, id.system, Map()) or not is_member(members, id)
-    }
+    invariant every id in unneeded { state.has_awaiting(id.system) or not is_member(members, id) }
 
     invariant every id: BackupId {
       unneeded.has(id) == is_unneeded(state, members[..at], earliest, policy, now, id)
@@ -283,8 +281,7 @@ fn outdated(state: State, member: Member, keep: Keep, earliest: Int) -> List<Bac
 
   claim has_no_repeats(result)
 
-  history = current_set.history_of(state, member.system)
-  var older = history.backups.filter(backup => backup.number < member.backup.number)
+  var older = current_set.sound_backups(state, member.system, member.backup.number - 1)
 
   // So counting from the list's end is counting the stored backups in between.
   prove lists_older(state, member, older)
@@ -335,9 +332,11 @@ spec fn refuses(reply: Response, member: Member) -> Bool {
 
 // They're a recovery set, or else there's none to be had.
 spec fn are_members(state: State, members: [Member]) -> Bool {
-  if not members.is_empty() { return current_set.is_recovery_set(state, members) }
+  if not members.is_empty() { return current_set.is_recovery_set(state, members, :current) }
   every set: List<Member> {
-    if state.counts_never_shrink() and current_set.is_recovery_set(state, set) { set.is_empty() }
+    if state.counts_never_shrink() and current_set.is_recovery_set(state, set, :current) {
+      set.is_empty()
+    }
   }
 }
 

@@ -3,6 +3,7 @@
 // Systems and backups go by position here. A choice is a list with an entry for each history, which
 // is the position of the backup that's chosen from it.
 import ./counts { Counts }
+import ./scope { blank_number }
 
 // A backup that may go into a recovery set. Every search copies these out of the store, so the
 // counts are shared with their row.
@@ -14,15 +15,22 @@ pub data History { system: Text, backups: List<Candidate> }
 // One system's place in a set.
 pub data Member { system: Text, backup: Candidate }
 
-// A system that's awaiting would come back having sent and received nothing. This
-// stands for that, so the others have to agree with it as with any backup. Real ones start at 1.
+// A system that's awaiting would come back having sent and received nothing. This stands for that,
+// so the others have to agree with it as with any backup.
 pub fn Candidate.blank() -> Candidate {
   claim result.number == 0 and result.counts.sent.is_empty() and result.counts.received.is_empty()
 
-  Candidate { number: 0, counts: Frozen.of(Counts {}) }
+  Candidate { number: blank_number, counts: Frozen.of(Counts {}) }
 }
 
-pub fn Member.is_awaiting(self) -> Bool { @backup.number == 0 }
+pub fn Member.is_awaiting(self) -> Bool {
+  claim result == @is_blank()
+
+  @backup.number == blank_number
+}
+
+// The claims' term for that. It holds an awaiting system's place, and has no stored backup.
+pub spec fn Member.is_blank(self) -> Bool { @backup.number == 0 }
 
 pub type Outcome =
   | found(List<Size>)

@@ -119,7 +119,7 @@ fn newer_than(state: State, member: Member) -> List<BackupId> {
 }
 
 pub spec fn is_report_on(report: Report, state: State, members: [Member]) -> Bool {
-  stored = members.filter(member => member.backup.number != 0)
+  stored = members.filter(member => not member.is_blank())
   report.members.size == stored.size
     and current_set.are_awaiting_in(report.awaiting, members)
     and (every at, member in stored {

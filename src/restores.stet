@@ -10,6 +10,7 @@ import ./current_set
 import ./recovery { Member }
 import ./report { Report }
 import ./resend { Resend }
+import ./scope { blank_number, Scope }
 import ./state { database, Restore, Restored, Span, State }
 
 pub fn add_routes(edit router: http.Router<Text>) {
@@ -97,7 +98,7 @@ fn open(edit state: State, limits: Limits) -> Response {
   reply
 }
 
-// Every system gets a limit, which keeps later uploads out. It's 0 for one that's awaiting.
+// Every system gets a limit, which keeps later uploads out, and keeps one that's awaiting so.
 fn limits_now(state: State, limits: Limits) -> Map<Text, Int> {
   claim are_limits_at(state, limits, result)
 
@@ -109,7 +110,7 @@ fn limits_now(state: State, limits: Limits) -> Map<Text, Int> {
     }
 
     (name, system) = (row.key(), row.value())
-    last = if system.is_awaiting() { 0 } else { system.last_number }
+    last = if system.is_awaiting() { blank_number } else { system.last_number }
     at_most[name] = min(last, limits.at_most.get(name) else last)
   }
 
@@ -147,7 +148,7 @@ fn view(state: State, number: Int) -> Response {
 fn show_open(state: State, number: Int, at_most: Map<Text, Int>, status: http.Success) -> Response {
   claim shows_open(result, state, number, at_most, status)
 
-  verdict = current_set.within(state, at_most)
+  verdict = current_set.of(state, :restore(at_most))
   :found(set) = verdict else return report.why_none(verdict)
   Report { members, awaiting, resend, stepped_over } = report.report_on(state, set)
   http.json_of(status, OpenView { number, status: :open, members, awaiting, resend, stepped_over })
@@ -179,7 +180,7 @@ fn cancel(edit state: State, number: Int) -> Response {
   claim state.restores.differs_only_at(old state.restores, number)
   claim identical(state, State { ..old state, restores: state.restores })
 
-  _ = limits_if_open(state, number)
+  _ = scope_if_open(state, number)
   state.restores.put(number, :canceled)
   view(state, number)
 }
@@ -193,7 +194,7 @@ fn finish(edit state: State, number: Int, named: Named) -> Response {
 
   // It finishes just when it's open and staff name its set. Otherwise nothing changes.
   claim if (old state).restores.row(number) is some(:open(at_most))
-      and current_set.within(old state, at_most) is :found(held)
+      and current_set.of(old state, :restore(at_most)) is :found(held)
       and names_just(named, held) {
     succeeds
       and has_finished(old state, state, number, held)
@@ -206,13 +207,13 @@ fn finish(edit state: State, number: Int, named: Named) -> Response {
   // Straight afterwards, the current set is the one that was restored.
   claim if (old state).is_valid()
       and (old state).restores.row(number) is some(:open(at_most))
-      and current_set.within(old state, at_most) is :found(held)
+      and current_set.of(old state, :restore(at_most)) is :found(held)
       and names_just(named, held) {
     current_set.of(state) is :found(now) and is_same_set(now, held)
   }
 
-  at_most = limits_if_open(state, number)
-  verdict = current_set.within(state, at_most)
+  scope = scope_if_open(state, number)
+  verdict = current_set.of(state, scope)
   :found(set) = verdict else return report.why_none(verdict)
   members = current_set.backups_in(set)
   if not are_named(members, named) {
@@ -224,7 +225,7 @@ fn finish(edit state: State, number: Int, named: Named) -> Response {
   awaiting = current_set.awaiting_in(set)
   state.restores.put(number, :finished(Restored { members, resend: resend.ranges(set), awaiting }))
   state.last_finished = number
-  proof set_is_current(old state, state, set, at_most)
+  proof set_is_current(old state, state, set, scope)
   view(state, number)
 }
 
@@ -247,10 +248,10 @@ fn undo_after(edit state: State, members: [Member]) {
   }
 }
 
-fn limits_if_open(state: State, number: Int) -> Map<Text, Int> {
+fn scope_if_open(state: State, number: Int) -> Scope {
   :open(at_most) = error.found(state.restores.get(number))
     else fail error.conflict("this restore was finished or canceled", code: "not_open")
-  at_most
+  :restore(at_most)
 }
 
 pub spec fn says_still_open(reply: Response, number: Int) -> Bool {
@@ -277,7 +278,7 @@ spec fn shows_open(
   at_most: Map<Text, Int>,
   status: Int,
 ) -> Bool {
-  verdict = current_set.within(state, at_most)
+  verdict = current_set.of(state, :restore(at_most))
   :found(members) = verdict else return report.says_why_none(reply, verdict)
   reply.status == status and reply.bytes() is some(body) and any sent: OpenView {
     json.spells(body, sent)
@@ -307,7 +308,7 @@ spec fn shows_finished(reply: Response, number: Int, restored: Restored) -> Bool
   }
 }
 
-// An awaiting system has the number 0 in both.
+// An awaiting system is blank in both.
 spec fn is_same_set(set: [Member], other: [Member]) -> Bool {
   set.size == other.size and every at in 0..set.size {
     set[at].system == other[at].system and set[at].backup.number == other[at].backup.number
@@ -316,10 +317,10 @@ spec fn is_same_set(set: [Member], other: [Member]) -> Bool {
 
 spec fn names_just(named: Named, set: [Member]) -> Bool {
   (every member in set {
-    member.backup.number == 0 or named.members.get(member.system) == member.backup.number
+    member.is_blank() or named.members.get(member.system) == member.backup.number
   })
     and every system, _ in named.members {
-      any member in set { member.system == system and member.backup.number != 0 }
+      any member in set { member.system == system and not member.is_blank() }
     }
 }
 
@@ -344,7 +345,7 @@ spec fn undoes_after(before: State, after: State, members: [Member]) -> Bool {
         and after.last_number_of(name) == before.last_number_of(name)
         and after.has_awaiting(name)
           == (before.has_awaiting(name)
-            or any member in members { member.system == name and member.backup.number == 0 })
+            or any member in members { member.system == name and member.is_blank() })
     })
     and every name: Text, number: Int {
       after.has_undone(name, number)

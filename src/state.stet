@@ -10,6 +10,7 @@ import ./backups { BackupId }
 import ./counts { Count, Counts }
 import ./current_set
 import ./resend { Resend }
+import ./scope { blank_number }
 
 pub const max_systems = 50
 pub const max_backups_per_system = 2_000
@@ -33,7 +34,8 @@ pub data Span { after: Int, through: Int }
 // It has never uploaded, or not since a restore that had it awaiting. Only such a restore undoes
 // from the very first number.
 pub fn System.is_awaiting(self) -> Bool {
-  @last_number == 0 or @undone.any(span => span.after == 0 and span.through == @last_number)
+  @last_number == blank_number
+    or @undone.any(span => span.after == blank_number and span.through == @last_number)
 }
 
 pub data SystemIndexes { key_hash: store.Index<Text> }
@@ -50,8 +52,8 @@ pub data Backup {
   restore: Count = 0,  // the last that had finished when the backup was taken
 }
 
-// An open restore has the highest number that each system's backup may have, which is 0 for one
-// that's awaiting in it. Its set is worked out from those each time, so that it follows marks.
+// An open restore has the highest number that each system's backup may have (see scope.stet). Its
+// set is worked out from those each time, so that it follows marks.
 pub type Restore = open(at_most: Map<Text, Int>) | canceled | finished(Restored)
 
 // It's saved, since pruning may remove the backups that it came from.

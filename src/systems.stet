@@ -95,7 +95,7 @@ fn remove(caller: Staff<Text>, request: Request, name: Str) -> Response {
 
 spec fn has_backups_of(set: [Member], other: [Member]) -> Bool {
   every theirs in other {
-    theirs.backup.number == 0 or any member in set {
+    theirs.is_blank() or any member in set {
       member.system == theirs.system and member.backup.number == theirs.backup.number
     }
   }

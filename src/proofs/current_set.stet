@@ -2,8 +2,8 @@
 // facts from one to the other.
 part of current_set
 
-pub proof fn counts_grow(state: State, histories: [History], at_most: Map<Text, Int>) {
-  require are_histories_at(state, histories, at_most)
+pub proof fn counts_grow(state: State, histories: [History], scope: Scope) {
+  require are_histories_of(state, histories, scope)
   claim if state.counts_never_shrink() { recovery.receipts_never_shrink(histories) }
   claim if state.counts_never_shrink() { recovery.sends_never_shrink(histories) }
 }
@@ -15,16 +15,16 @@ pub spec fn positions(histories: [History], members: [Member]) -> [Size] {
   })
 }
 
-pub proof fn sets_are_choices(state: State, histories: [History], at_most: Map<Text, Int>) {
-  require are_histories_at(state, histories, at_most)
+pub proof fn sets_are_choices(state: State, histories: [History], scope: Scope) {
+  require are_histories_of(state, histories, scope)
   claim every set: List<Member> {
-    if is_set_at(state, set, at_most) {
+    if is_recovery_set(state, set, scope) {
       is_at(histories, positions(histories, set), set)
         and recovery.is_consistent(histories, positions(histories, set))
     }
   } by {
-    if is_set_at(state, set, at_most) {
-      set_is_choice(state, histories, positions(histories, set), set, at_most)
+    if is_recovery_set(state, set, scope) {
+      set_is_choice(state, histories, positions(histories, set), set, scope)
     }
   }
 }
@@ -34,16 +34,16 @@ pub proof fn set_is_choice(
   histories: [History],
   choice: [Size],
   set: [Member],
-  at_most: Map<Text, Int>,
+  scope: Scope,
 ) {
-  require are_histories_at(state, histories, at_most), is_at(histories, choice, set)
-  claim is_set_at(state, set, at_most) == recovery.is_consistent(histories, choice)
+  require are_histories_of(state, histories, scope), is_at(histories, choice, set)
+  claim is_recovery_set(state, set, scope) == recovery.is_consistent(histories, choice)
 
   names_are_distinct(state, histories.map(history => history.system))
 }
 
-pub proof fn has_every_system(state: State, set: [Member], at_most: Map<Text, Int>) {
-  require is_set_at(state, set, at_most)
+pub proof fn has_every_system(state: State, set: [Member], scope: Scope) {
+  require is_recovery_set(state, set, scope)
   claim every name: Text {
     (state.systems.row(name) is not none) == any member in set { member.system == name }
   }

@@ -32,7 +32,9 @@ proof fn same_order(
   b: [Size],
   b_set: [Member],
 ) {
-  require are_histories_of(state, histories), is_at(histories, a, a_set), is_at(histories, b, b_set)
+  require are_histories_of(state, histories, :current),
+    is_at(histories, a, a_set),
+    is_at(histories, b, b_set)
   claim every at in 0..histories.size {
     (a[at] < b[at]) == (number_at(a_set, at) < number_at(b_set, at))
       and (a[at] == b[at]) == (number_at(a_set, at) == number_at(b_set, at))
@@ -40,14 +42,14 @@ proof fn same_order(
 }
 
 proof fn is_oldest_set(state: State, histories: [History], oldest: [Size], floor: [Member]) {
-  require are_histories_of(state, histories), is_at(histories, oldest, floor)
+  require are_histories_of(state, histories, :current), is_at(histories, oldest, floor)
   require is_lowest(histories, oldest)
   claim is_oldest(state, floor)
   claim every set: List<Member> {
-    if is_recovery_set(state, set) { is_no_newer(floor, set) }
+    if is_recovery_set(state, set, :current) { is_no_newer(floor, set) }
   }
 
-  current_set.sets_are_choices(state, histories, Map())
+  current_set.sets_are_choices(state, histories, :current)
 }
 
 proof fn is_one_step(
@@ -60,18 +62,18 @@ proof fn is_one_step(
   to: [Size],
   to_set: [Member],
 ) {
-  require are_histories_of(state, histories), is_at(histories, oldest, floor)
+  require are_histories_of(state, histories, :current), is_at(histories, oldest, floor)
   require is_at(histories, from, from_set), is_at(histories, to, to_set)
   require is_consistent(histories, oldest),
-    is_recovery_set(state, from_set),
-    is_recovery_set(state, to_set)
+    is_recovery_set(state, from_set, :current),
+    is_recovery_set(state, to_set, :current)
   claim if is_lowest(histories, oldest) and is_newest_below(histories, from, oldest, to) {
     is_step_back(state, from_set, to_set)
   }
 
   if is_lowest(histories, oldest) and is_newest_below(histories, from, oldest, to) {
-    current_set.set_is_choice(state, histories, oldest, floor, Map())
-    current_set.sets_are_choices(state, histories, Map())
+    current_set.set_is_choice(state, histories, oldest, floor, :current)
+    current_set.sets_are_choices(state, histories, :current)
     is_oldest_set(state, histories, oldest, floor)
     same_order(state, histories, oldest, floor, from, from_set)
     prove every at in 0..from.size { can_go_back(state, from_set, at) == (oldest[at] < from[at]) }
@@ -114,15 +116,17 @@ spec fn newer_of(a: [Member], b: [Member]) -> [Member] {
 }
 
 proof fn same_systems(state: State, a: [Member], b: [Member]) {
-  require is_recovery_set(state, a), is_recovery_set(state, b)
+  require is_recovery_set(state, a, :current), is_recovery_set(state, b, :current)
   claim a.size == b.size and every i in 0..a.size {
     every j in 0..b.size { (a[i].system == b[j].system) == (i == j) }
   }
 }
 
 proof fn newer_is_a_set(state: State, a: [Member], b: [Member]) {
-  require state.counts_never_shrink(), is_recovery_set(state, a), is_recovery_set(state, b)
-  claim is_recovery_set(state, newer_of(a, b))
+  require state.counts_never_shrink(),
+    is_recovery_set(state, a, :current),
+    is_recovery_set(state, b, :current)
+  claim is_recovery_set(state, newer_of(a, b), :current)
 
   same_systems(state, a, b)
   prove every at in 0..a.size {
@@ -141,7 +145,9 @@ spec fn forces_back(mark: BackupId, floor: [Member], set: [Member]) -> Bool {
 }
 
 proof fn matched_or_marked(state: State, set: [Member], marks: [BackupId], floor: [Member]) {
-  require state.counts_never_shrink(), is_recovery_set(state, floor), outlasts(state, set, marks)
+  require state.counts_never_shrink(),
+    is_recovery_set(state, floor, :current),
+    outlasts(state, set, marks)
   claim is_matched(state, set, marks, floor) or any mark in marks { forces_back(mark, floor, set) }
 
   newer_is_a_set(state, set, floor)
@@ -151,7 +157,7 @@ proof fn matched_or_marked(state: State, set: [Member], marks: [BackupId], floor
 }
 
 proof fn next_mark(state: State, from: [Member], steps: Int, to: [Member]) {
-  require is_recovery_set(state, from)
+  require is_recovery_set(state, from, :current)
 
   spec is_next = state.counts_never_shrink()
     and takes_more_marks(state, from, steps)
@@ -175,7 +181,7 @@ proof fn passes_a_mark(
   to: [Member],
 ) {
   require state.counts_never_shrink(), outlasts(state, set, marks)
-  require is_recovery_set(state, from), goes_back(state, from, to)
+  require is_recovery_set(state, from, :current), goes_back(state, from, to)
   claim if is_matched(state, set, marks, from) { is_matched(state, set, marks, to) }
   claim is_matched(state, set, marks, to)
     or marks.count(mark => is_within(to, mark)) > marks.count(mark => is_within(from, mark))

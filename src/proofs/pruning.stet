@@ -66,18 +66,18 @@ proof fn sets_remain(
 ) {
   require is_pruned(before, after, members, earliest, policy, now)
   require members.is_empty()
-    or (current_set.is_recovery_set(before, members)
-      and current_set.is_recovery_set(before, earliest))
+    or (current_set.is_recovery_set(before, members, :current)
+      and current_set.is_recovery_set(before, earliest, :current))
   claim every set: List<Member> {
-    if current_set.is_recovery_set(before, set)
+    if current_set.is_recovery_set(before, set, :current)
         and (members.is_empty() or is_no_newer(earliest, set)) {
-      current_set.is_recovery_set(after, set)
+      current_set.is_recovery_set(after, set, :current)
     }
   } by {
-    if current_set.is_recovery_set(before, set)
+    if current_set.is_recovery_set(before, set, :current)
         and (members.is_empty() or is_no_newer(earliest, set)) {
       prove every member in set {
-        current_set.is_awaiting(before, member.system, Map())
+        before.has_awaiting(member.system)
           or not is_unneeded(before, members, earliest, policy, now, BackupId {
             system: member.system,
             number: member.backup.number,

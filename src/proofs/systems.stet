@@ -25,20 +25,20 @@ spec fn backup_of(set: [Member], system: Str) -> Candidate {
 }
 
 proof fn carries_forward(before: State, after: State, name: Str, set: [Member]) {
-  require before.is_valid(), is_added(before, after, name), is_recovery_set(before, set)
-  claim is_recovery_set(after, carried_to(after, set))
+  require before.is_valid(), is_added(before, after, name), is_recovery_set(before, set, :current)
+  claim is_recovery_set(after, carried_to(after, set), :current)
 }
 
 proof fn carries_back(before: State, after: State, name: Str, set: [Member]) {
-  require before.is_valid(), is_added(before, after, name), is_recovery_set(after, set)
-  claim is_recovery_set(before, carried_to(before, set))
+  require before.is_valid(), is_added(before, after, name), is_recovery_set(after, set, :current)
+  claim is_recovery_set(before, carried_to(before, set), :current)
 
   prove every kept in carried_to(before, set) {
     any member in set {
       member.system == kept.system and identical(member.backup, kept.backup)
     }
   } by {
-    current_set.has_every_system(after, set, Map())
+    current_set.has_every_system(after, set, :current)
   }
 }
 
@@ -60,7 +60,9 @@ proof fn set_is_kept(before: State, after: State, name: Str) {
 
 // Each is at least as new as the other.
 proof fn same_backups(before: State, after: State, name: Str, was: [Member], now: [Member]) {
-  require is_added(before, after, name), is_recovery_set(before, was), is_recovery_set(after, now)
+  require is_added(before, after, name),
+    is_recovery_set(before, was, :current),
+    is_recovery_set(after, now, :current)
   require fallback.is_no_newer(carried_to(after, was), now),
     fallback.is_no_newer(carried_to(before, now), was)
   claim has_backups_of(now, was) and has_backups_of(was, now)
