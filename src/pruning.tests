@@ -1,12 +1,11 @@
 import tasks
-import server/attachments
 import server/scenarios { anonymous, becomes_true, count_files_containing, wait }
-import ./counts { Counts }
 import ./scene {
   chosen, mark_damaged, named_in, register, set_up_hospital, set_up_orders, staff, with_server,
   upload,
 }
-import ./state { Backup, System }
+
+with scenarios
 
 // Names what one request removes, which has to be all that there is to remove.
 fn removed_by_pruning(keep: Int, seconds: Int? = none, undone: Bool? = none) -> Text {
@@ -15,7 +14,7 @@ fn removed_by_pruning(keep: Int, seconds: Int? = none, undone: Bool? = none) -> 
   named_in(reply, "removed")
 }
 
-test "pruning leaves the set and what's newer, and frees the disk" with scenarios {
+test "pruning leaves the set and what's newer, and frees the disk" {
   with_server(() => {
     _ = set_up_hospital()
     expect count_files_containing("purchasing on Monday") == 1
@@ -27,7 +26,7 @@ test "pruning leaves the set and what's newer, and frees the disk" with scenario
   })
 }
 
-test "keep_older 1 leaves a set to fall back on if a member is marked" with scenarios {
+test "keep_older 1 leaves a set to fall back on if a member is marked" {
   with_server(() => {
     _ = set_up_orders()
     expect removed_by_pruning(1) == "purchasing 1, stockroom 1, stockroom 2, stockroom 3"
@@ -41,7 +40,7 @@ test "keep_older 1 leaves a set to fall back on if a member is marked" with scen
   })
 }
 
-test "keep_older 2 leaves a set after two marks" with scenarios {
+test "keep_older 2 leaves a set after two marks" {
   with_server(() => {
     _ = set_up_orders()
     expect removed_by_pruning(2) == "stockroom 1"
@@ -50,7 +49,7 @@ test "keep_older 2 leaves a set after two marks" with scenarios {
   })
 }
 
-test "a huge keep_older keeps everything, and 0 keeps just the set" with scenarios {
+test "a huge keep_older keeps everything, and 0 keeps just the set" {
   with_server(() => {
     _ = set_up_orders()
     for keep in [1_000_000, Int.max_value()] { expect removed_by_pruning(keep) == "" }
@@ -60,7 +59,7 @@ test "a huge keep_older keeps everything, and 0 keeps just the set" with scenari
   })
 }
 
-test "a system that can't go back doesn't stop the others" with scenarios {
+test "a system that can't go back doesn't stop the others" {
   with_server(() => {
     _ = set_up_orders()
     expect upload(register("payroll"), "", "").status() == 201
@@ -68,7 +67,7 @@ test "a system that can't go back doesn't stop the others" with scenarios {
   })
 }
 
-test "a system's last few backups stay even if they fit no set" with scenarios {
+test "a system's last few backups stay even if they fit no set" {
   with_server(() => {
     (purchasing, stockroom) = (register("purchasing"), register("stockroom"))
     for sent in [10, 20, 30] {
@@ -80,7 +79,7 @@ test "a system's last few backups stay even if they fit no set" with scenarios {
   })
 }
 
-test "damaged backups go, don't count as kept, and their numbers aren't used again" with scenarios {
+test "damaged backups go, don't count as kept, and their numbers aren't used again" {
   with_server(() => {
     a = register("a")
     for _ in 1..=6 { expect upload(a, "", "").status() == 201 }
@@ -93,7 +92,7 @@ test "damaged backups go, don't count as kept, and their numbers aren't used aga
   })
 }
 
-test "while there's no set, only damaged backups go" with scenarios {
+test "while there's no set, only damaged backups go" {
   with_server(() => {
     _ = set_up_hospital()
     expect mark_damaged("payroll", 1).status() == 200
@@ -101,8 +100,7 @@ test "while there's no set, only damaged backups go" with scenarios {
   })
 }
 
-test "a system with nothing but damaged backups keeps them all, until it has another"
-    with scenarios {
+test "a system with nothing but damaged backups keeps them all, until it has another" {
   with_server(() => {
     payroll = register("payroll")
     for number, day in ["Monday", "Tuesday"] {
@@ -119,8 +117,7 @@ test "a system with nothing but damaged backups keeps them all, until it has ano
   })
 }
 
-test "an undone backup stays until staff ask, and its restore goes on showing what it was"
-    with scenarios {
+test "an undone backup stays until staff ask, and its restore goes on showing what it was" {
   with_server(() => {
     _ = scene.set_up_carried_on()
     expect removed_by_pruning(1) == ""
@@ -134,7 +131,7 @@ test "an undone backup stays until staff ask, and its restore goes on showing wh
   })
 }
 
-test "an undone backup goes once it's marked, however many are kept" with scenarios {
+test "an undone backup goes once it's marked, however many are kept" {
   with_server(() => {
     _ = scene.set_up_carried_on()
     expect mark_damaged("stockroom", 2).status() == 200
@@ -142,7 +139,7 @@ test "an undone backup goes once it's marked, however many are kept" with scenar
   })
 }
 
-test "a system with only damaged and undone backups keeps them all, even if asked" with scenarios {
+test "a system with only damaged and undone backups keeps them all, even if asked" {
   with_server(() => {
     payroll = register("payroll")
     for _ in 1..=3 { expect upload(payroll, "", "").status() == 201 }
@@ -158,7 +155,7 @@ test "a system with only damaged and undone backups keeps them all, even if aske
   })
 }
 
-test "a burst of bad uploads doesn't push out the backups that keep_seconds keeps" with scenarios {
+test "a burst of bad uploads doesn't push out the backups that keep_seconds keeps" {
   with_server(() => {
     payroll = register("payroll")
     for _ in 1..=30 { expect upload(payroll, "", "").status() == 201 }
@@ -177,7 +174,7 @@ test "a burst of bad uploads doesn't push out the backups that keep_seconds keep
   })
 }
 
-test "keep_seconds is any whole number from 0 up, and may be left out" with scenarios {
+test "keep_seconds is any whole number from 0 up, and may be left out" {
   with_server(() => {
     payroll = register("payroll")
     for _ in 1..=2 { expect upload(payroll, "", "").status() == 201 }
@@ -197,7 +194,7 @@ test "keep_seconds is any whole number from 0 up, and may be left out" with scen
   })
 }
 
-test "only staff prune, and they have to say how much to keep" with scenarios {
+test "only staff prune, and they have to say how much to keep" {
   with_server(() => {
     expect set_up_hospital().post("/prune", `{"keep_older":0}`).status() == 403
     expect anonymous().post("/prune", `{"keep_older":0}`).status() == 401
@@ -205,7 +202,7 @@ test "only staff prune, and they have to say how much to keep" with scenarios {
   })
 }
 
-test "pruning goes by the set as it is when a mark arrives at the same time" with scenarios {
+test "pruning goes by the set as it is when a mark arrives at the same time" {
   with_server(() => {
     a = register("a")
     for _ in 1..=2 { expect upload(a, "", "").status() == 201 }
@@ -219,7 +216,7 @@ test "pruning goes by the set as it is when a mark arrives at the same time" wit
   })
 }
 
-test "whatever fails while pruning, the set can still be downloaded" with scenarios {
+test "whatever fails while pruning, the set can still be downloaded" {
   set_time_limit(5m)
   with_server(() => {
     _ = set_up_hospital()
@@ -229,114 +226,4 @@ test "whatever fails while pruning, the set can still be downloaded" with scenar
       expect staff().get(report.text_at("members.{at}.download")).body == contents
     }
   })
-}
-
-fn prune_batch(edit state: State, keep: Keep, limit: Size) -> Pruned {
-  members = current_set.of(state).members()
-  prune(edit state, members, Policy { keep_older: keep }, Moment.epoch(), limit)
-}
-
-test "pruning in batches ends where pruning at once does" {
-  var state = State {}
-  state.systems.insert("a", System { key_hash: "a", last_number: 6 })
-  for number in 1..=6 { state.backups.insert(("a", number), backup_with(Counts {})) }
-  expect prune_batch(edit state, 1, limit: 2).more and state.backups.size() == 4
-  expect not prune_batch(edit state, 1, limit: 2).more
-  expect state.backups.all().keys().map(key => key.1) == [5, 6]
-}
-
-test "damaged backups that are kept as a last resort aren't more to remove" {
-  var state = State {}
-  for name in ["a", "b"] {
-    state.systems.insert(name, System { key_hash: name, last_number: 3 })
-    for number in 1..=3 {
-      state.backups.insert((name, number), Backup { ..backup_with(Counts {}), is_damaged: true })
-    }
-  }
-
-  expect state.backups.update(("a", 1), row => row.is_damaged = false)
-  expect prune_batch(edit state, 1, limit: 1).more
-  expect not prune_batch(edit state, 1, limit: 1).more
-  expect state.backups.all().keys() == [("a", 1), ("b", 1), ("b", 2), ("b", 3)]
-
-  expect state.backups.update(("a", 1), row => row.is_damaged = true)
-  expect prune_batch(edit state, 0, limit: 2).more
-  expect not prune_batch(edit state, 0, limit: 2).more and state.backups.size() == 0
-}
-
-test "a backup is kept until it's exactly keep_seconds old, and isn't more to remove" {
-  var state = State {}
-  now = Moment.from_seconds(1_000)
-  state.systems.insert("a", System { key_hash: "a", last_number: 6 })
-
-  // The clock was set back between some of these.
-  for at, age in [60s - 1ms, 60s, -1h, 60s + 1ms, 0s, 1h] {
-    state.backups.insert(("a", at + 1), Backup { ..backup_with(Counts {}), uploaded_at: now - age })
-  }
-
-  members = current_set.of(state).members()
-  pruned = prune(edit state, members, Policy { keep_older: 0, keep_seconds: 60 }, now, limit: 2)
-  expect pruned.removed.map(id => id.number) == [2, 4] and not pruned.more
-
-  rest = prune(edit state, members, Policy { keep_older: 0 }, now, batch_size)
-  expect rest.removed.map(id => id.number) == [1, 3, 5]
-}
-
-const names = ["a", "b", "c"]
-
-type Site = Int where 0 <= it < 3
-type Few = Int where 0 <= it <= 3
-
-// One system's next backup, with how many more messages it has exchanged with each of the others.
-data Upload { site: Site, sent: [Few; 2], received: [Few; 2], is_damaged: Bool }
-
-// Each system's first backup has no counts, so there's always a set.
-fn vault_after(uploads: [Upload]) -> State {
-  var state = State {}
-  for site, name in names {
-    var counts = Counts {}
-    own = uploads.filter(each => each.site == site)
-    state.systems.insert(name, System { key_hash: name, last_number: own.size + 1 })
-    state.backups.insert((name, 1), backup_with(counts))
-    for at, next in own {
-      for other, peer in names.filter(each => each != name) {
-        counts.sent[peer] = counts.sent_to(peer) + next.sent[other]
-        counts.received[peer] = counts.received_from(peer) + next.received[other]
-      }
-
-      backup = Backup { ..backup_with(counts), is_damaged: next.is_damaged }
-      state.backups.insert((name, at + 2), backup)
-    }
-  }
-
-  state
-}
-
-fn backup_with(counts: Counts) -> Backup {
-  Backup { counts: Frozen.of(counts), file: attachments.fake_file(), uploaded_at: Moment.epoch() }
-}
-
-fn marked(take state: State, member: Member) -> State {
-  expect state.backups.update((member.system, member.backup.number), row => row.is_damaged = true)
-  state
-}
-
-// Only a member's mark changes the set, so this covers every choice of that many backups.
-fn expect_same_sets(whole: State, pruned: State, marks: Int) {
-  members = current_set.of(whole).members()
-  expect current_set.of(pruned).members() == members
-  if marks == 0 { return }
-  for member in members {
-    expect_same_sets(marked(copy whole, member), marked(copy pruned, member), marks - 1)
-  }
-}
-
-test "after pruning, any keep_older marks give the set that they would have given" (
-  uploads: List<Upload>,
-  keep: Few,
-) {
-  whole = vault_after(uploads)
-  var pruned = copy whole
-  _ = prune_batch(edit pruned, keep, batch_size)
-  expect_same_sets(whole, pruned, keep)
 }

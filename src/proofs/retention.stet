@@ -1,5 +1,5 @@
-// The lemmas for pruning's claims.
-part of pruning
+// The lemmas for the claims in retention.stet.
+part of retention
 
 // `older` is the sound backups before the member, in order.
 spec fn lists_older(state: State, member: Member, older: [Candidate]) -> Bool {
