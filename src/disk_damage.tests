@@ -315,6 +315,31 @@ test "pruning is stopped by a member that an upload lets into the set at the sam
   })
 }
 
+test "pruning looks again if the set moves while it opens a file, even under a key" {
+  (is_lost, has_key) = (each(false, true), each(false, true))
+  with_server(() => {
+    a = register("a")
+    backups = ["Monday", "Tuesday", "Wednesday"].map(day => store(a, day))
+    if is_lost { remove_file(backups[1].file) }
+    client = if has_key { staff().with_header("idempotency-key", "tonight") } else { staff() }
+
+    set_disk_fault(:stalled(backups[2].file))
+    (reply, _) = tasks.all(
+      () => client.post("/prune", `{"keep_older":0}`),
+      () => {
+        wait(2s)
+        expect mark_damaged("a", 3).status() == 200
+        set_disk_fault(:ok)
+      },
+    )
+
+    expect outcome(reply) == if is_lost { "stopped by a 2" } else { "a 3, a 1" }
+    if has_key {
+      expect client.post("/prune", `{"keep_older":0}`).body == reply.body
+    }
+  })
+}
+
 test "a refused pruning can be repeated under its key, and one that's done gets its first answer" {
   with_server(() => {
     a = register("a")
