@@ -15,7 +15,12 @@ pub type Inspection {
   opened: Map<BackupId, Bool> = Map(),  // whether each file that was tried could be read
 }
 
-pub type Finding = readable | unreadable | not_opened
+pub type Finding =
+  | readable     // It was opened, and passed.
+  | unreadable   // It was tried, and failed.
+  | just_stored  // It wasn't opened, but was written and synced since the request began.
+  | no_file      // The system is awaiting, so it has none to lose.
+  | not_opened   // The set moved on to it after the files were opened.
 
 pub fn Inspection.new(state: State) -> Inspection {
   systems = state.systems.all().to_list()
@@ -29,16 +34,15 @@ pub fn Inspection.open_members(edit self, request: Request, edit out: http.Strea
 }
 
 pub fn Inspection.finding(self, member: Member) -> Finding {
-  if member.is_awaiting() { return :readable }  // It has no file to lose.
+  if member.is_awaiting() { return :no_file }
 
   if @opened.get(BackupId { system: member.system, number: member.backup.number }) is some(read) {
     return if read { :readable } else { :unreadable }
   }
 
-  // If it was stored since the request began, its file has only just been written and synced.
-  // Going back to open those too could last as long as the uploads kept coming.
+  // Going back to open new backups too could last as long as the uploads kept coming.
   is_new = member.backup.number > (@last_numbers.get(member.system) else 0)
-  if is_new { :readable } else { :not_opened }
+  if is_new { :just_stored } else { :not_opened }
 }
 
 fn files_of_members(state: State) -> List<(BackupId, attachments.File)> {

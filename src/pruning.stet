@@ -1,6 +1,5 @@
 // The route with which staff remove the backups that recovery no longer needs. retention.stet says
 // which those are, and inspection.stet checks the members' files first.
-import error
 import json { Json }
 import tasks
 import server/http { Request, Response, Staff }
@@ -42,22 +41,34 @@ fn inspect_and_prune(
   var files = Inspection(database.state())
   loop {
     files.open_members(request, edit out)
-
-    // Even a refusal comes from the write, so that a repeated request gets its first answer.
-    return database.write(request, caller, (state, tx) => {
-      claim before reply_for(_, _, _, now) { now == (old tx).now }
-      claim reply_for.calls.size == 1 and any reply_for returned reply {
-        if reply is some(sent) { succeeds and identical(result, sent) } else { fails }
-      }
-
-      reply_for(edit state, files, policy, tx.now) else {
-        tx.rollback()
-        fail error.conflict(code: "set_moved")
-      }
-    }) catch error.Error { code: "set_moved", .. } {
-      continue
-    }
+    if try_pruning(caller, request, files, policy) is some(reply) { return reply }
   }
+}
+
+// A write has to end in a reply, so this status stands for having none. It's never sent.
+const no_reply_yet = 425
+
+// Saves what `reply_for` does. If that's none, so is this, and the request may try again.
+fn try_pruning(
+  caller: Staff<Text>,
+  request: Request,
+  files: Inspection,
+  policy: Policy,
+) -> Response? {
+  // Even a refusal comes from the write, so that a repeated request gets its first answer.
+  written = database.write(request, caller, (state, tx) => {
+    claim before reply_for(_, _, _, now) { now == (old tx).now }
+    claim succeeds and reply_for.calls.size == 1 and any reply_for returned reply {
+      if reply is some(sent) { identical(result, sent) } else { result.status == no_reply_yet }
+    }
+
+    reply_for(edit state, files, policy, tx.now) else {
+      tx.rollback()  // Without this, a request may write only once.
+      http.empty(no_reply_yet)
+    }
+  })
+
+  if written.status == no_reply_yet { none } else { written }
 }
 
 // It's none if the set has moved on to a backup whose file has yet to be opened.
@@ -65,12 +76,12 @@ fn reply_for(edit state: State, files: Inspection, policy: Policy, now: Moment) 
   spec current = current_set.of(old state).members()
   spec is_free = (old state).open_restore() is none
 
-  // It prunes by the current set, just when no restore is open and every member's file is readable.
+  // It prunes by the current set, just when no restore is open and no member's file stops it.
   claim before prune(_, given, asked, time, limit) {
     identical(given, current) and asked == policy and time == now and limit == 1_000
   }
 
-  claim if is_free and are_readable(files, current) {
+  claim if is_free and are_cleared(files, current) {
     prune.calls.size == 1 and any prune returned pruned {
       result is some(reply)
         and reply.status == 200
@@ -81,15 +92,15 @@ fn reply_for(edit state: State, files: Inspection, policy: Policy, now: Moment) 
     identical(state, old state)
   }
 
-  // Otherwise it names the open restore, or else goes by the first member that isn't readable.
+  // Otherwise it names the open restore, or else goes by the first member whose file stops it.
   claim if (old state).open_restore() is some(number) {
     result is some(reply) and restores.says_still_open(reply, number)
   }
 
   claim every at, member in current {
-    if is_free and are_readable(files, current[..at]) {
+    if is_free and are_cleared(files, current[..at]) {
       match files.finding(member) {
-        :readable => true
+        :readable | :just_stored | :no_file => true
         :unreadable => result is some(reply) and refuses(reply, member)
         :not_opened => result is none
       }
@@ -100,10 +111,10 @@ fn reply_for(edit state: State, files: Inspection, policy: Policy, now: Moment) 
 
   members = current_set.of(state).members()
   for at, member in members {
-    invariant are_readable(files, members[..at])
+    invariant are_cleared(files, members[..at])
 
     match files.finding(member) {
-      :readable => {}
+      :readable | :just_stored | :no_file => {}
       :unreadable => return refusal(member)
       :not_opened => return none
     }
@@ -123,8 +134,8 @@ fn refusal(member: Member) -> Response {
   }))
 }
 
-spec fn are_readable(files: Inspection, members: [Member]) -> Bool {
-  every member in members { files.finding(member) is :readable }
+spec fn are_cleared(files: Inspection, members: [Member]) -> Bool {
+  every member in members { files.finding(member) is :readable | :just_stored | :no_file }
 }
 
 spec fn refuses(reply: Response, member: Member) -> Bool {
