@@ -1,5 +1,8 @@
-// Pruning's policy, which says what stays and removes the rest. A sound backup that's newer than
-// the set always stays, because another system's next upload may let it in.
+// Pruning's policy. Two kinds of backup are removable:
+// - A damaged one, unless its system has nothing better.
+// - A superseded one, which is sound but older than its system's member, unless it's kept as a
+//   fallback, as one of the last few, or for being young.
+// A sound backup that's newer than the set stays, as another system's next upload may let it in.
 part proofs/retention
 
 import json { Json }
@@ -20,6 +23,7 @@ pub data Policy is Json { keep_older: Keep, keep_seconds: Seconds = 0, undone: B
 
 pub data Pruned is Json { removed: List<BackupId>, more: Bool }
 
+// Removes up to `limit` of the removable backups. These claims are the owner's promises.
 pub fn prune(
   edit state: State,
   members: [Member],
@@ -29,7 +33,8 @@ pub fn prune(
 ) -> Pruned {
   proved require are_members(state, members)
   spec keep = policy.keep_older
-  spec last_step = fallback.of(old state, members, keep)
+
+  // Every member stays.
   claim every member in members {
     current_set.is_candidate(state, member.system, member.backup, :current)
   }
@@ -67,71 +72,59 @@ pub fn prune(
     }
   }
 
-  // A sound backup goes only if its system's member is newer, and an undone one only if it's marked
-  // or staff asked.
-  claim every system: Text, number: Int {
-    if state.backups.row((system, number)) is none {
-      may_go(old state, members, policy, system, number)
-    }
-  }
-
-  // It only removes backups, and leaves the rest as they were.
-  claim identical(state.systems, old state.systems)
-  claim every key: (Text, Int) {
-    state.backups.row(key) is none
-      or identical(state.backups.row(key), (old state).backups.row(key))
-  }
-
-  // It lists just what it removed, and removes only what the policy lets go.
-  claim every id: BackupId {
-    result.removed.has(id) == (is_stored(old state, id) and not is_stored(state, id))
-  }
-
-  claim every id in result.removed { is_unneeded(old state, members, last_step, policy, now, id) }
-
-  // It removes all of those, or else a full batch, and then says that there's more.
+  // It removes only what the policy lets go, and says whether any of that is left.
+  spec last_step = fallback.of(old state, members, keep)
+  claim every id in result.removed { is_removable(old state, members, last_step, policy, now, id) }
   claim result.more == any id: BackupId {
-    is_unneeded(old state, members, last_step, policy, now, id) and is_stored(state, id)
+    is_removable(old state, members, last_step, policy, now, id) and is_stored(state, id)
   }
 
-  claim has_no_repeats(result.removed)
-  claim result.removed.size <= limit and (result.removed.size == limit or not result.more)
+  // The reply is a true account of one batch.
+  claim is_batch(old state, state, result, limit)
 
   earliest = fallback.of(state, members, policy.keep_older)
-  var unneeded = scrap(state, policy)
-  for at, member in members {
-    invariant every id in unneeded { state.has_awaiting(id.system) or not is_member(members, id) }
-
-    invariant every id: BackupId {
-      unneeded.has(id) == is_unneeded(state, members[..at], earliest, policy, now, id)
-    }
-
-    invariant has_no_repeats(unneeded)
-
-    older = outdated(state, member, policy.keep_older, earliest[at].backup.number)
-    unneeded.append(old_enough(state, older, policy, now))
-  }
-
-  more = unneeded.size > limit
-  spec all = unneeded
-  unneeded.truncate(limit)
-
-  // The first that was cut off is still there to be removed.
-  prove if more {
-    is_unneeded(state, members, earliest, policy, now, all[limit]) and not unneeded.has(all[limit])
-  }
-
-  for id in unneeded { state.backups.remove((id.system, id.number)) }
-
+  pruned = remove_batch(edit state, removable(state, members, earliest, policy, now), limit)
   proof sets_remain(old state, state, members, earliest, policy, now)
   proof a_backup_remains(old state, state, members, earliest, policy, now)
-  Pruned { removed: unneeded, more }
+  pruned
 }
 
-// The backups that count as damaged. Unless staff ask to keep nothing, that leaves out a system
-// that has no sound one, since the records don't say which of its backups can still be read.
-fn scrap(state: State, policy: Policy) -> List<BackupId> {
-  claim every id: BackupId { result.has(id) == is_scrap(state, policy, id) }
+// The damaged backups come first, and then each system's superseded ones. `earliest` is the set
+// that's `keep_older` steps back from `members`.
+fn removable(
+  state: State,
+  members: [Member],
+  earliest: [Member],
+  policy: Policy,
+  now: Moment,
+) -> List<BackupId> {
+  proved require are_members(state, members) and earliest.size == members.size
+  claim every id: BackupId {
+    result.has(id) == is_removable(state, members, earliest, policy, now, id)
+  }
+
+  claim every id in result { state.has_awaiting(id.system) or not is_member(members, id) }
+  claim has_no_repeats(result)
+
+  var found = removable_damaged(state, policy)
+  for at, member in members {
+    invariant every id in found { state.has_awaiting(id.system) or not is_member(members, id) }
+    invariant every id: BackupId {
+      found.has(id) == is_removable(state, members[..at], earliest, policy, now, id)
+    }
+
+    invariant has_no_repeats(found)
+
+    found.append(removable_superseded(state, member, earliest[at].backup.number, policy, now))
+  }
+
+  found
+}
+
+// Unless staff ask to keep nothing, this leaves out a system that has no sound backup, since the
+// records don't say which of its others can still be read.
+fn removable_damaged(state: State, policy: Policy) -> List<BackupId> {
+  claim every id: BackupId { result.has(id) == is_removable_damaged(state, policy, id) }
   claim has_no_repeats(result)
 
   var found = List<BackupId>(), with_sound = Set<Text>()
@@ -161,16 +154,22 @@ fn scrap(state: State, policy: Policy) -> List<BackupId> {
   found
 }
 
-// The sound backups that are older than this member, apart from the newest `keep` of those, and any
-// from number `earliest` on.
-fn outdated(state: State, member: Member, keep: Keep, earliest: Int) -> List<BackupId> {
+// The sound backups before this member that no part of the policy keeps. `earliest` is the number
+// that its system falls back to.
+fn removable_superseded(
+  state: State,
+  member: Member,
+  earliest: Int,
+  policy: Policy,
+  now: Moment,
+) -> List<BackupId> {
   claim every id: BackupId {
-    result.has(id) == is_outdated(state, member, keep, earliest, id)
+    result.has(id) == is_removable_superseded(state, member, earliest, policy, now, id)
   }
 
   claim has_no_repeats(result)
 
-  var older = current_set.sound_backups(state, member.system, member.backup.number - 1)
+  older = current_set.sound_backups(state, member.system, member.backup.number - 1)
 
   // So counting from the list's end is counting the stored backups in between.
   prove lists_older(state, member, older)
@@ -180,31 +179,56 @@ fn outdated(state: State, member: Member, keep: Keep, earliest: Int) -> List<Bac
     count_is_position(state, member, older, older[at].number, at + 1)
   }
 
-  older.truncate(max(older.size - keep, 0))
-  older.retain(backup => backup.number < earliest)
-  older.map(backup => BackupId { system: member.system, number: backup.number })
-}
+  var found = List<BackupId>()
+  for at, backup in older {
+    invariant every id: BackupId {
+      found.has(id)
+        == (is_removable_superseded(state, member, earliest, policy, now, id)
+          and every left in at..older.size { id.number < older[left].number })
+    }
 
-fn old_enough(
-  state: State,
-  take ids: List<BackupId>,
-  policy: Policy,
-  now: Moment,
-) -> List<BackupId> {
-  claim every id: BackupId {
-    result.has(id) == ((old ids).has(id) and not is_young(state, policy, now, id))
+    invariant has_no_repeats(found)
+
+    id = BackupId { system: member.system, number: backup.number }
+    is_fallback = backup.number >= earliest
+    is_among_last = older.size - at <= policy.keep_older
+    if is_fallback or is_among_last or is_kept_for_age(state, policy, now, id) { continue }
+    found.push(id)
   }
 
-  claim if has_no_repeats(old ids) { has_no_repeats(result) }
+  found
+}
+
+fn is_kept_for_age(state: State, policy: Policy, now: Moment, id: BackupId) -> Bool {
+  claim result == is_young(state, policy, now, id)
 
   // 0 keeps nothing extra, even if the clock has been set back and an age is negative.
-  if policy.keep_seconds == 0 { return ids }
+  if policy.keep_seconds == 0 { return false }
 
-  ids.filter(id => {
-    row = state.backups.get((id.system, id.number)) else panic("an outdated backup is stored")
-    (now - row.uploaded_at).seconds() >= policy.keep_seconds
-  })
+  row = state.backups.get((id.system, id.number)) else panic("a superseded backup is stored")
+  (now - row.uploaded_at).seconds() < policy.keep_seconds
 }
+
+// The bookkeeping, which knows nothing of the policy. It removes the first `limit` of these.
+fn remove_batch(edit state: State, take ids: List<BackupId>, limit: Size) -> Pruned {
+  proved require has_no_repeats(ids) and every id in ids { is_stored(state, id) }
+  claim is_batch(old state, state, result, limit)
+  claim every id in result.removed { (old ids).has(id) }
+  claim result.more == any id in old ids { is_stored(state, id) }
+
+  more = ids.size > limit
+  spec all = ids
+  ids.truncate(limit)
+
+  // The first that was cut off is still there to be removed.
+  prove if more { is_stored(state, all[limit]) and not ids.has(all[limit]) }
+
+  for id in ids { state.backups.remove((id.system, id.number)) }
+
+  Pruned { removed: ids, more }
+}
+
+// The terms of the claims, from README.md's words.
 
 // They're a recovery set, or else there's none to be had.
 spec fn are_members(state: State, members: [Member]) -> Bool {
@@ -216,14 +240,7 @@ spec fn are_members(state: State, members: [Member]) -> Bool {
   }
 }
 
-spec fn may_go(state: State, members: [Member], policy: Policy, system: Str, number: Int) -> Bool {
-  row = state.backups.row((system, number)) else return true
-  if row.is_damaged { return true }
-  if state.has_undone(system, number) { return policy.undone }
-  any member in members { member.system == system and number < member.backup.number }
-}
-
-spec fn is_unneeded(
+spec fn is_removable(
   state: State,
   members: [Member],
   earliest: [Member],
@@ -231,10 +248,36 @@ spec fn is_unneeded(
   now: Moment,
   id: BackupId,
 ) -> Bool {
-  if is_scrap(state, policy, id) { return true }
-  not is_young(state, policy, now, id) and any at in 0..min(members.size, earliest.size) {
-    is_outdated(state, members[at], policy.keep_older, earliest[at].backup.number, id)
+  is_removable_damaged(state, policy, id) or any at in 0..min(members.size, earliest.size) {
+    is_removable_superseded(state, members[at], earliest[at].backup.number, policy, now, id)
   }
+}
+
+spec fn is_removable_damaged(state: State, policy: Policy, id: BackupId) -> Bool {
+  counts_as_damaged(state, policy, id)
+    and (policy.keep_older == 0 or current_set.has_sound_backup(state, id.system))
+}
+
+spec fn counts_as_damaged(state: State, policy: Policy, id: BackupId) -> Bool {
+  state.backups.row((id.system, id.number)) is some(row)
+    and (row.is_damaged or (policy.undone and state.has_undone(id.system, id.number)))
+}
+
+// It's older than the member and than `earliest`, at least `keep_older` sound backups lie between
+// it and the member, and it isn't young.
+spec fn is_removable_superseded(
+  state: State,
+  member: Member,
+  earliest: Int,
+  policy: Policy,
+  now: Moment,
+  id: BackupId,
+) -> Bool {
+  id.system == member.system
+    and state.has_sound(id.system, id.number)
+    and id.number < min(member.backup.number, earliest)
+    and sound_between(state, member, id.number) >= policy.keep_older
+    and not is_young(state, policy, now, id)
 }
 
 // It was uploaded later than `keep_seconds` ago, and that isn't 0.
@@ -242,20 +285,6 @@ spec fn is_young(state: State, policy: Policy, now: Moment, id: BackupId) -> Boo
   policy.keep_seconds > 0
     and state.backups.row((id.system, id.number)) is some(row)
     and row.uploaded_at.micros() > now.micros() - policy.keep_seconds * 1_000_000
-}
-
-spec fn is_scrap(state: State, policy: Policy, id: BackupId) -> Bool {
-  counts_as_damaged(state, policy, id)
-    and (policy.keep_older == 0 or current_set.has_sound_backup(state, id.system))
-}
-
-// It's older than the member and than `earliest`, and at least `keep` sound backups lie between it
-// and the member.
-spec fn is_outdated(state: State, member: Member, keep: Int, earliest: Int, id: BackupId) -> Bool {
-  id.system == member.system
-    and state.has_sound(id.system, id.number)
-    and id.number < min(member.backup.number, earliest)
-    and sound_between(state, member, id.number) >= keep
 }
 
 spec fn sound_between(state: State, member: Member, after: Int) -> Int {
@@ -266,13 +295,23 @@ spec fn sound_between(state: State, member: Member, after: Int) -> Int {
     + if state.has_sound(member.system, after + 1) { 1 } else { 0 }
 }
 
-spec fn is_stored(state: State, id: BackupId) -> Bool {
-  state.backups.row((id.system, id.number)) is not none
+// Backups were removed, and nothing else has changed. `removed` lists just those, once each. There
+// are at most `limit`, and it's a full batch if there's more.
+spec fn is_batch(before: State, after: State, pruned: Pruned, limit: Int) -> Bool {
+  identical(after.systems, before.systems)
+    and (every key: (Text, Int) {
+      after.backups.row(key) is none or identical(after.backups.row(key), before.backups.row(key))
+    })
+    and (every id: BackupId {
+      pruned.removed.has(id) == (is_stored(before, id) and not is_stored(after, id))
+    })
+    and has_no_repeats(pruned.removed)
+    and pruned.removed.size <= limit
+    and (pruned.removed.size == limit or not pruned.more)
 }
 
-spec fn counts_as_damaged(state: State, policy: Policy, id: BackupId) -> Bool {
-  state.backups.row((id.system, id.number)) is some(row)
-    and (row.is_damaged or (policy.undone and state.has_undone(id.system, id.number)))
+spec fn is_stored(state: State, id: BackupId) -> Bool {
+  state.backups.row((id.system, id.number)) is not none
 }
 
 spec fn has_no_repeats(ids: [BackupId]) -> Bool {

@@ -40,7 +40,7 @@ proof fn count_is_position(
   }
 }
 
-// Only unneeded backups have gone, and nothing else has changed.
+// Only removable backups have gone, and nothing else has changed.
 spec fn is_pruned(
   before: State,
   after: State,
@@ -51,7 +51,7 @@ spec fn is_pruned(
 ) -> Bool {
   identical(after.systems, before.systems) and every id: BackupId {
     identical(after.backups.row((id.system, id.number)), before.backups.row((id.system, id.number)))
-      or (is_unneeded(before, members, earliest, policy, now, id) and not is_stored(after, id))
+      or (is_removable(before, members, earliest, policy, now, id) and not is_stored(after, id))
   }
 }
 
@@ -78,7 +78,7 @@ proof fn sets_remain(
         and (members.is_empty() or is_no_newer(earliest, set)) {
       prove every member in set {
         before.has_awaiting(member.system)
-          or not is_unneeded(before, members, earliest, policy, now, BackupId {
+          or not is_removable(before, members, earliest, policy, now, BackupId {
             system: member.system,
             number: member.backup.number,
           })
