@@ -126,7 +126,12 @@ fn use_every_route(name: Str) -> Customer {
     members[opened.text_at("members.{at}.system")] = opened.int_at("members.{at}.number")
   }
 
-  _ = scene.finish_restore(opened.int_at("number"), json.encode(members))
+  number = opened.int_at("number")
+  _ = scene.finish_restore(number, json.encode(members))
+
+  // The uploads above would be refused from now on, so give the search some that aren't.
+  _ = upload(sender, "{receiver.name}:3", "", restore: number)
+  _ = upload(receiver, "", "{sender.name}:3", restore: number)
   Customer { people: [staff(), sender, receiver] }
 }
 
