@@ -3,7 +3,7 @@ import server/attachments
 import ./counts { Counts }
 import ./state { Backup, System }
 
-const full_batch = 1_000
+const batch_size = 1_000
 
 fn prune_batch(edit state: State, keep: Keep, limit: Size) -> Pruned {
   members = current_set.of(state).members()
@@ -52,7 +52,7 @@ test "a backup is kept until it's exactly keep_seconds old, and isn't more to re
   pruned = prune(edit state, members, Policy { keep_older: 0, keep_seconds: 60 }, now, limit: 2)
   expect pruned.removed.map(id => id.number) == [2, 4] and not pruned.more
 
-  rest = prune(edit state, members, Policy { keep_older: 0 }, now, full_batch)
+  rest = prune(edit state, members, Policy { keep_older: 0 }, now, batch_size)
   expect rest.removed.map(id => id.number) == [1, 3, 5]
 }
 
@@ -111,6 +111,6 @@ test "after pruning, any keep_older marks give the set that they would have give
 ) {
   whole = vault_after(uploads)
   var pruned = copy whole
-  _ = prune_batch(edit pruned, keep, full_batch)
+  _ = prune_batch(edit pruned, keep, batch_size)
   expect_same_sets(whole, pruned, keep)
 }

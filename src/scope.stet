@@ -1,9 +1,8 @@
 // Which backups a set may be chosen from, and which systems are awaiting in it.
 //
-// To be awaiting is to stand at `blank_number`, before any backup. That's the number of such a
-// system's place in a set (`Candidate.blank`), and so it's also what a restore saves as that
-// system's limit, and what finishing the restore undoes everything after (`System.is_awaiting`). A
-// search needn't know which of those applies, since it asks its Scope.
+// An awaiting system stands at `blank_number`, which comes before any backup. Its place in a set
+// has that number (`Candidate.blank`). So a restore saves that as its limit, and finishing undoes
+// every number after it, which is how `System.is_awaiting` knows. The search asks only its Scope.
 import ./state { State }
 
 // Real backups start at 1.
@@ -13,7 +12,7 @@ pub type Scope =
   | current                           // the vault as it is now
   | restore(at_most: Map<Text, Int>)  // an open restore, with the limits that it saved
 
-// In a restore that goes by its limits alone, whatever the system has uploaded since.
+// A restore goes by its limits alone, whatever the system has uploaded since.
 pub fn Scope.is_awaiting(self, state: State, system: Str) -> Bool {
   claim result == @has_awaiting(state, system)
 
@@ -23,7 +22,7 @@ pub fn Scope.is_awaiting(self, state: State, system: Str) -> Bool {
   }
 }
 
-// The highest number that the system's backup may have. It's none if the restore doesn't know it.
+// The highest number that the system's backup may have. It's none if a restore has no limit for it.
 pub fn Scope.limit_for(self, system: Str) -> Int? {
   match self {
     :current => Int.max_value()
