@@ -37,6 +37,13 @@
 
 ## Other rules
 
+### The server
+- A write that's repeated within a day under an `Idempotency-Key` is done once.
+- When `DATA_THERE` stops the vault, it exits with 2 and names the folder. If that disk is really lost, it
+  starts without the setting. It knows a backup file by the form of its name, so another vault's would pass.
+- 50 busy systems can hold 1,000 files open for uploads alone. Past the limit on open files, uploads and
+  downloads get 503.
+
 ### Systems and keys
 - A system's name is 1 to 64 lowercase letters, digits, hyphens or underscores. It's free again once that
   system is removed.
@@ -58,27 +65,48 @@
   backup. Otherwise there might be no single newest set.
 - An empty backup is refused (400 `empty_backup`), as that's what a failed dump leaves.
 - At 2,000 backups an upload gets 409 `too_many_backups`, and over the quota, 403 `over_quota`.
-- An upload's `restore` is checked when it begins, as well as when it ends. One that names a restore
-  that's still open is refused, since that hadn't finished when the backup was taken. A system that's
-  registered after a restore has finished gives that restore's number too.
+- An upload gets 409 `wrong_restore` unless its `restore` is the last finished one, or is 0 or left out
+  while none has finished. That's checked when it begins, as well as when it ends. So one that names an
+  open restore is refused, and a system that's registered after a restore has finished gives its number too.
 - A system compares the reply's `sha256` with its own. A `Content-Digest` header is ignored.
 - A damaged or undone backup can be downloaded until it's pruned.
 - A download whose file has changed or gone gets 503. If the change is past the first 64 KiB, it may
   start with 200 instead, and then breaks off before the changed bytes, short of its Content-Length.
-- `DATA_THERE` knows a backup file by the form of its name, so another vault's would pass.
+- A system's list says whether each backup is `damaged` or `undone`. A page has 50, or its `limit`, which
+  is from 1 to 200.
 
 ### Sets and restores
-- With no systems, or only awaiting ones, the set has no members.
+- With no systems, or only awaiting ones, the set has no members. If a system ran out of backups because
+  they had all received too much, the 409 also names that `sender`, which may be awaiting.
 - Reading `/recovery-set` doesn't reserve it, as opening a restore does. If uploads move the set on,
   pruning may remove the earlier members.
 - The vault only knows of a restore that staff open and finish. After any other, or one that they
   cancel, a backup from the lost history can get into a later set with no warning.
-- An open restore never times out, and neither opening nor finishing one looks at the members' files.
-- A canceled restore shows only its `number` and `status`, and a finished one has no `stepped_over`.
+- Until a restore ends, pruning, registering, removing an unused system and opening another get 409
+  `restore_open`, with its `number`. It never times out, and opening it doesn't look at the members' files.
+- A limit for an awaiting system has no effect, and it isn't named in a finish. If it uploads while the
+  restore is open, it stays in that restore's `awaiting`, and those backups are `stepped_over`. To
+  restore one of them, cancel the restore and open another.
+- Showing or finishing an open restore that marks have left with no set gets 409 `no_recovery_set`.
+  Finishing or canceling one that has ended gets 409 `not_open`.
+- Restores are listed newest first, with just their `number` and `status`, and a canceled one shows no
+  more. A finished one also shows its `resend`, its `awaiting`, and each member's `system` and `number`.
   One that finished before the vault had `awaiting` shows that as `[]`.
 
 ### Pruning
-- Nothing is pruned unless staff ask.
+- Nothing is pruned unless staff ask. The reply lists what was `removed`, and `more` is true just when
+  some backup that may go is left.
+- Pruning with `keep_older` K takes K steps back from the current set. In a step, each system takes an
+  older backup if any consistent set has one for it, and the rest stay. The step ends at the newest
+  consistent set that does so. So if the stockroom backs up hourly and hears from purchasing, which backs
+  up daily, each step takes it back about 24.
+- A sound backup that's older than its system's member goes, unless it's at or after the end of the last
+  step, or is one of the last K sound ones before the member, or its `uploaded_at` is later than
+  `keep_seconds` ago.
+- A damaged backup goes however young it is, unless rule 9 keeps it. An undone one counts as damaged just
+  when it's marked, or the request has `"undone": true`.
+- `member_unreadable` has the `system` and `number` of the first such member by system name, and marks
+  nothing. Pruning doesn't look at other backups' files.
 - Sound backups that are newer than the set are never thinned out. So if a system stops backing up,
   those that go on hearing from it fill up, and their uploads are refused until it backs up again.
 - While there's no set, pruning removes only damaged backups, and undone ones if it's asked to.

@@ -101,7 +101,7 @@ fn step_back(histories: [History], from: [Size], oldest: [Size]) -> List<Size> {
   choice
 }
 
-// The terms of the claims, from README.md's words.
+// The terms of the claims, from NOTES.md's words.
 
 spec fn is_steps_back(state: State, from: [Member], steps: Int, to: [Member]) -> Bool {
   decreases max(steps, 0)

@@ -228,7 +228,7 @@ fn remove_batch(edit state: State, take ids: List<BackupId>, limit: Size) -> Pru
   Pruned { removed: ids, more }
 }
 
-// The terms of the claims, from README.md's words.
+// The terms of the claims, from NOTES.md's words.
 
 // They're a recovery set, or else there's none to be had.
 spec fn are_members(state: State, members: [Member]) -> Bool {

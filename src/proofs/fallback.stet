@@ -1,4 +1,4 @@
-// Why the search takes the steps that README.md describes, and why K of them are enough for K
+// Why the search takes the steps that NOTES.md describes, and why K of them are enough for K
 // marks.
 part of fallback
 
