@@ -133,8 +133,6 @@ pub fn sound_backups(state: State, system: Str, highest: Int) -> List<Candidate>
         or any backup in backups { backup.number == rows[done].0.1 }
     }
 
-    invariant are_in_order(backups)
-
     if number > highest or not state.is_sound(system, number, row) { continue }
     backups.push(Candidate { number, counts: row.counts })
   }

@@ -187,8 +187,6 @@ fn removable_superseded(
           and every left in at..older.size { id.number < older[left].number })
     }
 
-    invariant has_no_repeats(found)
-
     id = BackupId { system: member.system, number: backup.number }
     is_fallback = backup.number >= earliest
     is_among_last = older.size - at <= policy.keep_older

@@ -72,7 +72,6 @@ proof fn is_one_step(
   }
 
   if is_lowest(histories, oldest) and is_newest_below(histories, from, oldest, to) {
-    current_set.set_is_choice(state, histories, oldest, floor, :current)
     current_set.sets_are_choices(state, histories, :current)
     is_oldest_set(state, histories, oldest, floor)
     same_order(state, histories, oldest, floor, from, from_set)

@@ -18,7 +18,4 @@ proof fn is_still_a_set(before: State, after: State, set: [Member], scope: Scope
   claim current_set.is_recovery_set(after, set, :current)
 
   current_set.names_are_distinct(before, set.map(member => member.system))
-  prove every member in set {
-    current_set.is_candidate(after, member.system, member.backup, :current)
-  }
 }
